@@ -1,0 +1,69 @@
+// Directed graphs with a tag on each node and a label on each edge.
+
+// An edge, as seen from the node that it leaves.
+pub data Move<Label: Key + Copy + Owned> { label: Label, to: Size }
+
+pub data Node<Tag: Key + Copy + Owned, Label: Key + Copy + Owned> {
+  tag: Tag,
+  moves: List<Move<Label>>,
+}
+
+// A node's number is its position in `nodes`.
+pub type Graph<Tag: Key + Copy + Owned, Label: Key + Copy + Owned> {
+  pub readonly nodes: List<Node<Tag, Label>>,
+}
+  // No edge dangles.
+  claim every node in @nodes {
+    every move in node.moves { move.to < @nodes.size }
+  }
+
+pub Graph is Equal
+
+pub data UnknownNode { node: Int }
+
+UnknownNode is Shown {
+  fn text(self) -> Text { "the graph has no node {@node}" }
+}
+
+pub fn Graph.new() -> Graph<Tag, Label> {
+  claim result.nodes.is_empty()
+
+  Graph { nodes: [] }
+}
+
+// Makes a graph that has a node for each tag, and the edges (from, label, to).
+pub fn Graph.of(tags: [Tag], edges: [(Int, Label, Int)]) -> Graph<Tag, Label> fails UnknownNode {
+  var graph = Graph<Tag, Label>.new()
+  for tag in tags { _ = graph.add_node(tag) }
+  for (from, label, to) in edges { graph.add_edge(from, label, to) }
+  graph
+}
+
+// Adds a node with no moves, and returns its number.
+pub fn Graph.add_node(edit self, take tag: Tag) -> Size {
+  claim result == (old @nodes).size
+  claim @nodes == old @nodes + [Node { tag: old tag, moves: [] }]
+
+  @nodes.push(Node { tag, moves: [] })
+  @nodes.size - 1
+}
+
+// Adds an edge between two nodes that are already there.
+pub fn Graph.add_edge(edit self, from: Int, take label: Label, to: Int) fails UnknownNode {
+  claim succeeds == ((old self).has(from) and (old self).has(to))
+  claim if fails { @nodes == old @nodes }
+  claim if succeeds {
+    @nodes == (old @nodes).with_item_at(from, Node {
+      tag: (old @nodes)[from].tag,
+      moves: (old @nodes)[from].moves + [Move { label: old label, to }],
+    })
+  }
+
+  if not @has(from) { fail UnknownNode { node: from } }
+  if not @has(to) { fail UnknownNode { node: to } }
+  @nodes[from].moves.push(Move { label, to })
+}
+
+pub fn Graph.has(self, node: Int) -> Bool { 0 <= node < @nodes.size }
+
+pub fn Graph.edge_count(self) -> Int { @nodes.sum(node => node.moves.size) }
