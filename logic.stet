@@ -1,6 +1,7 @@
 // Tests that a node passes or fails, which are the formulas of Hennessy-Milner logic.
 
 import ./graphs { Graph, UnknownNode }
+import ./wording
 
 // One question about a node. The numbers are its parts: the positions of earlier checks in the same
 // test, which are asked of the nodes that the moves lead to.
@@ -30,6 +31,10 @@ pub type Test<Tag: Key + Copy + Owned, Label: Key + Copy + Owned> {
   }
 
 pub Test is Equal
+
+Test<Tag: Key + Copy + Owned + Shown, Label: Key + Copy + Owned + Shown> is Shown {
+  fn text(self) -> Text { wording.describe(@checks) }
+}
 
 // Returns none if there are no checks, or if one has a part that doesn't come before it.
 pub fn Test.of(take checks: List<Check<Tag, Label>>) -> Test<Tag, Label>? {

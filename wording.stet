@@ -1,0 +1,86 @@
+// Writes a test out for a person to read.
+
+import json
+
+import ./logic { Check }
+
+// What's still to be written of a line.
+type Piece = words(Text) | part(Size)
+
+// Returns the last check as a line. A nested check that's used more than once gets a number and a
+// line of its own, which keeps the text in proportion to the list.
+pub fn describe<Tag: Key + Copy + Owned + Shown, Label: Key + Copy + Owned + Shown>(
+  checks: [Check<Tag, Label>],
+) -> Text {
+  require checks.size > 0
+
+  numbers = number_shared(checks)
+  var out = ""
+  write_line(edit out, checks, numbers, checks.size - 1)
+  for at, number in numbers {
+    out.add("\nwhere #{number} is: ")
+    write_line(edit out, checks, numbers, at)
+  }
+
+  out
+}
+
+// Numbers the shared checks from the outside in, and returns the numbers by position.
+fn number_shared<Tag: Key + Copy + Owned, Label: Key + Copy + Owned>(
+  checks: [Check<Tag, Label>],
+) -> Map<Size, Size> {
+  var use_counts = List.filled(checks.size, 0), numbers = Map<Size, Size>()
+  use_counts[checks.size - 1] = 1
+  for at, check in reverse checks {
+    if use_counts[at] == 0 { continue }
+    if use_counts[at] > 1 and not check.parts().is_empty() { numbers[at] = numbers.size + 1 }
+    for part in check.parts() { use_counts[part] += 1 }
+  }
+
+  numbers
+}
+
+fn write_line<Tag: Key + Copy + Owned + Shown, Label: Key + Copy + Owned + Shown>(
+  edit out: Text,
+  checks: [Check<Tag, Label>],
+  numbers: Map<Size, Size>,
+  outermost: Size,
+) {
+  var pieces: List<Piece> = [:part(outermost)]
+  while pieces.pop() is some(piece) {
+    match piece {
+      :words(words) => out.add(words)
+      :part(at) => if at != outermost and numbers.get(at) is some(number) {
+        out.add("#{number}")
+      } else {
+        pieces.append(pieces_of(checks[at]).reversed())
+      }
+    }
+  }
+}
+
+fn pieces_of<Tag: Key + Copy + Owned + Shown, Label: Key + Copy + Owned + Shown>(
+  check: Check<Tag, Label>,
+) -> List<Piece> {
+  match check {
+    :has_tag(tag) => [:words("tag is {quoted(tag)}")]
+    :some_move(label, parts) if parts.is_empty() => [:words("can {quoted(label)}")]
+    :every_move(label, parts) if parts.is_empty() => [:words("cannot {quoted(label)}")]
+    :some_move(label, parts) => nested("some {quoted(label)}", parts, " and ")
+    :every_move(label, parts) => nested("every {quoted(label)}", parts, " or ")
+  }
+}
+
+fn nested(moves: Str, parts: [Size], separator: Str) -> List<Piece> {
+  var pieces: List<Piece> = [:words("after {moves} (")]
+  for index, part in parts {
+    if index > 0 { pieces.push(:words(separator)) }
+    pieces.push(:part(part))
+  }
+
+  pieces.push(:words(")"))
+  pieces
+}
+
+// Quoting keeps a tag or a label from being read as a part of the test.
+fn quoted<T: Shown>(value: T) -> Text { json.quote("{value}") }
