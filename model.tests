@@ -1,6 +1,6 @@
 // Slow and obvious versions of the package's jobs, which call none of its algorithms.
 
-import ./graphs { Graph }
+import ./graphs { Graph, Node }
 import ./logic { Test }
 
 // Works out every check for every node, and returns the last check's answers.
@@ -19,4 +19,34 @@ pub fn passing_nodes(test: Test<Int, Int>, graph: Graph<Int, Int>) -> List<Bool>
   }
 
   passes[passes.size - 1]
+}
+
+// For each two nodes, the fewest moves that tell them apart, or none if no moves do. This starts
+// with all the pairs that have the same tag, and keeps dropping those that can't match each other's
+// moves.
+pub fn parting_depths(graph: Graph<Int, Int>) -> List<List<Int?>> {
+  var depths: List<List<Int?>> =
+    graph.nodes.map(a => graph.nodes.map(b => if a.tag == b.tag { none } else { some(0) }))
+  var depth = 0
+  loop {
+    depth += 1
+    var dropped = List<(Int, Int)>()
+    for a, first in graph.nodes {
+      for b, second in graph.nodes {
+        if depths[a][b] is not none { continue }
+        if not can_match(first, second, depths) or not can_match(second, first, depths) {
+          dropped.push((a, b))
+        }
+      }
+    }
+
+    if dropped.is_empty() { return depths }
+    for (a, b) in dropped { depths[a][b] = depth }
+  }
+}
+
+fn can_match(leader: Node<Int, Int>, follower: Node<Int, Int>, depths: [List<Int?>]) -> Bool {
+  leader.moves.all(move => {
+    follower.moves.any(reply => reply.label == move.label and depths[move.to][reply.to] is none)
+  })
 }

@@ -1,5 +1,7 @@
 // Graphs and tests that the other test files share.
 
+import random
+
 import ./graphs { Graph }
 import ./logic { Check, Test }
 
@@ -58,4 +60,38 @@ pub fn drink_machines() -> Graph<Text, Text> {
 // Each node but the last has a move to the next.
 pub fn chain(size: Size) -> Graph<Int, Int> {
   Graph<Int, Int>.of(List.filled(size, 0), List.filled_by(size - 1, node => (node, 0, node + 1)))
+}
+
+// Every graph of three nodes with one label and up to two tags has a number below this.
+pub const tiny_count = 1 << 11
+
+pub fn tiny(number: Size) -> Graph<Int, Int> {
+  var graph = Graph<Int, Int>.of([0, (number >> 9) & 1, (number >> 10) & 1], [])
+  for bit in 0..9 {
+    if ((number >> bit) & 1) == 1 { graph.add_edge(bit / 3, 0, bit % 3) }
+  }
+
+  graph
+}
+
+// Three copies of a random graph, whose edges lead into any copy, and then a few stray edges. So
+// many nodes behave alike, and others take many moves to tell apart, which is rare in a random
+// graph.
+pub fn near_copies(seed: Int) -> Graph<Int, Int> {
+  var rng = random.new(seed)
+  size = rng.between(2, 12)
+  label_count = rng.between(1, 3)
+  tags = List.filled_by(size, _ => Int(rng.chance(0.2)))
+  var graph = Graph<Int, Int>.of(tags.repeat(3), [])
+  for _ in 0..rng.between(size, 3 * size) {
+    (from, label, to) = (rng.below(size), rng.below(label_count), rng.below(size))
+    for layer in 0..3 {
+      for _ in 0..rng.between(1, 2) {
+        graph.add_edge(from + layer * size, label, to + rng.below(3) * size)
+      }
+    }
+  }
+
+  for _ in 0..rng.below(3) { graph.add_edge(rng.below(3 * size), 0, rng.below(3 * size)) }
+  graph
 }
