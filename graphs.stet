@@ -39,6 +39,20 @@ pub fn Graph.of(tags: [Tag], edges: [(Int, Label, Int)]) -> Graph<Tag, Label> fa
   graph
 }
 
+// Makes a graph from nodes that already have their moves.
+pub fn Graph.of_nodes(take nodes: List<Node<Tag, Label>>) -> Graph<Tag, Label> fails UnknownNode {
+  claim fails == (old nodes).any(node => node.moves.any(move => move.to >= (old nodes).size))
+  claim if succeeds { result.nodes == old nodes }
+
+  for node in nodes {
+    for move in node.moves {
+      if move.to >= nodes.size { fail UnknownNode { node: move.to } }
+    }
+  }
+
+  Graph { nodes }
+}
+
 // Adds a node with no moves, and returns its number.
 pub fn Graph.add_node(edit self, take tag: Tag) -> Size {
   claim result == (old @nodes).size

@@ -18,3 +18,9 @@ test "an edge from or to a missing node is refused" {
   expect Graph<Text, Text>.of(["only"], [(0, "go", node)]) fails UnknownNode { node }
   expect "{UnknownNode { node }}" == "the graph has no node {node}"
 }
+
+test "a graph can be made from whole nodes, unless an edge dangles" {
+  graph = Graph<Text, Text>.of(["a", "b"], [(0, "go", 1)])
+  expect Graph.of_nodes(graph.nodes) == graph
+  expect Graph.of_nodes(copy graph.nodes[..1]) fails UnknownNode { node: 1 }
+}

@@ -1,0 +1,71 @@
+import ./model
+import ./samples { Sketch }
+
+test "the drink machines share only the node where they end" {
+  minimized = minimize(samples.drink_machines())
+  expect minimized.group_of == [0, 1, 2, 3, 4, 5, 2]
+  expect minimized.groups() == [[0], [1], [2, 6], [3], [4], [5]]
+  expect minimized.graph.nodes[5]
+    == Node<Text, Text> { tag: "paid", moves: [Move<Text> { label: "coffee", to: 2 }] }
+}
+
+test "a loop is merged with its unrolled copies, and repeated edges become one" {
+  graph = Graph<Text, Text>.of(
+    ["on", "off", "on", "off"],
+    [
+      (0, "flip", 1),
+      (0, "flip", 1),
+      (0, "flip", 3),
+      (1, "flip", 2),
+      (2, "flip", 3),
+      (3, "flip", 0),
+    ],
+  )
+  minimized = minimize(graph)
+  expect minimized.group_of == [0, 1, 0, 1]
+  expect minimized.graph == Graph<Text, Text>.of(["on", "off"], [(0, "flip", 1), (1, "flip", 0)])
+}
+
+test "an empty graph stays empty" {
+  minimized = minimize(Graph<Text, Text>.new())
+  expect minimized.graph.nodes.is_empty() and minimized.group_of.is_empty()
+  expect minimized.groups().is_empty()
+}
+
+type Light = red | green
+data Signal { name: Text, is_urgent: Bool }
+
+test "tags and labels can be the caller's own types" {
+  go = Signal { name: "go", is_urgent: false }
+  rush = Signal { name: "go", is_urgent: true }
+  graph =
+    Graph<Light, Signal>.of([:red, :red, :red, :green], [(0, go, 3), (1, rush, 3), (2, go, 3)])
+  expect minimize(graph).group_of == [0, 1, 0, 2]
+}
+
+fn expect_right(graph: Graph<Int, Int>) {
+  minimized = minimize(graph)
+  for a, depths in model.parting_depths(graph) {
+    for b, depth in depths {
+      expect (minimized.group_of[a] == minimized.group_of[b]) == (depth is none)
+    }
+  }
+
+  // Nothing more can be merged, in the model's view or by a second pass.
+  for a, depths in model.parting_depths(minimized.graph) {
+    for b, depth in depths { expect (depth is none) == (a == b) }
+  }
+
+  expect minimize(minimized.graph).graph == minimized.graph
+  expect minimized.groups().map(members => members[0]).is_sorted()
+}
+
+test "a generated graph agrees with the model" (sketch: Sketch) { expect_right(sketch.graph()) }
+
+test "every tiny graph agrees with the model" {
+  for number in 0..samples.tiny_count { expect_right(samples.tiny(number)) }
+}
+
+test "near copies of a graph agree with the model" {
+  for seed in 0..300 { expect_right(samples.near_copies(seed)) }
+}
