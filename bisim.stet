@@ -3,7 +3,9 @@
 
 pub module
 
+import ./explaining { Pair }
 import ./graphs
+import ./history { History }
 import ./logic
 import ./quotient
 import ./refinement
@@ -21,6 +23,8 @@ pub type Minimized<Tag: Key + Copy + Owned, Label: Key + Copy + Owned> {
   pub readonly graph: Graph<Tag, Label>,
   // The group of each of the original graph's nodes.
   pub readonly group_of: List<Size>,
+  // How the groups were split from each other.
+  history: History,
 }
 
 // Merges the nodes that no sequence of moves can tell apart, in O(m log n) time for n nodes and m
@@ -39,7 +43,12 @@ pub fn minimize<Tag: Key + Copy + Owned, Label: Key + Copy + Owned>(
     panic("refinement left together nodes that behave differently")
   }
 
-  Minimized { graph: small, group_of: grouping.group_of }
+  block_of = grouping.first_members.map(member => history.block_of[member])
+  Minimized {
+    graph: small,
+    group_of: grouping.group_of,
+    history: History { block_of, origins: history.origins },
+  }
 }
 
 // The original nodes in each group, in order.
@@ -47,4 +56,20 @@ pub fn Minimized.groups(self) -> List<List<Size>> {
   var groups = List.filled(@graph.nodes.size, List<Size>())
   for node, group in @group_of { groups[group].push(node) }
   groups
+}
+
+// Returns a test that the first of two original nodes passes and the second fails, or none if they
+// were merged. No test that tells them apart is nested less deeply.
+pub fn Minimized.distinguish(self, passer: Int, failer: Int) -> Test<Tag, Label>?
+    fails UnknownNode {
+  claim succeeds == (0 <= passer < @group_of.size and 0 <= failer < @group_of.size)
+  claim if succeeds { (result is none) == (@group_of[passer] == @group_of[failer]) }
+
+  pair = Pair {
+    passer: @group_of.get(passer) else fail UnknownNode { node: passer },
+    failer: @group_of.get(failer) else fail UnknownNode { node: failer },
+  }
+
+  if pair.passer == pair.failer { return none }
+  explaining.explain(@graph, @history, pair)
 }

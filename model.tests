@@ -50,3 +50,17 @@ fn can_match(leader: Node<Int, Int>, follower: Node<Int, Int>, depths: [List<Int
     follower.moves.any(reply => reply.label == move.label and depths[move.to][reply.to] is none)
   })
 }
+
+// How many moves ahead a test looks.
+pub fn depth_of(test: Test<Int, Int>) -> Int {
+  var depths = List<Int>()
+  for check in test.checks {
+    depths.push(match check {
+      :has_tag(_) => 0
+      :some_move(_, parts) | :every_move(_, parts) =>
+        1 + (parts.map(part => depths[part]).max() else 0)
+    })
+  }
+
+  depths[depths.size - 1]
+}

@@ -1,0 +1,64 @@
+import ./bisim { UnknownNode, minimize }
+import ./model
+import ./samples { Sketch }
+
+fn drinks_test(passer: Int, failer: Int) -> Text {
+  test = minimize(samples.drink_machines()).distinguish(passer, failer) else return "merged"
+  "{test}"
+}
+
+expect drinks_test(0, 1) == `tag is "idle"`
+expect drinks_test(1, 4) == `can "coffee"`
+expect drinks_test(4, 1) == `cannot "coffee"`
+expect drinks_test(0, 3) == `after every "coin" (can "coffee")`
+expect drinks_test(3, 0) == `after some "coin" (cannot "coffee")`
+expect drinks_test(2, 6) == "merged" and drinks_test(3, 3) == "merged"
+
+test "a missing node is refused, and isn't taken to be merged" {
+  node = each(-1, 7)
+  expect drinks_test(node, 0) fails UnknownNode { node }
+  expect drinks_test(0, node) fails UnknownNode { node }
+  expect drinks_test(node, node) fails UnknownNode { node }
+}
+
+fn expect_right_tests(graph: Graph<Int, Int>) {
+  minimized = minimize(graph)
+  for a, depths in model.parting_depths(graph) {
+    for b, depth in depths {
+      found = minimized.distinguish(a, b)
+      expect found.map(test => model.depth_of(test)) == depth
+      test = found else continue
+      passes = model.passing_nodes(test, graph)
+      expect passes[a] and not passes[b]
+    }
+  }
+}
+
+test "each test is right and as shallow as can be, in a generated graph" (sketch: Sketch) {
+  expect_right_tests(sketch.graph())
+}
+
+test "each test is right and as shallow as can be, in every tiny graph" {
+  for number in 0..samples.tiny_count { expect_right_tests(samples.tiny(number)) }
+}
+
+test "each test is right and as shallow as can be, in near copies of a graph" {
+  for seed in 0..100 { expect_right_tests(samples.near_copies(seed)) }
+}
+
+test "the start of a long chain takes a test as deep as the chain" {
+  size = 30_000
+  graph = samples.chain(size)
+  test = minimize(graph).distinguish(0, 1) else panic("one of them can go further")
+  expect test.checks.size == size - 1
+  expect test.is_passed_by(graph, 0) and not test.is_passed_by(graph, 1)
+}
+
+test "a chain whose steps can be skipped has very many paths, and a test of its own size" {
+  size = 400
+  var graph = samples.chain(size)
+  for node in 0..size - 2 { graph.add_edge(node, 0, node + 2) }
+  test = minimize(graph).distinguish(0, 1) else panic("one of them can go further")
+  expect test.checks.size < size and "{test}".size < 60 * size
+  expect test.is_passed_by(graph, 0) and not test.is_passed_by(graph, 1)
+}
