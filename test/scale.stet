@@ -1,0 +1,86 @@
+// Runs large graphs of several shapes through the package, and prints how long each job takes. It
+// panics on a wrong answer.
+
+import random
+
+import bisim { Graph, minimize }
+
+type Workflow = Graph<Text, Text>
+
+const node_count = 500_000
+const labels: List<Text> = ["approve", "reject", "retry", "escalate"]
+
+fn blank(size: Int) -> Workflow { Workflow.of(List.filled(size, Text("step")), []) }
+
+// It takes a round of splitting for each node.
+fn chain(size: Int) -> Workflow {
+  var graph = blank(size)
+  for node in 1..size { graph.add_edge(node - 1, "next", node) }
+  graph
+}
+
+// Almost nothing can be merged.
+fn tangle(size: Int) -> Workflow {
+  var graph = blank(size), rng = random.new(1)
+  for _ in 0..4 * size {
+    graph.add_edge(rng.below(size), labels[rng.below(4)], rng.below(size))
+  }
+
+  graph
+}
+
+// A hundred copies of a tangle, whose edges lead into any of the copies.
+fn copies(size: Int) -> Workflow {
+  original = tangle(size / 100)
+  var graph = blank(size), rng = random.new(2)
+  for from in 0..size {
+    for move in original.nodes[from % (size / 100)].moves {
+      graph.add_edge(from, move.label, move.to + rng.below(100) * (size / 100))
+    }
+  }
+
+  graph
+}
+
+// Layers with two random moves from each node into the next, and tags only on the last. The nodes
+// of the first layer differ only far away and along very many paths, which makes for a large test.
+fn layers(size: Int, width: Int) -> Workflow {
+  var graph = blank(size - width), rng = random.new(3)
+  for end in 0..width { _ = graph.add_node("end {end}") }
+  for from in 0..size - width {
+    for _ in 0..2 {
+      graph.add_edge(from, "next", (from / width + 1) * width + rng.below(width))
+    }
+  }
+
+  graph
+}
+
+// Returns the number of groups.
+fn measure(name: Str, graph: Workflow) -> Int {
+  Console.print("{name}: {graph.nodes.size} nodes and {graph.edge_count()} edges")
+  minimized = timed("minimize", () => minimize(graph))
+  other = minimized.group_of.find(1) else panic("{name} has only one group")
+  test = timed("distinguish", () => minimized.distinguish(0, other)) else panic("no test")
+  answers = timed("run", () => (test.is_passed_by(graph, 0), test.is_passed_by(graph, other)))
+  if answers != (true, false) { panic("{name} has a wrong test") }
+  Console.print("  {minimized.graph.nodes.size} groups, and a test of {test.checks.size} checks")
+  minimized.graph.nodes.size
+}
+
+fn timed<R, E>(job: Str, work: fn() -> R fails E) -> R fails E {
+  start = Clock.monotonic()
+  answer = work()
+  Console.print("  {job}: {(Clock.monotonic() - start).ms()} ms")
+  answer
+}
+
+fn main() {
+  if measure("chain", chain(node_count)) != node_count { panic("a chain's nodes all differ") }
+  _ = measure("tangle", tangle(node_count))
+  _ = measure("layers", layers(node_count, 10))
+  original = minimize(tangle(node_count / 100))
+  if measure("copies", copies(node_count)) != original.graph.nodes.size {
+    panic("the copies should shrink to the size that their original does")
+  }
+}
