@@ -5,17 +5,16 @@ type Member = Int where 0 <= it < node_count
 test "the smaller side gets the new block, whether or not it was named" {
   var partition = Partition.new(5)
   partition.split_by(each([1, 3].list(), [0, 2, 4].list()).map(node => Size(node)), 1)
-  expect partition.nodes_in(partition.span(1)).sorted() == [1, 3]
-  expect partition.nodes_in(partition.span(0)).sorted() == [0, 2, 4]
+  expect partition.members(1).sorted() == [1, 3]
+  expect partition.members(0).sorted() == [0, 2, 4]
 }
 
-test "a span holds the same nodes after its block is split" {
+test "a split reaches every block that it cuts across" {
   var partition = Partition.new(6)
   partition.split_by([1, 3, 5], 1)
-  span = partition.span(1)
   partition.split_by([5, 0], 2)
-  expect partition.nodes_in(span).sorted() == [1, 3, 5]
-  expect partition.is_alone(5) and not partition.is_alone(1)
+  expect partition.members(0).sorted() == [2, 4] and partition.members(1).sorted() == [1, 3]
+  expect partition.is_alone(5) and partition.is_alone(0) and not partition.is_alone(1)
 }
 
 test "two nodes are together until a split names just one of them" (

@@ -7,7 +7,7 @@
 
 import ./graphs { Graph }
 import ./history { History }
-import ./partition { Partition, Span }
+import ./partition { Partition }
 
 // An edge, as seen from the node that it enters. Its label has been given a number.
 //
@@ -38,17 +38,14 @@ type Refiner {
 pub fn refine<Tag: Key + Copy + Owned, Label: Key + Copy + Owned>(
   graph: Graph<Tag, Label>,
 ) -> History {
-  var refiner = Refiner.of(graph), splitters = List<Span>(), used_blocks = 0, round = 0
+  var refiner = Refiner.of(graph), used_blocks = 0, round = 0
 
   // A block that has only lost nodes needn't be a splitter again, since the counters stand in for
   // it.
   while used_blocks < refiner.partition.block_count() {
-    // The spans are taken first, so that this round's splits don't affect one another.
-    splitters.clear()
-    for block in used_blocks..refiner.partition.block_count() {
-      splitters.push(refiner.partition.span(block))
-    }
-
+    // The members are taken first, so that this round's splits don't affect one another.
+    new_count = refiner.partition.block_count() - used_blocks
+    splitters = List.filled_by(new_count, index => refiner.partition.members(used_blocks + index))
     used_blocks = refiner.partition.block_count()
     round += 1
     for splitter in splitters { refiner.split_by_moves_into(splitter, round) }
@@ -100,8 +97,8 @@ fn split_by_tag<Tag: Key + Copy + Owned, Label: Key + Copy + Owned>(
   partition
 }
 
-fn Refiner.split_by_moves_into(edit self, splitter: Span, round: Size) {
-  for target in @partition.nodes_in(splitter) {
+fn Refiner.split_by_moves_into(edit self, splitter: [Size], round: Size) {
+  for target in splitter {
     for at in @first_into[target]..@first_into[target + 1] {
       edge = @edges[at]
 
