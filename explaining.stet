@@ -7,6 +7,7 @@
 
 import ./graphs { Graph, Move }
 import ./history { History }
+import ./interning { intern }
 import ./logic { Check, Test }
 
 // Two nodes that need a check, which the first is to pass and the second to fail.
@@ -63,12 +64,6 @@ pub fn explain<Tag: Key + Copy + Owned, Label: Key + Copy + Owned>(
 
   // The outermost check is deeper than all the others, so it's new, and comes last.
   Test.of(checks.into_list()) else panic("each check is made after its parts")
-}
-
-fn intern<T: Key + Copy + Owned>(edit items: Set<T>, item: T) -> Size {
-  if items.position(item) is some(at) { return at }
-  items.add(item)
-  items.size - 1
 }
 
 fn parting_of(history: History, pair: Pair) -> Parting {
