@@ -1,5 +1,8 @@
 // The record of how the nodes were split into blocks, round by round.
 
+import ./graphs { Graph }
+import ./likeness { are_alike }
+
 // A block was split off from its parent in this round. The parent is an earlier block, which kept
 // its number and the rest of its nodes. Block 0 starts with every node, and is its own parent.
 pub data Origin { parent: Size, round: Size }
@@ -61,6 +64,18 @@ pub fn History.parting_round(self, first: Size, second: Size) -> Size? {
   }
 
   round
+}
+
+// Two nodes were together after a round exactly if that many moves can't tell them apart.
+pub spec fn History.describes<Tag: Key + Copy + Owned, Label: Key + Copy + Owned>(
+  self,
+  graph: Graph<Tag, Label>,
+) -> Bool {
+  @is_valid() and @block_of.size == graph.nodes.size and every round: Size {
+    every a in 0..graph.nodes.size {
+      every b in 0..graph.nodes.size { @are_together(round, a, b) == are_alike(graph, round, a, b) }
+    }
+  }
 }
 
 pub spec fn History.is_valid(self) -> Bool {

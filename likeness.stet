@@ -1,0 +1,29 @@
+// What it means for two nodes to behave alike. Only claims use this.
+
+import ./graphs { Graph }
+
+// No sequence of this many moves can tell the nodes apart: they have the same tag, and each can
+// match the other's moves, into nodes that are alike for the moves that remain.
+pub spec fn are_alike<Tag: Key + Copy + Owned, Label: Key + Copy + Owned>(
+  graph: Graph<Tag, Label>,
+  depth: Int,
+  a: Int,
+  b: Int,
+) -> Bool {
+  decreases depth
+
+  first = graph.nodes.get(a) else return false
+  second = graph.nodes.get(b) else return false
+  if depth <= 0 { return first.tag == second.tag }
+  are_alike(graph, depth - 1, a, b)
+    and (every move in first.moves {
+      any reply in second.moves {
+        reply.label == move.label and are_alike(graph, depth - 1, move.to, reply.to)
+      }
+    })
+    and every move in second.moves {
+      any reply in first.moves {
+        reply.label == move.label and are_alike(graph, depth - 1, reply.to, move.to)
+      }
+    }
+}
