@@ -6,6 +6,7 @@ pub module
 import ./explaining { Pair }
 import ./graphs
 import ./history { History }
+import ./likeness { are_bisimilar }
 import ./logic
 import ./quotient
 import ./refinement
@@ -26,6 +27,8 @@ pub type Minimized<Tag: Key + Copy + Owned, Label: Key + Copy + Owned> {
   // How the groups were split from each other.
   history: History,
 }
+  claim every group in @group_of { group < @graph.nodes.size }
+  claim @history.describes(@graph) and @history.block_of.all_distinct(block => block)
 
 // Merges the nodes that no sequence of moves can tell apart, in O(m log n) time for n nodes and m
 // edges.
@@ -35,24 +38,21 @@ pub fn minimize<Tag: Key + Copy + Owned, Label: Key + Copy + Owned>(
   claim quotient.mirrors(result.graph, graph, result.group_of)
   claim every group in 0..result.graph.nodes.size { result.group_of.has(group) }
   claim every group in result.graph.nodes { group.moves.all_distinct(move => move) }
-
-  history = refinement.refine(graph)
-  grouping = quotient.group_blocks(history.block_of, history.origins.size)
-  small = quotient.merge(graph, grouping)
-  if not quotient.is_mirror(small, graph, grouping.group_of) {
-    panic("refinement left together nodes that behave differently")
+  claim every a, first in result.group_of {
+    every b, second in result.group_of { (first == second) == are_bisimilar(graph, a, b) }
   }
 
-  block_of = grouping.first_members.map(member => history.block_of[member])
-  Minimized {
-    graph: small,
-    group_of: grouping.group_of,
-    history: History { block_of, origins: history.origins },
-  }
+  merged = quotient.merge(graph, refinement.refine(graph))
+  Minimized { graph: merged.graph, group_of: merged.group_of, history: merged.history }
 }
 
 // The original nodes in each group, in order.
 pub fn Minimized.groups(self) -> List<List<Size>> {
+  claim result.size == @graph.nodes.size
+  claim every group, members in result {
+    every node: Size { members.has(node) == (@group_of.get(node) == group) }
+  }
+
   var groups = List.filled(@graph.nodes.size, List<Size>())
   for node, group in @group_of { groups[group].push(node) }
   groups

@@ -51,6 +51,13 @@ fn expect_right(graph: Graph<Int, Int>) {
     }
   }
 
+  for number, node in graph.nodes {
+    group = minimized.graph.nodes[minimized.group_of[number]]
+    expect group.tag == node.tag
+    expect group.moves.map(move => (move.label, move.to)).sorted()
+      == Set.of(node.moves.map(move => (move.label, minimized.group_of[move.to]))).keys().sorted()
+  }
+
   // Nothing more can be merged, in the model's view or by a second pass.
   for a, depths in model.parting_depths(minimized.graph) {
     for b, depth in depths { expect (depth is none) == (a == b) }

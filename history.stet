@@ -71,7 +71,7 @@ pub spec fn History.describes<Tag: Key + Copy + Owned, Label: Key + Copy + Owned
   self,
   graph: Graph<Tag, Label>,
 ) -> Bool {
-  @is_valid() and @block_of.size == graph.nodes.size and every round: Size {
+  @is_valid() and @block_of.size == graph.nodes.size and every round in 0..Int.max_value() {
     every a in 0..graph.nodes.size {
       every b in 0..graph.nodes.size { @are_together(round, a, b) == are_alike(graph, round, a, b) }
     }

@@ -27,3 +27,12 @@ pub spec fn are_alike<Tag: Key + Copy + Owned, Label: Key + Copy + Owned>(
       }
     }
 }
+
+// No sequence of moves can tell the nodes apart, however long it is.
+pub spec fn are_bisimilar<Tag: Key + Copy + Owned, Label: Key + Copy + Owned>(
+  graph: Graph<Tag, Label>,
+  a: Int,
+  b: Int,
+) -> Bool {
+  every depth in 0..Int.max_value() { are_alike(graph, depth, a, b) }
+}

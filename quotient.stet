@@ -1,6 +1,116 @@
 // Builds the graph that has one node for each group of another graph's nodes.
 
+part proofs/quotient
+
 import ./graphs { Graph, Move, Node }
+import ./history { History, ancestor }
+import ./likeness { are_alike, are_bisimilar }
+
+pub data Quotient<Tag: Key + Copy + Owned, Label: Key + Copy + Owned> {
+  graph: Graph<Tag, Label>,
+  group_of: List<Size>,
+  // The history again, with the groups in place of the nodes.
+  history: History,
+}
+
+// Makes a group of each of the history's blocks, in the order of their first members.
+pub fn merge<Tag: Key + Copy + Owned, Label: Key + Copy + Owned>(
+  graph: Graph<Tag, Label>,
+  history: History,
+) -> Quotient<Tag, Label> {
+  proved require history.describes(graph)
+
+  claim mirrors(result.graph, graph, result.group_of)
+  claim every group in 0..result.graph.nodes.size { result.group_of.has(group) }
+  claim every group in result.graph.nodes { group.moves.all_distinct(move => move) }
+  claim every a, first in result.group_of {
+    every b, second in result.group_of { (first == second) == are_bisimilar(graph, a, b) }
+  }
+
+  claim result.history.describes(result.graph)
+  claim result.history.block_of.all_distinct(block => block)
+
+  (group_of, first_members) = group_blocks(history.block_of, history.origins.size)
+  groups = first_members.map(member => {
+    node = graph.nodes[member]
+    Node { tag: node.tag, moves: images(node, group_of).into_list() }
+  })
+
+  small = Graph.of_nodes(groups) catch _ { panic("every group has a first member") }
+  prove every group, member in first_members {
+    acts_as(small.nodes[group], graph.nodes[member], group_of)
+  }
+
+  prove every number, node in graph.nodes {
+    acts_as(small.nodes[group_of[number]], node, group_of)
+  } by {
+    blockmates_act_alike(
+      graph,
+      history,
+      group_of,
+      small.nodes[group_of[number]],
+      first_members[group_of[number]],
+      number,
+    )
+  }
+
+  proof blocks_are_bisimilar(graph, history)
+
+  block_of = first_members.map(member => history.block_of[member])
+  merged = History { block_of, origins: history.origins }
+  proof history_carries_over(graph, history, small, merged, group_of, first_members)
+  Quotient { graph: small, group_of, history: merged }
+}
+
+// Returns each node's group, and each group's first member.
+fn group_blocks(block_of: [Size], block_count: Size) -> (List<Size>, List<Size>) {
+  claim numbers_blocks(result.0, block_of)
+  claim every group in result.0 { group < result.1.size }
+  claim every group, node in result.1 { result.0.get(node) == group }
+
+  var group_of_block = List<Size?>.filled(block_count, none)
+  var group_of = List<Size>(), first_members = List<Size>()
+  for node, block in block_of {
+    invariant group_of.size == node and group_of_block.size == block_count
+    invariant every done, group in group_of {
+      group_of_block.get(block_of[done]) is some(found)
+        and found == group
+        and group < first_members.size
+    }
+
+    invariant every group, member in first_members { group_of.get(member) == group }
+    invariant every other, found in group_of_block {
+      if found is some(group) {
+        first_members.get(group) is some(member) and block_of[member] == other
+      }
+    }
+
+    group = group_of_block[block] else first_members.size
+    if group == first_members.size { first_members.push(node) }
+    group_of_block[block] = group
+    group_of.push(group)
+  }
+
+  (group_of, first_members)
+}
+
+// A node's moves, with each target replaced by its group.
+fn images<Tag: Key + Copy + Owned, Label: Key + Copy + Owned>(
+  node: Node<Tag, Label>,
+  group_of: [Size],
+) -> Set<Move<Label>> {
+  claim every move in node.moves {
+    move.to < group_of.size and result.has(Move { label: move.label, to: group_of[move.to] })
+  }
+
+  claim every image in result {
+    any move in node.moves { is_image(image, move, group_of) }
+  }
+
+  var found = Set<Move<Label>>()
+  for move in node.moves { found.put(Move { label: move.label, to: group_of[move.to] }) }
+  found
+}
 
 // Each node's group has the node's tag, and has a move just where the node has one into a group.
 pub spec fn mirrors<Tag: Key + Copy + Owned, Label: Key + Copy + Owned>(
@@ -33,88 +143,4 @@ pub spec fn is_image<Label: Key + Copy + Owned>(
   group_of: [Size],
 ) -> Bool {
   image.label == move.label and group_of.get(move.to) == image.to
-}
-
-// The groups are numbered in the order of their first members.
-pub data Grouping { group_of: List<Size>, first_members: List<Size> }
-
-// Makes a group of each block.
-pub fn group_blocks(block_of: [Size], block_count: Size) -> Grouping {
-  claim result.group_of.size == block_of.size
-  claim every group in result.group_of { group < result.first_members.size }
-  claim every group, node in result.first_members { result.group_of.get(node) == group }
-
-  var group_of_block = List<Size?>.filled(block_count, none)
-  var group_of = List<Size>(), first_members = List<Size>()
-  for node, block in block_of {
-    group = group_of_block[block] else first_members.size
-    if group == first_members.size { first_members.push(node) }
-    group_of_block[block] = group
-    group_of.push(group)
-  }
-
-  Grouping { group_of, first_members }
-}
-
-// Gives each group the tag and the moves of its first member, without repeats.
-pub fn merge<Tag: Key + Copy + Owned, Label: Key + Copy + Owned>(
-  graph: Graph<Tag, Label>,
-  grouping: Grouping,
-) -> Graph<Tag, Label> {
-  claim result.nodes.size == grouping.first_members.size
-  claim every group in result.nodes { group.moves.all_distinct(move => move) }
-
-  groups = grouping.first_members.map(member => {
-    node = graph.nodes[member]
-    Node { tag: node.tag, moves: images(node, grouping.group_of).into_list() }
-  })
-
-  Graph.of_nodes(groups) catch _ { panic("every group has a first member") }
-}
-
-// Checks `mirrors`, in a time that's in proportion to the graph.
-pub fn is_mirror<Tag: Key + Copy + Owned, Label: Key + Copy + Owned>(
-  small: Graph<Tag, Label>,
-  graph: Graph<Tag, Label>,
-  group_of: [Size],
-) -> Bool {
-  claim result == mirrors(small, graph, group_of)
-
-  if group_of.size != graph.nodes.size or not group_of.all(group => small.has(group)) {
-    return false
-  }
-
-  for number, node in graph.nodes {
-    if not is_acting_as(small.nodes[group_of[number]], node, group_of) { return false }
-  }
-
-  true
-}
-
-fn is_acting_as<Tag: Key + Copy + Owned, Label: Key + Copy + Owned>(
-  group: Node<Tag, Label>,
-  node: Node<Tag, Label>,
-  group_of: [Size],
-) -> Bool {
-  claim result == acts_as(group, node, group_of)
-
-  group.tag == node.tag and Set.of(group.moves) == images(node, group_of)
-}
-
-// A node's moves, with each target replaced by its group.
-fn images<Tag: Key + Copy + Owned, Label: Key + Copy + Owned>(
-  node: Node<Tag, Label>,
-  group_of: [Size],
-) -> Set<Move<Label>> {
-  claim every move in node.moves {
-    move.to < group_of.size and result.has(Move { label: move.label, to: group_of[move.to] })
-  }
-
-  claim every image in result {
-    any move in node.moves { is_image(image, move, group_of) }
-  }
-
-  var found = Set<Move<Label>>()
-  for move in node.moves { found.put(Move { label: move.label, to: group_of[move.to] }) }
-  found
 }

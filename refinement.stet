@@ -69,7 +69,7 @@ pub fn refine<Tag: Key + Copy + Owned, Label: Key + Copy + Owned>(
     block: first_new,
   })
 
-  prove every later: Size { has_alike_blocks(refiner.partition, graph, later) } by {
+  prove every later in 0..Int.max_value() { has_alike_blocks(refiner.partition, graph, later) } by {
     stays_right(graph, index.edges, _labels, refiner.partition, round, later)
   }
 
