@@ -64,6 +64,9 @@ pub fn Minimized.distinguish(self, passer: Int, failer: Int) -> Test<Tag, Label>
     fails UnknownNode {
   claim succeeds == (0 <= passer < @group_of.size and 0 <= failer < @group_of.size)
   claim if succeeds { (result is none) == (@group_of[passer] == @group_of[failer]) }
+  claim if succeeds and result is some(test) {
+    test.is_true_of(@graph, @group_of[passer]) and not test.is_true_of(@graph, @group_of[failer])
+  }
 
   pair = Pair {
     passer: @group_of.get(passer) else fail UnknownNode { node: passer },

@@ -5,10 +5,13 @@
 // each of the other node's replies does. Those parted in an earlier round, so this ends with tags
 // or with a move that has no reply.
 
+part proofs/explaining
+
 import ./graphs { Graph, Move }
 import ./history { History }
 import ./interning { intern }
-import ./logic { Check, Test }
+import ./likeness { are_alike }
+import ./logic { Check, Test, holds }
 
 // Two nodes that need a check, which the first is to pass and the second to fail.
 pub data Pair { passer: Size, failer: Size }
@@ -28,45 +31,122 @@ pub fn explain<Tag: Key + Copy + Owned, Label: Key + Copy + Owned>(
   history: History,
   outermost: Pair,
 ) -> Test<Tag, Label> {
-  // Checks that come out the same are kept once, and are known by their positions in this set.
-  var checks = Set<Check<Tag, Label>>(), made = Map<Parting, Size>()
+  proved require history.describes(graph)
+
+  claim result.is_true_of(graph, outermost.passer)
+    and not result.is_true_of(graph, outermost.failer)
 
   // There can be as many rounds as nodes, which is too deep for recursion.
+  var draft = Draft<Tag, Label> { checks: Set(), made: Map() }
   var tasks: List<Task<Label>> = [:start(outermost)]
   while tasks.pop() is some(task) {
-    match task {
+    invariant draft.is_right(graph, history)
+    invariant every queued in tasks {
+      if queued is :finish(parting, plan) { plan.suits(parting, graph, history) }
+    }
+
+    (parting, check) = match task {
       :start(pair) => {
-        parting = parting_of(history, pair)
-        if made.has(parting) { continue }
-        if parting.round == 0 {
-          made[parting] = intern(edit checks, :has_tag(graph.nodes[pair.passer].tag))
+        started = parting_of(history, pair)
+        if draft.made.has(started) { continue }
+        if started.round > 0 {
+          plan = plan_for(graph, history, pair, started.round - 1)
+          proof plan_serves_blocks(graph, history, pair, started, plan)
+          schedule(edit tasks, started, plan)
           continue
         }
 
-        plan = plan_for(graph, history, pair, parting.round - 1)
-        tasks.push(:finish(parting, plan))
-        for inner in reverse plan.pairs { tasks.push(:start(inner)) }
+        proof tag_separates(graph, history, draft.checks.keys(), pair, started)
+        (started, Check<Tag, Label>.has_tag(graph.nodes[pair.passer].tag))
       }
-      :finish(parting, plan) => {
-        var parts: List<Size> = plan.pairs.map(inner => made[parting_of(history, inner)])
-        parts.sort()
-        parts.dedup()
-        check: Check<Tag, Label> = if plan.is_some {
-          :some_move(plan.label, parts)
-        } else {
-          :every_move(plan.label, parts)
-        }
-
-        made[parting] = intern(edit checks, check)
-      }
+      :finish(finished, plan) =>
+        (finished, draft.carry_out(plan, history, proof_only(finished), proof_only(graph)))
     }
+
+    spec before = draft
+    at = intern(edit draft.checks, check)
+    draft.made[parting] = at
+    proof adding_keeps_right(before, draft, parting, check, at, graph, history)
   }
 
-  // The outermost check is deeper than all the others, so it's new, and comes last.
-  Test.of(checks.into_list()) else panic("each check is made after its parts")
+  // A test ends with its outermost check.
+  last = draft.made[parting_of(history, outermost)]
+  var checks = draft.checks.keys()
+  checks.truncate(last + 1)
+  proof later_checks_are_ignored(checks, draft.checks.keys(), last, graph)
+  Test.of(checks) else panic("each check is made after its parts")
+}
+
+// The tasks are a stack, so the plan is finished after its pairs, which are started in order.
+fn schedule<Label: Key + Copy + Owned>(
+  edit tasks: List<Task<Label>>,
+  parting: Parting,
+  plan: Plan<Label>,
+) {
+  claim every task in tasks {
+    task is :start(_) or task == :finish(parting, plan) or (old tasks).has(task)
+  }
+
+  tasks.push(:finish(parting, plan))
+  for pair in reverse plan.pairs { tasks.push(:start(pair)) }
+}
+
+// The checks so far. Those that come out the same are kept once, and are known by their positions.
+type Draft<Tag: Key + Copy + Owned, Label: Key + Copy + Owned> {
+  checks: Set<Check<Tag, Label>>,
+  made: Map<Parting, Size>,
+}
+
+// Makes a plan's check, once its pairs have theirs.
+fn Draft.carry_out(
+  self,
+  plan: Plan<Label>,
+  history: History,
+  parting: ProofOnly<Parting>,
+  graph: ProofOnly<Graph<Tag, Label>>,
+) -> Check<Tag, Label> {
+  proved require history.describes(graph),
+    @is_right(graph, history),
+    plan.suits(parting, graph, history)
+
+  claim can_add(@checks.keys(), result, parting, graph, history)
+
+  var parts = List<Size>()
+  for done, pair in plan.pairs {
+    invariant are_parts_for(
+      parts,
+      plan.pairs[..done],
+      @checks.keys(),
+      parting.round - 1,
+      graph,
+      history,
+    )
+
+    inner = parting_of(history, pair)
+    part = @made[inner]
+    proof part_serves_later_blocks(
+      graph,
+      history,
+      @checks.keys(),
+      part,
+      pair,
+      inner,
+      parting.round - 1,
+    )
+    parts.push(part)
+  }
+
+  // With its parts in order, a check is more likely to be the same as another.
+  distinct = Set.of(parts).keys().sorted()
+  prove are_parts_for(distinct, plan.pairs, @checks.keys(), parting.round - 1, graph, history)
+  if plan.is_some { :some_move(plan.label, distinct) } else { :every_move(plan.label, distinct) }
 }
 
 fn parting_of(history: History, pair: Pair) -> Parting {
+  proved require history.is_valid()
+
+  claim is_parting(result, pair, history)
+
   round = history.parting_round(pair.passer, pair.failer) else panic("the pair is in two blocks")
   Parting {
     round,
@@ -90,6 +170,16 @@ fn plan_for<Tag: Key + Copy + Owned, Label: Key + Copy + Owned>(
   pair: Pair,
   round: Size,
 ) -> Plan<Label> {
+  proved require history.is_valid()
+
+  claim result.pairs.all(
+    inner => inner.passer < history.block_of.size
+      and inner.failer < history.block_of.size
+      and not history.are_together(round, inner.passer, inner.failer)
+  )
+  claim result.lets_pass(graph, history, round, pair.passer)
+    and result.makes_fail(graph, history, round, pair.failer)
+
   passers = options_after(history, round, graph.nodes[pair.passer].moves)
   failers = options_after(history, round, graph.nodes[pair.failer].moves)
   by_passer = best_challenge(passers, failers)
@@ -110,6 +200,20 @@ fn options_after<Label: Key + Copy + Owned>(
   round: Size,
   moves: [Move<Label>],
 ) -> Options<Label> {
+  proved require history.is_valid()
+
+  claim every option, to in result {
+    to < history.block_of.size
+      and option.to == history.block_in(round, to)
+      and any move in moves { move.label == option.label and move.to == to }
+  }
+
+  claim every move in moves {
+    any option, _ in result {
+      option.label == move.label and option.to == history.block_in(round, move.to)
+    }
+  }
+
   var options = Options<Label>()
   for move in moves {
     _ = options.get_or_insert(
@@ -125,6 +229,12 @@ fn best_challenge<Label: Key + Copy + Owned>(
   own: Options<Label>,
   others: Options<Label>,
 ) -> Challenge<Label>? {
+  claim if result is some(move) {
+    any option, to in own {
+      option.label == move.label and to == move.to and not others.has(option)
+    }
+  }
+
   var reply_counts = Map<Label, Int>(), best: Challenge<Label>? = none
   for option, _ in others { reply_counts.increment(option.label) }
   for option, to in own {
@@ -137,5 +247,10 @@ fn best_challenge<Label: Key + Copy + Owned>(
 }
 
 fn replies<Label: Key + Copy + Owned>(options: Options<Label>, label: Label) -> List<Size> {
+  claim every option, to in options { option.label != label or result.has(to) }
+  claim every reply in result {
+    any option, to in options { option.label == label and to == reply }
+  }
+
   options.filter_map((option, to) => if option.label == label { some(to) } else { none })
 }

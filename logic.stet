@@ -47,19 +47,29 @@ pub fn Test.of(take checks: List<Check<Tag, Label>>) -> Test<Tag, Label>? {
 }
 
 // What a check means: whether the node passes the check at this position.
-pub spec fn Test.holds(self, at: Int, graph: Graph<Tag, Label>, node: Int) -> Bool {
+pub spec fn holds<Tag: Key + Copy + Owned, Label: Key + Copy + Owned>(
+  checks: [Check<Tag, Label>],
+  at: Int,
+  graph: Graph<Tag, Label>,
+  node: Int,
+) -> Bool {
   decreases at
 
-  if not (0 <= at < @checks.size and 0 <= node < graph.nodes.size) { return false }
-  match @checks[at] {
+  if not (0 <= at < checks.size and 0 <= node < graph.nodes.size) { return false }
+  match checks[at] {
     :has_tag(tag) => graph.nodes[node].tag == tag
     :some_move(label, parts) => any move in graph.nodes[node].moves {
-      move.label == label and every part in parts { @holds(part, graph, move.to) }
+      move.label == label
+        and every part in parts { part < at and holds(checks, part, graph, move.to) }
     }
     :every_move(label, parts) => every move in graph.nodes[node].moves {
-      move.label != label or any part in parts { @holds(part, graph, move.to) }
+      move.label != label or any part in parts { part < at and holds(checks, part, graph, move.to) }
     }
   }
+}
+
+pub spec fn Test.is_true_of(self, graph: Graph<Tag, Label>, node: Int) -> Bool {
+  holds(@checks, @checks.size - 1, graph, node)
 }
 
 // A check that's being worked out for a node, with the move and the part that it has reached.
@@ -73,7 +83,7 @@ type Progress = answered(Bool) | needs(Size, Size)
 // Whether the node passes this test. No check is worked out twice for the same node.
 pub fn Test.is_passed_by(self, graph: Graph<Tag, Label>, node: Int) -> Bool fails UnknownNode {
   claim succeeds == graph.has(node)
-  claim if succeeds { result == @holds(@checks.size - 1, graph, node) }
+  claim if succeeds { result == @is_true_of(graph, node) }
 
   if not graph.has(node) { fail UnknownNode { node } }
 
@@ -104,7 +114,7 @@ fn Test.advance(self, graph: Graph<Tag, Label>, answers: Answers, edit trial: Tr
   claim trial.check == old trial.check and trial.node == old trial.node
   claim @is_on_track(trial, graph)
   claim match result {
-    :answered(passes) => passes == @holds(trial.check, graph, trial.node)
+    :answered(passes) => passes == holds(@checks, trial.check, graph, trial.node)
     :needs(part, target) => part < trial.check and target < graph.nodes.size
   }
 
@@ -141,7 +151,7 @@ fn Test.advance(self, graph: Graph<Tag, Label>, answers: Answers, edit trial: Tr
 }
 
 spec fn Test.are_right(self, answers: Answers, graph: Graph<Tag, Label>) -> Bool {
-  every key, passes in answers { passes == @holds(key.0, graph, key.1) }
+  every key, passes in answers { passes == holds(@checks, key.0, graph, key.1) }
 }
 
 // No move that the trial has left behind settles its check, and the move that it's at still might.
@@ -154,9 +164,11 @@ spec fn Test.is_on_track(self, trial: Trial, graph: Graph<Tag, Label>) -> Bool {
     :some_move(label, parts) | :every_move(label, parts) => trial.move <= moves.size
       and trial.part <= parts.size
       and (every i in 0..trial.move {
-        moves[i].label != label or any part in parts { @holds(part, graph, moves[i].to) != sought }
+        moves[i].label != label
+          or any part in parts { holds(@checks, part, graph, moves[i].to) != sought }
       })
-      and (trial.move == moves.size
-        or every j in 0..trial.part { @holds(parts[j], graph, moves[trial.move].to) == sought })
+      and (trial.move == moves.size or every j in 0..trial.part {
+        holds(@checks, parts[j], graph, moves[trial.move].to) == sought
+      })
   }
 }
