@@ -33,9 +33,22 @@ pub fn Graph.new() -> Graph<Tag, Label> {
 
 // Makes a graph that has a node for each tag, and the edges (from, label, to).
 pub fn Graph.of(tags: [Tag], edges: [(Int, Label, Int)]) -> Graph<Tag, Label> fails UnknownNode {
+  claim succeeds == edges.all(edge => 0 <= edge.0 < tags.size and 0 <= edge.2 < tags.size)
+  claim if succeeds { result.is_made_of(tags, edges) }
+
   var graph = Graph<Tag, Label>.new()
-  for tag in tags { _ = graph.add_node(tag) }
-  for (from, label, to) in edges { graph.add_edge(from, label, to) }
+  for done, tag in tags {
+    invariant graph.is_made_of(tags[..done], [])
+
+    _ = graph.add_node(tag)
+  }
+
+  for done, (from, label, to) in edges {
+    invariant graph.is_made_of(tags, edges[..done])
+
+    graph.add_edge(from, label, to)
+  }
+
   graph
 }
 
@@ -81,3 +94,19 @@ pub fn Graph.add_edge(edit self, from: Int, take label: Label, to: Int) fails Un
 pub fn Graph.has(self, node: Int) -> Bool { 0 <= node < @nodes.size }
 
 pub fn Graph.edge_count(self) -> Int { @nodes.sum(node => node.moves.size) }
+
+// The graph has these tags, and these edges and no others.
+pub spec fn Graph.is_made_of(self, tags: [Tag], edges: [(Int, Label, Int)]) -> Bool {
+  @nodes.size == tags.size
+    and (every number, node in @nodes {
+      node.tag == tags[number] and every move in node.moves {
+        any edge in edges {
+          edge.0 == number and edge.1 == move.label and edge.2 == move.to
+        }
+      }
+    })
+    and every edge in edges {
+      @nodes.get(edge.0) is some(node)
+        and any move in node.moves { edge.1 == move.label and edge.2 == move.to }
+    }
+}

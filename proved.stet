@@ -1,0 +1,102 @@
+// The package's promises that take several calls to state. This file is only here for its proofs,
+// and the package's users can't import it.
+
+import ./bisim { minimize }
+import ./graphs { Graph }
+import ./likeness { are_alike }
+import ./logic { Check, Test, holds }
+import ./quotient { mirror_keeps_likeness, mirrors }
+
+// Merging loses nothing that could be observed: any test at all gives a node and its group the same
+// answer. So no test tells two merged nodes apart.
+pub fn group_answers_as_node(graph: Graph<Text, Text>, test: Test<Text, Text>, node: Size) -> Bool {
+  require graph.has(node)
+
+  claim succeeds and result
+
+  minimized = minimize(graph)
+  proof mirror_keeps_answers(
+    minimized.graph,
+    graph,
+    minimized.group_of,
+    test.checks,
+    test.checks.size - 1,
+  )
+  test.is_passed_by(graph, node) == test.is_passed_by(minimized.graph, minimized.group_of[node])
+}
+
+// Two nodes are either merged, or get a test that the first passes and the second fails when it's
+// run on the original graph.
+pub fn are_merged_or_explained(graph: Graph<Text, Text>, a: Size, b: Size) -> Bool {
+  require graph.has(a), graph.has(b)
+
+  claim succeeds and result
+
+  minimized = minimize(graph)
+  test = minimized.distinguish(a, b) else return minimized.group_of[a] == minimized.group_of[b]
+  proof mirror_keeps_answers(
+    minimized.graph,
+    graph,
+    minimized.group_of,
+    test.checks,
+    test.checks.size - 1,
+  )
+  test.is_passed_by(graph, a) and not test.is_passed_by(graph, b)
+}
+
+// No two groups could be merged: any other way of shrinking the graph that keeps each node's tag
+// and moves has to keep apart the nodes that this one does.
+pub fn merges_as_much_as(
+  graph: Graph<Text, Text>,
+  rival: Graph<Text, Text>,
+  rival_group_of: [Size],
+  a: Size,
+  b: Size,
+) -> Bool {
+  require graph.has(a), graph.has(b)
+
+  claim if mirrors(rival, graph, rival_group_of) and rival_group_of[a] == rival_group_of[b] {
+    result
+  }
+
+  prove every depth in 0..Int.max_value() {
+    if mirrors(rival, graph, rival_group_of) and rival_group_of[a] == rival_group_of[b] {
+      are_alike(graph, depth, a, b)
+    }
+  } by {
+    mirror_keeps_likeness(rival, graph, rival_group_of, depth)
+    is_alike_to_itself(rival, depth)
+  }
+
+  minimized = minimize(graph)
+  minimized.group_of[a] == minimized.group_of[b]
+}
+
+proof fn is_alike_to_itself(graph: Graph<Text, Text>, depth: Int) {
+  require depth >= 0
+
+  claim every node in 0..graph.nodes.size { are_alike(graph, depth, node, node) }
+
+  if depth > 0 { is_alike_to_itself(graph, depth - 1) }
+}
+
+proof fn mirror_keeps_answers(
+  small: Graph<Text, Text>,
+  graph: Graph<Text, Text>,
+  group_of: [Size],
+  checks: [Check<Text, Text>],
+  last: Int,
+) {
+  require mirrors(small, graph, group_of), last < checks.size
+  decreases last + 1
+
+  claim every at in 0..=last {
+    every node, group in group_of {
+      holds(checks, at, small, group) == holds(checks, at, graph, node)
+    }
+  }
+
+  if last >= 0 {
+    mirror_keeps_answers(small, graph, group_of, checks, last - 1)
+  }
+}
