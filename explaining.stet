@@ -56,7 +56,6 @@ pub fn explain<Tag: Key + Copy + Owned, Label: Key + Copy + Owned>(
           continue
         }
 
-        proof tag_separates(graph, history, draft.checks.keys(), pair, started)
         (started, Check<Tag, Label>.has_tag(graph.nodes[pair.passer].tag))
       }
       :finish(finished, plan) =>

@@ -22,7 +22,6 @@ pub fn History.block_after(self, round: Size, node: Size) -> Size {
 
   var block = @block_of[node]
   while @origins[block].round > round {
-    invariant ancestor(@origins, round, block) == @block_in(round, node)
     decreases block
 
     block = @origins[block].parent
@@ -42,7 +41,6 @@ pub fn History.parting_round(self, first: Size, second: Size) -> Size? {
 
   var a = @block_of[first], b = @block_of[second], round: Size? = none
   while a != b {
-    invariant a < @origins.size and b < @origins.size
     invariant if round is some(latest) {
       @origins[max(a, b)].round <= latest and @block_of[first] != @block_of[second]
     } else {

@@ -31,11 +31,6 @@ pub fn index<Tag: Key + Copy + Owned, Label: Key + Copy + Owned>(
 
   var edges = List<Edge>(), labels = Set<Label>()
   for from, node in graph.nodes {
-    invariant every edge in edges { is_move(edge, labels.keys(), graph) }
-    invariant every earlier in 0..from {
-      every move in graph.nodes[earlier].moves { has_edge(edges, labels.keys(), earlier, move) }
-    }
-
     for at, move in node.moves {
       invariant every edge in edges { is_move(edge, labels.keys(), graph) }
       invariant every earlier in 0..from {

@@ -68,7 +68,6 @@ pub fn Partition.split_by(edit self, nodes: [Size], round: Size) {
   }
 
   for at, node in nodes {
-    invariant @is_laid_out() and @has_same_blocks(old self) and @lists_marked_blocks()
     invariant every other in 0..@node_count() { @is_marked(other) == nodes[..at].has(other) }
 
     @mark(node)
@@ -130,7 +129,6 @@ fn Partition.split(edit self, parent: Size, round: Size) {
   @blocks[parent] = larger
   if smaller.start == smaller.end { return }
   for at in smaller.start..smaller.end {
-    invariant @places.size == old @places.size
     invariant every node, place in old @places {
       @places[node]
         == if smaller.start <= place.at < at {
@@ -145,13 +143,6 @@ fn Partition.split(edit self, parent: Size, round: Size) {
 
   @blocks.push(smaller)
   @origins.push(Origin { parent, round })
-  prove every earlier in 0..round {
-    every block in 0..old @origins.size {
-      ancestor(@origins, earlier, block) == ancestor(old @origins, earlier, block)
-    }
-  } by {
-    later_blocks_are_ignored(old @origins, @origins, earlier, block)
-  }
 }
 
 pub fn Partition.into_history(take self) -> History {

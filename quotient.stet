@@ -78,7 +78,6 @@ fn group_blocks(block_of: [Size], block_count: Size) -> (List<Size>, List<Size>)
         and group < first_members.size
     }
 
-    invariant every group, member in first_members { group_of.get(member) == group }
     invariant every other, found in group_of_block {
       if found is some(group) {
         first_members.get(group) is some(member) and block_of[member] == other

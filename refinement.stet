@@ -43,19 +43,17 @@ pub fn refine<Tag: Key + Copy + Owned, Label: Key + Copy + Owned>(
   while first_new < refiner.partition.block_count() {
     spec stage = Stage { now: refiner.partition, previous, block: first_new }
 
-    invariant round >= 0
-      and refiner.partition.last_round() <= round
-      and first_new <= refiner.partition.block_count()
     invariant stage.is_valid()
       and refiner.is_valid(index)
       and refiner.is_idle()
       and refiner.tracks_all(index, stage)
+
+    // Each round so far has ended with just the nodes together that are alike to its depth.
     invariant is_right_until(refiner.partition, graph, round)
 
     block_count = refiner.partition.block_count()
     spec now = refiner.partition
     refiner.run_round(index, first_new, round + 1, proof_only(stage))
-    proof stable_blocks_match(refiner, index, Stage { now, previous, block: block_count })
     proof round_is_right(graph, index.edges, _labels, now, refiner.partition, round)
     proof starts_next_round(refiner, index, Stage { now, previous, block: block_count }, round + 1)
     spec previous = now
@@ -136,9 +134,6 @@ fn Refiner.run_round(
   new_count = @partition.block_count() - first_new
   splitters = List.filled_by(new_count, offset => @partition.members(first_new + offset))
   for offset, splitter in splitters {
-    invariant @is_idle() and @is_partway(index, stage.now, round)
-    invariant @tracks_all(index, stage.at(first_new + offset))
-
     @split_by_moves_into(index, splitter, round, proof_only(stage.at(first_new + offset)))
   }
 }
@@ -204,7 +199,6 @@ fn Refiner.gather_edges_into(edit self, index: Incoming, targets: [Size]) {
 
     (start, end) = index.span(target)
     for at in start..end {
-      invariant @is_valid(index) and @lists_labels()
       invariant every label in 0..index.label_count {
         @is_bucket(index, label, targets[..done], start, at)
       }

@@ -162,23 +162,6 @@ spec fn are_parts_for<Tag: Key + Copy + Owned, Label: Key + Copy + Owned>(
     }
 }
 
-proof fn tag_separates<Tag: Key + Copy + Owned, Label: Key + Copy + Owned>(
-  graph: Graph<Tag, Label>,
-  history: History,
-  checks: [Check<Tag, Label>],
-  pair: Pair,
-  parting: Parting,
-) {
-  require history.describes(graph), is_parting(parting, pair, history), parting.round == 0
-
-  claim can_add(checks, :has_tag(graph.nodes[pair.passer].tag), parting, graph, history)
-
-  prove every node in 0..graph.nodes.size {
-    history.are_together(0, node, pair.passer)
-      == (graph.nodes[node].tag == graph.nodes[pair.passer].tag)
-  }
-}
-
 // The members of a block match each other's moves, so a plan for two nodes suits their blocks.
 proof fn plan_serves_blocks<Tag: Key + Copy + Owned, Label: Key + Copy + Owned>(
   graph: Graph<Tag, Label>,
@@ -198,11 +181,6 @@ proof fn plan_serves_blocks<Tag: Key + Copy + Owned, Label: Key + Copy + Owned>(
   claim plan.suits(parting, graph, history)
 
   round = parting.round - 1
-  prove every a in 0..graph.nodes.size {
-    every b in 0..graph.nodes.size {
-      history.are_together(round, a, b) == are_alike(graph, round, a, b)
-    }
-  }
 
   prove every node in 0..graph.nodes.size {
     if history.are_together(parting.round, node, pair.passer) {
@@ -300,9 +278,4 @@ proof fn adding_keeps_right<Tag: Key + Copy + Owned, Label: Key + Copy + Owned>(
   claim after.is_right(graph, history)
 
   later_checks_are_ignored(before.checks.keys(), after.checks.keys(), before.checks.size - 1, graph)
-  prove every part in check.parts() { part < at }
-  prove every node in 0..graph.nodes.size {
-    holds(after.checks.keys(), at, graph, node)
-      == would_hold(before.checks.keys(), check, graph, node)
-  }
 }

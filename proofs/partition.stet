@@ -38,9 +38,3 @@ spec fn Partition.is_marked(self, node: Int) -> Bool {
 spec fn Partition.stay_together(self, a: Int, b: Int) -> Bool {
   @are_together(a, b) and @is_marked(a) == @is_marked(b)
 }
-
-proof fn later_blocks_are_ignored(origins: [Origin], longer: [Origin], round: Int, block: Int) {
-  require origins.is_prefix_of(longer), 0 <= block < origins.size
-
-  claim ancestor(longer, round, block) == ancestor(origins, round, block)
-}

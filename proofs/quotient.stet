@@ -17,16 +17,6 @@ proof fn blocks_are_bisimilar<Tag: Key + Copy + Owned, Label: Key + Copy + Owned
   claim every a, first in history.block_of {
     every b, second in history.block_of { (first == second) == are_bisimilar(graph, a, b) }
   }
-
-  prove every node, block in history.block_of {
-    history.block_in(last_round(history), node) == block
-  }
-
-  prove every a, first in history.block_of {
-    every b, second in history.block_of {
-      (first == second) == are_alike(graph, last_round(history), a, b)
-    }
-  }
 }
 
 // A group that acts as one member of a block acts as any other.
@@ -45,7 +35,6 @@ proof fn blockmates_act_alike<Tag: Key + Copy + Owned, Label: Key + Copy + Owned
   claim acts_as(group, graph.nodes[other], group_of)
 
   last = last_round(history)
-  prove every node, block in history.block_of { history.block_in(last, node) == block }
   prove every a, first in group_of {
     every b, second in group_of { (first == second) == are_alike(graph, last, a, b) }
   }

@@ -268,20 +268,6 @@ proof fn blocks_keep_up(
   require is_step(before, after, index, stage, label)
 
   claim after.is_stable(index, stage.next(), label)
-
-  prove every member in 0..index.node_count {
-    every node in 0..index.node_count {
-      if stage.is_splitting(member) and before.partition.has_company(node) {
-        after.sources.has(node) == stage.next().has_move(index.edges, node, label, stage.block)
-          and after.emptied.has(node)
-            == (after.sources.has(node)
-              and stage.former(member) >= 0
-              and not stage.next().has_move(index.edges, node, label, stage.former(member)))
-      }
-    }
-  } by {
-    lists_show_moves(before, after, index, stage, label, node, member)
-  }
 }
 
 proof fn matching_nodes_stay(
@@ -317,7 +303,6 @@ proof fn stable_blocks_match(refiner: Refiner, index: Incoming, stage: Stage) {
 
   claim follows_within(refiner.partition, index.edges, stage.now)
 
-  prove every node in 0..index.node_count { stage.seen(node) == stage.now.block_of(node) }
   prove every edge in index.edges { refiner.is_stable(index, stage, edge.label) }
 }
 
@@ -337,8 +322,6 @@ proof fn starts_next_round(refiner: Refiner, index: Incoming, ended: Stage, roun
 
   spec stage = Stage { now: refiner.partition, previous: ended.now, block: ended.block }
   claim stage.is_valid() and refiner.tracks_all(index, stage)
-
-  prove every node in 0..index.node_count { stage.seen(node) == ended.seen(node) }
 }
 
 spec fn has_alike_blocks<Tag: Key + Copy + Owned, Label: Key + Copy + Owned>(
@@ -399,11 +382,6 @@ proof fn round_is_right<Tag: Key + Copy + Owned, Label: Key + Copy + Owned>(
   claim is_right_until(after, graph, round + 1)
 
   matches_are_alike(graph, edges, labels, now, round)
-  prove every node in 0..graph.nodes.size {
-    after.block_in(round + 1, node) == after.block_of(node)
-  }
-
-  prove has_alike_blocks(after, graph, round + 1)
 }
 
 // If a round would split nothing, then so would every later one.
@@ -425,8 +403,5 @@ proof fn stays_right<Tag: Key + Copy + Owned, Label: Key + Copy + Owned>(
   if later > round {
     stays_right(graph, edges, labels, blocks, round, later - 1)
     matches_are_alike(graph, edges, labels, blocks, later - 1)
-    prove every node in 0..graph.nodes.size {
-      blocks.block_in(later, node) == blocks.block_of(node)
-    }
   }
 }
