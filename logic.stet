@@ -38,6 +38,13 @@ Test<Tag: Key + Copy + Owned + Shown, Label: Key + Copy + Owned + Shown> is Show
 
 // Returns none if there are no checks, or if one has a part that doesn't come before it.
 pub fn Test.of(take checks: List<Check<Tag, Label>>) -> Test<Tag, Label>? {
+  claim (result is not none)
+    == ((old checks).size > 0 and every at, check in old checks {
+      every part in check.parts() { part < at }
+    })
+
+  claim if result is some(test) { test.checks == old checks }
+
   if checks.is_empty() { return none }
   for at, check in checks {
     if check.parts().any(part => part >= at) { return none }
