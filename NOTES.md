@@ -15,3 +15,11 @@
 5. When I run a test on a node, the answer is what the test says.
 6. A long chain or a node with very many edges doesn't overflow the stack or stall the merging, and
    a test doesn't grow exponentially.
+
+## Other rules
+- Groups are numbered in the order of their first members, so node 0 is always in group 0.
+- A group's moves are in the order of its first member's, so a graph that's already minimal and has
+  no repeated edges comes back unchanged.
+- A node counts as merged with itself, so `distinguish(a, a)` returns none.
+- A test's text shows each tag and label as a JSON string, whatever its type.
+- `Test.of` returns none if there are no checks, or if a check has a part that isn't before it.

@@ -1,3 +1,94 @@
 # bisim
 Shrinks a labeled directed graph by merging the nodes that no sequence of moves can tell apart, and
 explains the difference between any two that it keeps separate.
+
+You give each node a *tag* and each edge a *label*. Two nodes behave alike if they have the same tag
+and each can match every move of the other, into nodes that behave alike in turn. That relation is
+called bisimulation. It's stricter than having the same sequences of labels, since it also sees when
+a choice is made.
+
+## Using it
+Add this folder to your project with `stet add DIR local/bisim`.
+
+```stet
+import local/bisim { Graph, minimize }
+
+fn main() {
+  // Node 0 takes a coin and offers two drinks. Node 3 picks the drink itself as it takes the coin.
+  machines = Graph<Text, Text>.of(["idle", "paid", "done", "idle", "paid", "paid", "done"], [
+    (0, "coin", 1), (1, "tea", 2), (1, "coffee", 2),
+    (3, "coin", 4), (3, "coin", 5), (4, "tea", 6), (5, "coffee", 6),
+  ])
+
+  minimized = minimize(machines)
+  Console.print("{minimized.group_of}")  // [0, 1, 2, 3, 4, 5, 2]
+
+  if minimized.distinguish(0, 3) is some(test) {
+    Console.print("{test}")  // after every "coin" (can "coffee")
+    Console.print("{test.is_passed_by(machines, 0)}")  // true
+    Console.print("{test.is_passed_by(machines, 3)}")  // false
+  }
+}
+```
+demo/main.stet is a longer example, which builds a workflow step by step and keeps the steps' names.
+
+| Call | What it does |
+|-|-|
+| `Graph<Tag, Label>.new()` | Makes an empty graph. Tags and labels can be texts, numbers, or your own variants and records. |
+| `graph.add_node(tag)` | Adds a node and returns its number, counting from 0. |
+| `graph.add_edge(from, label, to)` | Adds an edge. Loops and repeated edges are allowed. |
+| `Graph.of(tags, edges)`, `Graph.of_nodes(nodes)` | Make a whole graph at once. |
+| `graph.nodes`, `graph.edge_count()` | Each node's `tag` and `moves`, and the number of edges. A move has a `label` and a `to`. |
+| `minimize(graph)` | Returns the smaller `graph`, and `group_of`, which maps each original node into it. |
+| `minimized.groups()` | Lists the original nodes in each group. |
+| `minimized.distinguish(a, b)` | Returns a test that original node `a` passes and `b` fails, or none if they were merged. |
+| `test.is_passed_by(graph, node)` | Runs a test on a node of any graph. |
+| `test.checks`, `Test.of(checks)` | Take a test apart, and make one of your own. |
+
+A call that's given a number which isn't a node fails with `UnknownNode`. To compare two graphs, put
+both in one, as the example does.
+
+## Reading a test
+| Text | A node passes if |
+|-|-|
+| `tag is "idle"` | it has that tag |
+| `can "tea"` | it has a move with that label |
+| `cannot "tea"` | it has none |
+| `after some "coin" (A and B)` | one of its moves with that label leads to a node that passes both A and B |
+| `after every "coin" (A or B)` | each such move leads to a node that passes A or B, or there's no such move |
+
+A nested part that's needed twice is written as `#1`, and spelled out on a later line that starts
+`where #1 is:`. A test looks as few moves ahead as any could, but it may not be the shortest.
+
+## What's proved
+- Each node's group has the node's tag, and has a move just where the node has one into a group. So
+  merged nodes have the same tag and the same moves into the same groups. Every group has a member,
+  and none has an edge twice.
+- Two nodes are merged exactly when no sequence of moves tells them apart. No other way of merging
+  that keeps tags and moves can join two nodes that this one keeps separate.
+- Any two nodes that are kept separate get a test, which the first passes and the second fails when
+  it's run on the original graph.
+- Every test gives a node and its group the same answer.
+- `is_passed_by` answers as the table above says, for the test's `checks`.
+- A graph holds just the nodes and edges that it was given, and no edge dangles.
+
+The proofs are checked here with texts as the tags and labels, except that of `groups()`, which is
+checked with numbers. They cover the calls that return.
+
+## What's only tested
+- That every call does return, with no panic.
+- That a test looks as few moves ahead as possible, and that its text says what its checks do.
+- The order of the groups, and the time that each call takes.
+
+The tests compare the package with a slow, plain model, on every graph of three nodes with one label
+and two tags, and on generated graphs. test/scale.stet runs graphs of half a million nodes.
+
+## Speed
+`minimize` takes O(m log n) time for n nodes and m edges. On one core, a chain of a million nodes
+took 0.4 s, and a million nodes with four million random edges took about 4 s and under 1 GB.
+
+`distinguish` took under a millisecond when the difference was near, and 0.9 s when it was a million
+moves away. A test has at most two checks for each pair of groups, and can outgrow its graph when
+the difference is both far away and along very many paths: a thousand layers of a hundred nodes,
+joined at random, gave 1.3 million checks. Running a test takes at worst its size times the graph's,
+in time and in memory, and took 24 s and 1.6 GB on the two nodes of that example.
