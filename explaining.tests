@@ -62,3 +62,15 @@ test "a chain whose steps can be skipped has very many paths, and a test of its 
   expect test.checks.size < size and "{test}".size < 60 * size
   expect test.is_passed_by(graph, 0) and not test.is_passed_by(graph, 1)
 }
+
+test "a node with very many edges gets a test that's quick to build and to run" {
+  size = 30_000
+  distance = each(0, 2)
+  graph = samples.hubs(size, distance)
+  minimized = minimize(graph)
+  for (passer, failer) in [(0, 1), (1, 0)] {
+    test = minimized.distinguish(passer, failer) else panic("one of them lacks a move")
+    expect test.checks.size <= (distance + 1) * size and "{test}".size < 60 * test.checks.size
+    expect test.is_passed_by(graph, passer) and not test.is_passed_by(graph, failer)
+  }
+}

@@ -24,13 +24,25 @@ pub fn Check.parts(self) -> [Size] {
 // share their parts, without which a test could be exponentially larger than its graph.
 pub type Test<Tag: Key + Copy + Owned, Label: Key + Copy + Owned> {
   pub readonly checks: List<Check<Tag, Label>>,
+  // An index of each `every_move` that accepts several tags, by its position.
+  choices: Map<Size, Choice<Tag>>,
 }
   claim @checks.size > 0
   claim every at, check in @checks {
     every part in check.parts() { part < at }
   }
+  claim every at, choice in @choices { choice.stands_for(@checks, at) }
 
 pub Test is Equal
+
+// Up to this many parts are just tried in turn, since a shortcut would cost more than it saves.
+const few_parts = 2
+
+// The parts of an `every_move`, with those that ask for a tag in a set. A node with very many moves
+// can need a tag for each, and trying each tag on each move would take quadratic time.
+type Choice<Tag: Key + Copy + Owned> { tags: Set<Tag>, other_parts: List<Size> }
+
+Choice is Equal
 
 Test<Tag: Key + Copy + Owned + Shown, Label: Key + Copy + Owned + Shown> is Shown {
   fn text(self) -> Text { wording.describe(@checks) }
@@ -46,11 +58,34 @@ pub fn Test.of(take checks: List<Check<Tag, Label>>) -> Test<Tag, Label>? {
   claim if result is some(test) { test.checks == old checks }
 
   if checks.is_empty() { return none }
+  var choices = Map<Size, Choice<Tag>>()
   for at, check in checks {
     if check.parts().any(part => part >= at) { return none }
+    if check is :every_move(_, parts)
+        and parts.count(part => checks[part] is :has_tag(_)) > few_parts {
+      choices[at] = choice_of(checks, parts)
+    }
   }
 
-  Test { checks }
+  Test { checks, choices }
+}
+
+fn choice_of<Tag: Key + Copy + Owned, Label: Key + Copy + Owned>(
+  checks: [Check<Tag, Label>],
+  parts: [Size],
+) -> Choice<Tag> {
+  proved require every part in parts { part < checks.size }
+
+  claim result.lists(checks, parts)
+
+  var choice = Choice<Tag> { tags: Set(), other_parts: [] }
+  for done, part in parts {
+    invariant choice.lists(checks, parts[..done])
+
+    if checks[part] is :has_tag(tag) { choice.tags.add(tag) } else { choice.other_parts.push(part) }
+  }
+
+  choice
 }
 
 // What a check means: whether the node passes the check at this position.
@@ -80,7 +115,15 @@ pub spec fn Test.is_true_of(self, graph: Graph<Tag, Label>, node: Int) -> Bool {
 }
 
 // A check that's being worked out for a node, with the move and the part that it has reached.
-type Trial { check: Size, node: Size, move: Size = 0, part: Size = 0 }
+type Trial {
+  check: Size,
+  node: Size,
+  move: Size = 0,
+  part: Size = 0,
+  // The part after the one that ruled out the last move. An explanation's parts tend to be in the
+  // order of the moves that need them, so this is tried first.
+  guess: Size = 0,
+}
 
 // The answers so far, by check and node.
 type Answers = Map<(Size, Size), Bool>
@@ -131,21 +174,24 @@ fn Test.advance(self, graph: Graph<Tag, Label>, answers: Answers, edit trial: Tr
   sought = check is :some_move(_, _)
   match check {
     :has_tag(tag) => :answered(graph.nodes[trial.node].tag == tag)
-    :some_move(label, parts) | :every_move(label, parts) => {
+    :some_move(label, _) | :every_move(label, _) => {
       moves = graph.nodes[trial.node].moves
+      parts = @parts_to_try(trial.check)
       while trial.move < moves.size {
         invariant trial.check == old trial.check and trial.node == old trial.node
         invariant @is_on_track(trial, graph)
 
         move = moves[trial.move]
-        if move.label == label {
+        if move.label == label and not @accepts_tag(trial.check, graph, move.to) {
           if trial.part == parts.size { return :answered(sought) }
-          part = parts[trial.part]
-          passes = answers.get((part, move.to)) else return :needs(part, move.to)
+          tried = if trial.has_guess(parts.size) { trial.guess } else { trial.part }
+          passes = answers.get((parts[tried], move.to)) else return :needs(parts[tried], move.to)
           if passes == sought {
-            trial.part += 1
+            if tried == trial.part { trial.part += 1 } else { trial.guess = 0 }
             continue
           }
+
+          trial.guess = tried + 1
         }
 
         trial.move += 1
@@ -155,6 +201,42 @@ fn Test.advance(self, graph: Graph<Tag, Label>, answers: Answers, edit trial: Tr
       :answered(not sought)
     }
   }
+}
+
+fn Trial.has_guess(self, part_count: Size) -> Bool {
+  part_count > few_parts and @part < @guess < part_count
+}
+
+// A check's parts, apart from any that `accepts_tag` answers for.
+inline fn Test.parts_to_try(self, at: Size) -> [Size] {
+  if @choices.get(at) is some(choice) { choice.other_parts } else { @checks[at].parts() }
+}
+
+inline fn Test.accepts_tag(self, at: Size, graph: Graph<Tag, Label>, node: Size) -> Bool {
+  @choices.get(at) is some(choice) and choice.tags.has(graph.nodes[node].tag)
+}
+
+spec fn Choice.stands_for<Tag: Key + Copy + Owned, Label: Key + Copy + Owned>(
+  self,
+  checks: [Check<Tag, Label>],
+  at: Int,
+) -> Bool {
+  checks.get(at) is some(:every_move(_, parts)) and @lists(checks, parts)
+}
+
+// The tags and the other parts are these parts and no more.
+spec fn Choice.lists<Tag: Key + Copy + Owned, Label: Key + Copy + Owned>(
+  self,
+  checks: [Check<Tag, Label>],
+  parts: [Size],
+) -> Bool {
+  (every part in @other_parts { parts.has(part) })
+    and (every tag in @tags {
+      any part in parts { checks.get(part) is some(:has_tag(asked)) and asked == tag }
+    })
+    and every part in parts {
+      @other_parts.has(part) or (checks.get(part) is some(:has_tag(tag)) and @tags.has(tag))
+    }
 }
 
 spec fn Test.are_right(self, answers: Answers, graph: Graph<Tag, Label>) -> Bool {
@@ -169,13 +251,13 @@ spec fn Test.is_on_track(self, trial: Trial, graph: Graph<Tag, Label>) -> Bool {
   match @checks[trial.check] {
     :has_tag(_) => true
     :some_move(label, parts) | :every_move(label, parts) => trial.move <= moves.size
-      and trial.part <= parts.size
+      and trial.part <= @parts_to_try(trial.check).size
       and (every i in 0..trial.move {
         moves[i].label != label
           or any part in parts { holds(@checks, part, graph, moves[i].to) != sought }
       })
       and (trial.move == moves.size or every j in 0..trial.part {
-        holds(@checks, parts[j], graph, moves[trial.move].to) == sought
+        holds(@checks, @parts_to_try(trial.check)[j], graph, moves[trial.move].to) == sought
       })
   }
 }

@@ -52,3 +52,35 @@ test "a deep test with shared parts takes neither a deep stack nor exponential t
   graph = samples.chain(depth + 1)
   expect test.is_passed_by(graph, 0) and not test.is_passed_by(graph, 1)
 }
+
+test "a move can pass by one of several tags, or by another part" {
+  leaves: List<Check<Text, Text>> = [
+    :has_tag("idle"),
+    :has_tag("broken"),
+    :has_tag("served"),
+    :some_move("tea", []),
+  ]
+  expect passers(text_test(leaves + [:every_move("coin", [0, 1, 2])])) == [1, 2, 4, 5, 6]
+  expect passers(text_test(leaves + [:every_move("coin", [0, 3, 1, 2])])) == [0, 1, 2, 4, 5, 6]
+  expect passers(text_test(leaves + [:every_move("tea", [0, 1, 2])])) == [0, 1, 2, 3, 4, 5, 6]
+  expect passers(text_test(leaves + [:some_move("tea", [0, 1, 2])])) == []
+}
+
+test "very many tags are quick to run, in any order and beside a part that very many moves need" {
+  size = 30_000
+  var graph = Graph<Int, Int>.of([0], [])
+  for number in reverse 0..size {
+    graph.add_edge(0, 0, graph.add_node(number))
+    graph.add_edge(0, 0, graph.add_node(-1))
+  }
+
+  var checks = List.filled_by(size, tag => Check<Int, Int>.has_tag(tag))
+  checks.push(:every_move(0, []))
+  checks.push(:every_move(0, List<Size>.filled_by(size + 1, part => part)))
+  test = Test.of(checks) else panic("each part comes before its check")
+  expect test.is_passed_by(graph, 0)
+  stray = graph.add_node(-1)
+  graph.add_edge(stray, 0, stray)
+  graph.add_edge(0, 0, stray)
+  expect not test.is_passed_by(graph, 0)
+}

@@ -95,3 +95,22 @@ pub fn near_copies(seed: Int) -> Graph<Int, Int> {
   for _ in 0..rng.below(3) { graph.add_edge(rng.below(3 * size), 0, rng.below(3 * size)) }
   graph
 }
+
+// Node 0 has a move to each of many spokes, and node 1 has one to all but the middle spoke. The
+// spokes differ only by a tag that's this many moves further on.
+pub fn hubs(spoke_count: Size, distance: Size) -> Graph<Int, Int> {
+  var graph = Graph<Int, Int>.of([0, 0], [])
+  for number in 0..spoke_count {
+    var spoke = graph.add_node(number + 1)
+    for _ in 0..distance {
+      before = graph.add_node(0)
+      graph.add_edge(before, 1, spoke)
+      spoke = before
+    }
+
+    graph.add_edge(0, 0, spoke)
+    if number != spoke_count / 2 { graph.add_edge(1, 0, spoke) }
+  }
+
+  graph
+}

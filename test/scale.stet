@@ -56,6 +56,23 @@ fn layers(size: Int, width: Int) -> Workflow {
   graph
 }
 
+// Node 1 has a move to each of many spokes, and node 0 has one to all but the middle spoke, so its
+// test has to list them. Each spoke has its own tag and node 1's moves are shuffled, or else each
+// has its own label.
+fn hubs(spoke_count: Int, has_own_tags: Bool) -> Workflow {
+  var graph = blank(2), spokes = List<Int>(), rng = random.new(4)
+  for number in 0..spoke_count {
+    spoke = graph.add_node(if has_own_tags { "spoke {number}" } else { "spoke" })
+    if not has_own_tags { graph.add_edge(spoke, "job {number}", spoke) }
+    if number != spoke_count / 2 { graph.add_edge(0, "b", spoke) }
+    spokes.push(spoke)
+  }
+
+  if has_own_tags { rng.shuffle(edit spokes) }
+  for spoke in spokes { graph.add_edge(1, "b", spoke) }
+  graph
+}
+
 // Returns the number of groups.
 fn measure(name: Str, graph: Workflow) -> Int {
   Console.print("{name}: {graph.nodes.size} nodes and {graph.edge_count()} edges")
@@ -79,6 +96,8 @@ fn main() {
   if measure("chain", chain(node_count)) != node_count { panic("a chain's nodes all differ") }
   _ = measure("tangle", tangle(node_count))
   _ = measure("layers", layers(node_count, 10))
+  _ = measure("hubs with tags", hubs(node_count, has_own_tags: true))
+  _ = measure("hubs with labels", hubs(node_count, has_own_tags: false))
   original = minimize(tangle(node_count / 100))
   if measure("copies", copies(node_count)) != original.graph.nodes.size {
     panic("the copies should shrink to the size that their original does")
