@@ -38,6 +38,8 @@ pub fn minimize<Tag: Key + Copy + Owned, Label: Key + Copy + Owned>(
   claim quotient.mirrors(result.graph, graph, result.group_of)
   claim every group in 0..result.graph.nodes.size { result.group_of.has(group) }
   claim every group in result.graph.nodes { group.moves.all_distinct(move => move) }
+  claim quotient.is_numbered_in_order(result.group_of)
+  claim quotient.keeps_move_order(result.graph, graph, result.group_of)
   claim every a, first in result.group_of {
     every b, second in result.group_of { (first == second) == are_bisimilar(graph, a, b) }
   }
@@ -51,6 +53,10 @@ pub fn Minimized.groups(self) -> List<List<Size>> {
   claim result.size == @graph.nodes.size
   claim every group, members in result {
     every node: Size { members.has(node) == (@group_of.get(node) == group) }
+  }
+
+  claim every members in result {
+    every at in 1..members.size { members[at - 1] < members[at] }
   }
 
   var groups = List.filled(@graph.nodes.size, List<Size>())

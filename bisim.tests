@@ -26,6 +26,21 @@ test "a loop is merged with its unrolled copies, and repeated edges become one" 
   expect minimized.graph == Graph<Text, Text>.of(["on", "off"], [(0, "flip", 1), (1, "flip", 0)])
 }
 
+test "a group's moves are in the order of its first member's" {
+  graph = Graph<Text, Text>.of(
+    ["start", "start", "won", "lost", "lost"],
+    [(0, "b", 4), (0, "a", 2), (0, "b", 3), (0, "a", 3), (1, "a", 2), (1, "a", 4), (1, "b", 3)],
+  )
+  expect minimize(graph).graph
+    == Graph<Text, Text>.of(["start", "won", "lost"], [(0, "b", 2), (0, "a", 1), (0, "a", 2)])
+}
+
+test "a minimal graph comes back unchanged, however its moves are ordered" {
+  graph =
+    Graph<Text, Text>.of(["c", "b", "a"], [(0, "y", 2), (0, "z", 0), (0, "x", 1), (2, "x", 0)])
+  expect minimize(graph).graph == graph
+}
+
 test "an empty graph stays empty" {
   minimized = minimize(Graph<Text, Text>.new())
   expect minimized.graph.nodes.is_empty() and minimized.group_of.is_empty()
@@ -56,6 +71,15 @@ fn expect_right(graph: Graph<Int, Int>) {
     expect group.tag == node.tag
     expect group.moves.map(move => (move.label, move.to)).sorted()
       == Set.of(node.moves.map(move => (move.label, minimized.group_of[move.to]))).keys().sorted()
+  }
+
+  for group, members in minimized.groups() {
+    var moves = List<Move<Int>>()
+    for move in graph.nodes[members[0]].moves {
+      moves.push_unique(Move<Int> { label: move.label, to: minimized.group_of[move.to] })
+    }
+
+    expect minimized.graph.nodes[group].moves == moves and members.is_sorted()
   }
 
   // Nothing more can be merged, in the model's view or by a second pass.

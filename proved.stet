@@ -2,10 +2,10 @@
 // and the package's users can't import it.
 
 import ./bisim { minimize }
-import ./graphs { Graph }
-import ./likeness { are_alike }
+import ./graphs { Graph, Move }
+import ./likeness { are_alike, are_bisimilar }
 import ./logic { Check, Test, holds }
-import ./quotient { mirror_keeps_likeness, mirrors }
+import ./quotient { images_in_order, is_numbered_in_order, mirror_keeps_likeness, mirrors }
 
 // Merging loses nothing that could be observed: any test at all gives a node and its group the same
 // answer. So no test tells two merged nodes apart.
@@ -70,6 +70,59 @@ pub fn merges_as_much_as(
 
   minimized = minimize(graph)
   minimized.group_of[a] == minimized.group_of[b]
+}
+
+// A graph with nothing to merge and no repeated edges comes back unchanged.
+pub fn comes_back_unchanged(graph: Graph<Text, Text>) -> Bool {
+  claim if is_minimal(graph) { result }
+
+  minimized = minimize(graph)
+  proof if is_minimal(graph) {
+    lone_nodes_keep_numbers(minimized.group_of, graph.nodes.size)
+  }
+
+  prove if is_minimal(graph) {
+    every node in graph.nodes {
+      images_in_order(node.moves, minimized.group_of) == node.moves
+    }
+  } by {
+    prove every node in graph.nodes {
+      images_in_order(node.moves, minimized.group_of) == node.moves
+    } by {
+      moves_are_own_images(node.moves, minimized.group_of)
+    }
+  }
+
+  minimized.graph == graph
+}
+
+spec fn is_minimal(graph: Graph<Text, Text>) -> Bool {
+  every a, node in graph.nodes {
+    node.moves.all_distinct(move => move)
+      and every b in 0..graph.nodes.size { a == b or not are_bisimilar(graph, a, b) }
+  }
+}
+
+proof fn lone_nodes_keep_numbers(group_of: [Size], count: Int) {
+  require is_numbered_in_order(group_of),
+    group_of.all_distinct(group => group),
+    0 <= count <= group_of.size
+
+  claim every node in 0..count { group_of[node] == node }
+
+  if count > 0 {
+    lone_nodes_keep_numbers(group_of, count - 1)
+    group = group_of[count - 1]
+    prove if group < count - 1 { group_of[group] == group }
+  }
+}
+
+proof fn moves_are_own_images(moves: [Move<Text>], group_of: [Size]) {
+  require moves.all_distinct(move => move), every move in moves { group_of.get(move.to) == move.to }
+
+  claim images_in_order(moves, group_of) == moves
+
+  if moves.size > 0 { moves_are_own_images(moves[..moves.size - 1], group_of) }
 }
 
 proof fn is_alike_to_itself(graph: Graph<Text, Text>, depth: Int) {

@@ -23,6 +23,8 @@ pub fn merge<Tag: Key + Copy + Owned, Label: Key + Copy + Owned>(
   claim mirrors(result.graph, graph, result.group_of)
   claim every group in 0..result.graph.nodes.size { result.group_of.has(group) }
   claim every group in result.graph.nodes { group.moves.all_distinct(move => move) }
+  claim is_numbered_in_order(result.group_of)
+  claim keeps_move_order(result.graph, graph, result.group_of)
   claim every a, first in result.group_of {
     every b, second in result.group_of { (first == second) == are_bisimilar(graph, a, b) }
   }
@@ -67,6 +69,8 @@ fn group_blocks(block_of: [Size], block_count: Size) -> (List<Size>, List<Size>)
   claim numbers_blocks(result.0, block_of)
   claim every group in result.0 { group < result.1.size }
   claim every group, node in result.1 { result.0.get(node) == group }
+  claim every node, group in result.0 { result.1[group] <= node }
+  claim is_numbered_in_order(result.0)
 
   var group_of_block = List<Size?>.filled(block_count, none)
   var group_of = List<Size>(), first_members = List<Size>()
@@ -78,6 +82,9 @@ fn group_blocks(block_of: [Size], block_count: Size) -> (List<Size>, List<Size>)
         and group < first_members.size
     }
 
+    invariant every done, group in group_of { first_members[group] <= done }
+    invariant every group, member in first_members { group_of.get(member) == group }
+    invariant is_numbered_in_order(group_of)
     invariant every other, found in group_of_block {
       if found is some(group) {
         first_members.get(group) is some(member) and block_of[member] == other
@@ -106,8 +113,15 @@ fn images<Tag: Key + Copy + Owned, Label: Key + Copy + Owned>(
     any move in node.moves { is_image(image, move, group_of) }
   }
 
+  claim result.keys() == images_in_order(node.moves, group_of)
+
   var found = Set<Move<Label>>()
-  for move in node.moves { found.put(Move { label: move.label, to: group_of[move.to] }) }
+  for done, move in node.moves {
+    invariant found.keys() == images_in_order(node.moves[..done], group_of)
+
+    found.put(Move { label: move.label, to: group_of[move.to] })
+  }
+
   found
 }
 
@@ -142,4 +156,39 @@ pub spec fn is_image<Label: Key + Copy + Owned>(
   group_of: [Size],
 ) -> Bool {
   image.label == move.label and group_of.get(move.to) == image.to
+}
+
+// By the time that a group first appears, each group with a lower number has.
+pub spec fn is_numbered_in_order(group_of: [Size]) -> Bool {
+  every node, group in group_of {
+    every lower in 0..group {
+      any earlier in 0..node { group_of[earlier] == lower }
+    }
+  }
+}
+
+// Each group's moves are its first member's, in the same order.
+pub spec fn keeps_move_order<Tag: Key + Copy + Owned, Label: Key + Copy + Owned>(
+  small: Graph<Tag, Label>,
+  graph: Graph<Tag, Label>,
+  group_of: [Size],
+) -> Bool {
+  every node, group in group_of {
+    if every earlier in 0..node { group_of[earlier] != group } {
+      node < graph.nodes.size
+        and group < small.nodes.size
+        and small.nodes[group].moves == images_in_order(graph.nodes[node].moves, group_of)
+    }
+  }
+}
+
+// The moves with each target replaced by its group, and without any that repeats an earlier one.
+pub spec fn images_in_order<Label: Key + Copy + Owned>(
+  moves: [Move<Label>],
+  group_of: [Size],
+) -> [Move<Label>] {
+  last = moves.last() else return []
+  earlier = images_in_order(moves[..moves.size - 1], group_of)
+  image = Move { label: last.label, to: group_of.get(last.to) else 0 }
+  if earlier.has(image) { earlier } else { earlier + [image] }
 }
