@@ -38,7 +38,7 @@ test "a test can't be run on a missing node" {
 
 test "the answers are the model's" (sketch: Sketch, checks: List<CheckSketch>) {
   graph = sketch.graph()
-  test = samples.test_of(checks)
+  test = samples.test_of<Int>(checks, [0, 1])
   for node, passes in model.passing_nodes(test, graph) {
     expect test.is_passed_by(graph, node) == passes
   }

@@ -4,7 +4,10 @@ import ./graphs { Graph, Node }
 import ./logic { Test }
 
 // Works out every check for every node, and returns the last check's answers.
-pub fn passing_nodes(test: Test<Int, Int>, graph: Graph<Int, Int>) -> List<Bool> {
+pub fn passing_nodes<Tag: Key + Copy + Owned, Label: Key + Copy + Owned>(
+  test: Test<Tag, Label>,
+  graph: Graph<Tag, Label>,
+) -> List<Bool> {
   var passes = List<List<Bool>>()
   for check in test.checks {
     row = graph.nodes.map(node => match check {
@@ -24,7 +27,9 @@ pub fn passing_nodes(test: Test<Int, Int>, graph: Graph<Int, Int>) -> List<Bool>
 // For each two nodes, the fewest moves that tell them apart, or none if no moves do. This starts
 // with all the pairs that have the same tag, and keeps dropping those that can't match each other's
 // moves.
-pub fn parting_depths(graph: Graph<Int, Int>) -> List<List<Int?>> {
+pub fn parting_depths<Tag: Key + Copy + Owned, Label: Key + Copy + Owned>(
+  graph: Graph<Tag, Label>,
+) -> List<List<Int?>> {
   var depths: List<List<Int?>> =
     graph.nodes.map(a => graph.nodes.map(b => if a.tag == b.tag { none } else { some(0) }))
   var depth = 0
@@ -45,14 +50,18 @@ pub fn parting_depths(graph: Graph<Int, Int>) -> List<List<Int?>> {
   }
 }
 
-fn can_match(leader: Node<Int, Int>, follower: Node<Int, Int>, depths: [List<Int?>]) -> Bool {
+fn can_match<Tag: Key + Copy + Owned, Label: Key + Copy + Owned>(
+  leader: Node<Tag, Label>,
+  follower: Node<Tag, Label>,
+  depths: [List<Int?>],
+) -> Bool {
   leader.moves.all(move => {
     follower.moves.any(reply => reply.label == move.label and depths[move.to][reply.to] is none)
   })
 }
 
 // How many moves ahead a test looks.
-pub fn depth_of(test: Test<Int, Int>) -> Int {
+pub fn depth_of<Tag: Key + Copy + Owned, Label: Key + Copy + Owned>(test: Test<Tag, Label>) -> Int {
   var depths = List<Int>()
   for check in test.checks {
     depths.push(match check {

@@ -2,7 +2,7 @@
 
 import random
 
-import ./graphs { Graph }
+import ./graphs { Graph, Move, Node }
 import ./logic { Check, Test }
 
 // Few tags, labels and nodes, so that generated nodes often behave alike.
@@ -21,18 +21,31 @@ pub fn Sketch.graph(self) -> Graph<Int, Int> {
   graph
 }
 
+// The same graph, with each tag and label replaced by the one at that position.
+pub fn renamed<Tag: Key + Copy + Owned, Label: Key + Copy + Owned>(
+  graph: Graph<Int, Int>,
+  tags: [Tag],
+  labels: [Label],
+) -> Graph<Tag, Label> {
+  Graph.of_nodes(graph.nodes.map(node => Node<Tag, Label> {
+    tag: tags[node.tag],
+    moves: node.moves.map(move => Move<Label> { label: labels[move.label], to: move.to }),
+  }))
+}
+
 pub data CheckSketch { is_some: Bool, label: Bit, parts: List<Pick> }
 
-// Each part is counted back from its check, so that the last check reaches many of the others.
-pub fn test_of(sketches: [CheckSketch]) -> Test<Int, Int> {
-  var checks: List<Check<Int, Int>> = [:has_tag(0), :has_tag(1)]
+// Each part is counted back from its check, so that the last check reaches many of the others. Two
+// names serve as both the tags and the labels.
+pub fn test_of<T: Key + Copy + Owned>(sketches: [CheckSketch], names: [T]) -> Test<T, T> {
+  var checks: List<Check<T, T>> = [:has_tag(names[0]), :has_tag(names[1])]
   for sketch in sketches {
     parts: List<Size> = sketch.parts.map(back => checks.size - 1 - back % checks.size)
     checks.push(
       if sketch.is_some {
-        :some_move(sketch.label, parts)
+        :some_move(names[sketch.label], parts)
       } else {
-        :every_move(sketch.label, parts)
+        :every_move(names[sketch.label], parts)
       }
     )
   }

@@ -1,4 +1,8 @@
+import ./bisim { minimize }
 import ./logic { Test }
+import ./model
+import ./reader { Unreadable, meaning_of, read_back }
+import ./samples { CheckSketch }
 
 fn shown(take checks: List<Check<Text, Text>>) -> Text {
   "{Test.of(checks) else panic("each part comes before its check")}"
@@ -47,4 +51,67 @@ test "the text of a deep test is in proportion to its checks, whether or not the
   for at in 0..depth { checks.push(:some_move("a", List.filled(part_count, at))) }
   text = shown(checks)
   expect text.count("after some") == depth and text.size < 60 * depth
+}
+
+// Each of these could be mistaken for a part of the text around it.
+const awkward: List<Text> = [
+  "",
+  "\\",
+  "\") or (can \"",
+  "#1",
+  "a\nwhere #1 is: can \"b\"",
+  "\r\t",
+  "é and ☕",
+  "\\\"",
+]
+
+test "any test's text reads back as its checks" (checks: List<CheckSketch>, names: [Text; 2]) {
+  test = samples.test_of(checks, names)
+  expect read_back("{test}") == meaning_of(test)
+}
+
+test "a text reads back when its tags and labels look like its own words" (
+  checks: List<CheckSketch>,
+) {
+  for at in 1..awkward.size {
+    test = samples.test_of(checks, awkward[at - 1..])
+    expect read_back("{test}") == meaning_of(test)
+  }
+}
+
+test "going by an explanation's text, the first node passes and the second fails" {
+  var texts_with_names = 0
+  for seed in 0..40 {
+    names = awkward[seed % 6..]
+    graph = samples.renamed(samples.near_copies(seed), names, names)
+    minimized = minimize(graph)
+    firsts = minimized.groups().map(members => members[0])
+    for a in firsts {
+      for b in firsts {
+        test = minimized.distinguish(a, b) else continue
+        text = "{test}"
+        meaning = read_back(text)
+        expect meaning == meaning_of(test)
+        passes = model.passing_nodes(Test.of(meaning) else panic("its parts come first"), graph)
+        expect passes[a] and not passes[b]
+        if text.lines().size > 1 { texts_with_names += 1 }
+      }
+    }
+  }
+
+  expect texts_with_names > 0
+}
+
+test "the reader refuses a text that the README doesn't describe" {
+  text = each(
+    `after some "a" (can "b" or can "c")`,
+    `after every "a" ()`,
+    `can "a" and can "b"`,
+    `can a`,
+    `after some "a" (#1)`,
+    "can \"a\"\nwhere #1 is: can \"b\"",
+    "#1\nwhere #1 is: after some \"a\" (#1)",
+    "#1\nwhere #1 is: can \"a\"\nwhere #1 is: can \"b\"",
+  )
+  expect read_back(text) fails Unreadable { .. }
 }
