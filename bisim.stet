@@ -6,7 +6,7 @@ pub module
 import ./explaining { Pair }
 import ./graphs
 import ./history { History }
-import ./likeness { are_bisimilar }
+import ./likeness { are_alike, are_bisimilar }
 import ./logic
 import ./quotient
 import ./refinement
@@ -72,6 +72,12 @@ pub fn Minimized.distinguish(self, passer: Int, failer: Int) -> Test<Tag, Label>
   claim if succeeds { (result is none) == (@group_of[passer] == @group_of[failer]) }
   claim if succeeds and result is some(test) {
     test.is_true_of(@graph, @group_of[passer]) and not test.is_true_of(@graph, @group_of[failer])
+  }
+
+  claim if succeeds and result is some(test) {
+    every depth: Size {
+      are_alike(@graph, depth, @group_of[passer], @group_of[failer]) or test.is_within(depth)
+    }
   }
 
   pair = Pair {

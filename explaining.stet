@@ -11,7 +11,7 @@ import ./graphs { Graph, Move }
 import ./history { History }
 import ./interning { intern }
 import ./likeness { are_alike }
-import ./logic { Check, Test, holds }
+import ./logic { Check, Test, holds, looks_within }
 
 // Two nodes that need a check, which the first is to pass and the second to fail.
 pub data Pair { passer: Size, failer: Size }
@@ -35,12 +35,15 @@ pub fn explain<Tag: Key + Copy + Owned, Label: Key + Copy + Owned>(
 
   claim result.is_true_of(graph, outermost.passer)
     and not result.is_true_of(graph, outermost.failer)
+  claim every depth: Size {
+    history.are_together(depth, outermost.passer, outermost.failer) or result.is_within(depth)
+  }
 
   // There can be as many rounds as nodes, which is too deep for recursion.
   var draft = Draft<Tag, Label> { checks: Set(), made: Map() }
   var tasks: List<Task<Label>> = [:start(outermost)]
   while tasks.pop() is some(task) {
-    invariant draft.is_right(graph, history)
+    invariant draft.is_right(graph, history) and draft.is_shallow()
     invariant every queued in tasks {
       if queued is :finish(parting, plan) { plan.suits(parting, graph, history) }
     }
@@ -66,6 +69,7 @@ pub fn explain<Tag: Key + Copy + Owned, Label: Key + Copy + Owned>(
     at = intern(edit draft.checks, check)
     draft.made[parting] = at
     proof adding_keeps_right(before, draft, parting, check, at, graph, history)
+    proof adding_keeps_shallow(before, draft, parting, check, at)
   }
 
   // A test ends with its outermost check.
@@ -73,6 +77,7 @@ pub fn explain<Tag: Key + Copy + Owned, Label: Key + Copy + Owned>(
   var checks = draft.checks.keys()
   checks.truncate(last + 1)
   proof later_checks_are_ignored(checks, draft.checks.keys(), last, graph)
+  proof later_checks_keep_depths(checks, draft.checks.keys(), last)
   Test.of(checks) else panic("each check is made after its parts")
 }
 
@@ -106,9 +111,11 @@ fn Draft.carry_out(
 ) -> Check<Tag, Label> {
   proved require history.describes(graph),
     @is_right(graph, history),
+    @is_shallow(),
     plan.suits(parting, graph, history)
 
   claim can_add(@checks.keys(), result, parting, graph, history)
+  claim stays_within(@checks.keys(), result, parting.round)
 
   var parts = List<Size>()
   for done, pair in plan.pairs {
@@ -120,6 +127,8 @@ fn Draft.carry_out(
       graph,
       history,
     )
+
+    invariant every part in parts { is_as_shallow_as(@checks.keys(), part, parting.round - 1) }
 
     inner = parting_of(history, pair)
     part = @made[inner]

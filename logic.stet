@@ -114,6 +114,26 @@ pub spec fn Test.is_true_of(self, graph: Graph<Tag, Label>, node: Int) -> Bool {
   holds(@checks, @checks.size - 1, graph, node)
 }
 
+// The check at this position looks no more than this many moves ahead.
+pub spec fn looks_within<Tag: Key + Copy + Owned, Label: Key + Copy + Owned>(
+  checks: [Check<Tag, Label>],
+  at: Int,
+  depth: Int,
+) -> Bool {
+  decreases at
+
+  if not (0 <= at < checks.size) { return false }
+  match checks[at] {
+    :has_tag(_) => depth >= 0
+    :some_move(_, parts) | :every_move(_, parts) => depth >= 1
+      and every part in parts { part < at and looks_within(checks, part, depth - 1) }
+  }
+}
+
+pub spec fn Test.is_within(self, depth: Int) -> Bool {
+  looks_within(@checks, @checks.size - 1, depth)
+}
+
 // A check that's being worked out for a node, with the move and the part that it has reached.
 type Trial {
   check: Size,

@@ -4,7 +4,7 @@
 import ./bisim { minimize }
 import ./graphs { Graph, Move }
 import ./likeness { are_alike, are_bisimilar }
-import ./logic { Check, Test, holds }
+import ./logic { Check, Test, holds, looks_within }
 import ./quotient { images_in_order, is_numbered_in_order, mirror_keeps_likeness, mirrors }
 
 // Merging loses nothing that could be observed: any test at all gives a node and its group the same
@@ -42,6 +42,30 @@ pub fn are_merged_or_explained(graph: Graph<Text, Text>, a: Size, b: Size) -> Bo
     test.checks.size - 1,
   )
   test.is_passed_by(graph, a) and not test.is_passed_by(graph, b)
+}
+
+// An explanation looks as few moves ahead as any test could: if a rival tells the two nodes apart
+// within some depth, the explanation is within that depth too.
+pub fn is_as_shallow_as_rival(
+  graph: Graph<Text, Text>,
+  a: Size,
+  b: Size,
+  rival: Test<Text, Text>,
+  depth: Size,
+) -> ProofOnly<Bool> {
+  require graph.has(a), graph.has(b)
+
+  claim succeeds
+    and if rival.is_within(depth) and rival.is_true_of(graph, a) != rival.is_true_of(graph, b) {
+      result
+    }
+
+  minimized = minimize(graph)
+  proof mirror_keeps_likeness(minimized.graph, graph, minimized.group_of, depth)
+  proof alike_nodes_answer_alike(graph, rival.checks, depth)
+  proof is_alike_to_itself(minimized.graph, depth)
+  test = minimized.distinguish(a, b) else return proof_only(false)
+  proof_only(test.is_within(depth))
 }
 
 // No two groups could be merged: any other way of shrinking the graph that keeps each node's tag
@@ -131,6 +155,26 @@ proof fn is_alike_to_itself(graph: Graph<Text, Text>, depth: Int) {
   claim every node in 0..graph.nodes.size { are_alike(graph, depth, node, node) }
 
   if depth > 0 { is_alike_to_itself(graph, depth - 1) }
+}
+
+proof fn alike_nodes_answer_alike(
+  graph: Graph<Text, Text>,
+  checks: [Check<Text, Text>],
+  depth: Size,
+) {
+  decreases depth
+
+  claim every at in 0..checks.size {
+    every a in 0..graph.nodes.size {
+      every b in 0..graph.nodes.size {
+        if looks_within(checks, at, depth) and are_alike(graph, depth, a, b) {
+          holds(checks, at, graph, a) == holds(checks, at, graph, b)
+        }
+      }
+    }
+  }
+
+  if depth > 0 { alike_nodes_answer_alike(graph, checks, depth - 1) }
 }
 
 proof fn mirror_keeps_answers(

@@ -255,6 +255,24 @@ proof fn later_checks_are_ignored<Tag: Key + Copy + Owned, Label: Key + Copy + O
   if last >= 0 { later_checks_are_ignored(checks, longer, last - 1, graph) }
 }
 
+// The later draft has this check for this parting, and is otherwise the same.
+spec fn adds<Tag: Key + Copy + Owned, Label: Key + Copy + Owned>(
+  before: Draft<Tag, Label>,
+  after: Draft<Tag, Label>,
+  parting: Parting,
+  check: Check<Tag, Label>,
+  at: Size,
+) -> Bool {
+  before.checks.keys().is_prefix_of(after.checks.keys())
+    and at < after.checks.size
+    and after.checks.keys()[at] == check
+    and (after.checks.size == before.checks.size
+      or (after.checks.size == before.checks.size + 1 and at == before.checks.size))
+    and every other, found in after.made {
+      if other == parting { found == at } else { before.made.get(other) == found }
+    }
+}
+
 proof fn adding_keeps_right<Tag: Key + Copy + Owned, Label: Key + Copy + Owned>(
   before: Draft<Tag, Label>,
   after: Draft<Tag, Label>,
@@ -266,16 +284,68 @@ proof fn adding_keeps_right<Tag: Key + Copy + Owned, Label: Key + Copy + Owned>(
 ) {
   require before.is_right(graph, history),
     can_add(before.checks.keys(), check, parting, graph, history)
-  require before.checks.keys().is_prefix_of(after.checks.keys()),
-    at < after.checks.size,
-    after.checks.keys()[at] == check
-  require after.checks.size == before.checks.size
-    or (after.checks.size == before.checks.size + 1 and at == before.checks.size)
-  require every other, found in after.made {
-    if other == parting { found == at } else { before.made.get(other) == found }
-  }
+  require adds(before, after, parting, check, at)
 
   claim after.is_right(graph, history)
 
   later_checks_are_ignored(before.checks.keys(), after.checks.keys(), before.checks.size - 1, graph)
+}
+
+// The check is within this depth, and so within any greater one.
+spec fn is_as_shallow_as<Tag: Key + Copy + Owned, Label: Key + Copy + Owned>(
+  checks: [Check<Tag, Label>],
+  at: Int,
+  least: Int,
+) -> Bool {
+  every depth: Size { depth < least or looks_within(checks, at, depth) }
+}
+
+// Each check looks no further ahead than the round of its parting.
+spec fn Draft.is_shallow(self) -> Bool {
+  every parting, at in @made {
+    at < @checks.size and is_as_shallow_as(@checks.keys(), at, parting.round)
+  }
+}
+
+// The same, of a check that's about to be added.
+spec fn stays_within<Tag: Key + Copy + Owned, Label: Key + Copy + Owned>(
+  checks: [Check<Tag, Label>],
+  check: Check<Tag, Label>,
+  round: Int,
+) -> Bool {
+  (round >= 1 or check is :has_tag(_)) and every part in check.parts() {
+    part < checks.size and is_as_shallow_as(checks, part, round - 1)
+  }
+}
+
+proof fn later_checks_keep_depths<Tag: Key + Copy + Owned, Label: Key + Copy + Owned>(
+  checks: [Check<Tag, Label>],
+  longer: [Check<Tag, Label>],
+  last: Int,
+) {
+  require checks.is_prefix_of(longer), last < checks.size
+  decreases last + 1
+
+  claim every at in 0..=last {
+    every depth: Size {
+      looks_within(longer, at, depth) == looks_within(checks, at, depth)
+    }
+  }
+
+  if last >= 0 { later_checks_keep_depths(checks, longer, last - 1) }
+}
+
+proof fn adding_keeps_shallow<Tag: Key + Copy + Owned, Label: Key + Copy + Owned>(
+  before: Draft<Tag, Label>,
+  after: Draft<Tag, Label>,
+  parting: Parting,
+  check: Check<Tag, Label>,
+  at: Size,
+) {
+  require before.is_shallow(), stays_within(before.checks.keys(), check, parting.round)
+  require adds(before, after, parting, check, at), every part in check.parts() { part < at }
+
+  claim after.is_shallow()
+
+  later_checks_keep_depths(before.checks.keys(), after.checks.keys(), before.checks.size - 1)
 }
