@@ -35,6 +35,8 @@ pub type Minimized<Tag: Key + Copy + Owned, Label: Key + Copy + Owned> {
 pub fn minimize<Tag: Key + Copy + Owned, Label: Key + Copy + Owned>(
   graph: Graph<Tag, Label>,
 ) -> Minimized<Tag, Label> {
+  claim terminates
+  claim never panics
   claim quotient.mirrors(result.graph, graph, result.group_of)
   claim every group in 0..result.graph.nodes.size { result.group_of.has(group) }
   claim every group in result.graph.nodes { group.moves.all_distinct(move => move) }
@@ -50,6 +52,8 @@ pub fn minimize<Tag: Key + Copy + Owned, Label: Key + Copy + Owned>(
 
 // The original nodes in each group, in order.
 pub fn Minimized.groups(self) -> List<List<Size>> {
+  claim terminates
+  claim never panics
   claim result.size == @graph.nodes.size
   claim every group, members in result {
     every node: Size { members.has(node) == (@group_of.get(node) == group) }

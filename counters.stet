@@ -18,7 +18,9 @@ pub type Counters {
 }
 
 pub fn Counters.new(node_count: Size, edge_count: Size) -> Counters {
-  claim result.is_valid() and result.of_edge.size == edge_count
+  claim result.is_valid()
+    and result.of_edge.size == edge_count
+    and result.node_count() == node_count
   claim every counter in result.of_edge { counter == no_counter }
 
   Counters {
@@ -39,8 +41,12 @@ pub fn Counters.separate(
 ) {
   proved require @is_valid(), edges.size == @of_edge.size
   proved require chosen.all_distinct(at => at), every at in chosen { at < edges.size }
-  proved require keeps_sources_apart(@of_edge, edges)
+  proved require keeps_sources_apart(@of_edge, edges),
+    every edge in edges { edge.from < @node_count() }
 
+  claim terminates
+  claim never panics
+  claim @node_count() == (old self).node_count()
   claim @is_valid() and is_separated(@of_edge, old @of_edge, edges, chosen)
   claim every node: Size {
     sources.has(node) == any at in chosen { edges[at].from == node }
@@ -116,8 +122,9 @@ fn Counters.reassign(edit self, at: Size, counter: Size) -> Bool {
     not @unused.has(counter),
     at < @of_edge.size,
     @of_edge[at] != counter,
-    counter != no_counter
+    no_counter < counter < @counts.size
 
+  claim never panics
   claim @counts_edges()
     and @of_edge == (old @of_edge).with_item_at(at, counter)
     and @newest == old @newest
@@ -130,6 +137,8 @@ fn Counters.reassign(edit self, at: Size, counter: Size) -> Bool {
   @unused.push(former)
   true
 }
+
+pub spec fn Counters.node_count(self) -> Int { @newest.size }
 
 pub spec fn Counters.is_valid(self) -> Bool {
   @counts_edges() and every counter in @newest { counter == no_counter }

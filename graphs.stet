@@ -26,6 +26,8 @@ UnknownNode is Shown {
 }
 
 pub fn Graph.new() -> Graph<Tag, Label> {
+  claim terminates
+  claim never panics
   claim result.nodes.is_empty()
 
   Graph { nodes: [] }
@@ -33,6 +35,8 @@ pub fn Graph.new() -> Graph<Tag, Label> {
 
 // Makes a graph that has a node for each tag, and the edges (from, label, to).
 pub fn Graph.of(tags: [Tag], edges: [(Int, Label, Int)]) -> Graph<Tag, Label> fails UnknownNode {
+  claim terminates
+  claim never panics
   claim succeeds == edges.all(edge => 0 <= edge.0 < tags.size and 0 <= edge.2 < tags.size)
   claim if succeeds { result.is_made_of(tags, edges) }
 
@@ -54,6 +58,8 @@ pub fn Graph.of(tags: [Tag], edges: [(Int, Label, Int)]) -> Graph<Tag, Label> fa
 
 // Makes a graph from nodes that already have their moves.
 pub fn Graph.of_nodes(take nodes: List<Node<Tag, Label>>) -> Graph<Tag, Label> fails UnknownNode {
+  claim terminates
+  claim never panics
   claim fails == (old nodes).any(node => node.moves.any(move => move.to >= (old nodes).size))
   claim if succeeds { result.nodes == old nodes }
 
@@ -68,6 +74,8 @@ pub fn Graph.of_nodes(take nodes: List<Node<Tag, Label>>) -> Graph<Tag, Label> f
 
 // Adds a node with no moves, and returns its number.
 pub fn Graph.add_node(edit self, take tag: Tag) -> Size {
+  claim terminates
+  claim never panics
   claim result == (old @nodes).size
   claim @nodes == old @nodes + [Node { tag: old tag, moves: [] }]
 
@@ -77,6 +85,8 @@ pub fn Graph.add_node(edit self, take tag: Tag) -> Size {
 
 // Adds an edge between two nodes that are already there.
 pub fn Graph.add_edge(edit self, from: Int, take label: Label, to: Int) fails UnknownNode {
+  claim terminates
+  claim never panics
   claim succeeds == ((old self).has(from) and (old self).has(to))
   claim if fails { @nodes == old @nodes }
   claim if succeeds {

@@ -1,6 +1,7 @@
 // Tests that a node passes or fails, which are the formulas of Hennessy-Milner logic.
 
 import ./graphs { Graph, UnknownNode }
+import ./pairs { pairs_are_few }
 import ./wording
 
 // One question about a node. The numbers are its parts: the positions of earlier checks in the same
@@ -50,6 +51,8 @@ Test<Tag: Key + Copy + Owned + Shown, Label: Key + Copy + Owned + Shown> is Show
 
 // Returns none if there are no checks, or if one has a part that doesn't come before it.
 pub fn Test.of(take checks: List<Check<Tag, Label>>) -> Test<Tag, Label>? {
+  claim terminates
+  claim never panics
   claim (result is not none)
     == ((old checks).size > 0 and every at, check in old checks {
       every part in check.parts() { part < at }
@@ -152,6 +155,8 @@ type Progress = answered(Bool) | needs(Size, Size)
 
 // Whether the node passes this test. No check is worked out twice for the same node.
 pub fn Test.is_passed_by(self, graph: Graph<Tag, Label>, node: Int) -> Bool fails UnknownNode {
+  claim terminates
+  claim never panics
   claim succeeds == graph.has(node)
   claim if succeeds { result == @is_true_of(graph, node) }
 
@@ -164,6 +169,18 @@ pub fn Test.is_passed_by(self, graph: Graph<Tag, Label>, node: Int) -> Bool fail
     invariant @are_right(answers, graph)
     invariant every trial in trials { @is_on_track(trial, graph) }
 
+    invariant every key, _ in answers { key.0 < @checks.size and key.1 < graph.nodes.size }
+    invariant are_pending(trials, answers)
+    invariant if trials.first() is some(first) {
+      first.check == outermost and first.node == node
+    } else {
+      answers.has((outermost, node))
+    }
+
+    // Each pass finds a new answer, or else turns to an earlier check.
+    decreases (@checks.size * graph.nodes.size - answers.size, trials.last()?.check else 0)
+
+    proof pairs_are_few(answers.keys(), @checks.size, graph.nodes.size)
     var trial = popped
     match @advance(graph, answers, edit trial) {
       :answered(passes) => answers[(trial.check, trial.node)] = passes
@@ -181,11 +198,14 @@ pub fn Test.is_passed_by(self, graph: Graph<Tag, Label>, node: Int) -> Bool fail
 fn Test.advance(self, graph: Graph<Tag, Label>, answers: Answers, edit trial: Trial) -> Progress {
   proved require @are_right(answers, graph), @is_on_track(trial, graph)
 
+  claim terminates
+  claim never panics
   claim trial.check == old trial.check and trial.node == old trial.node
   claim @is_on_track(trial, graph)
   claim match result {
     :answered(passes) => passes == holds(@checks, trial.check, graph, trial.node)
-    :needs(part, target) => part < trial.check and target < graph.nodes.size
+    :needs(part, target) =>
+      part < trial.check and target < graph.nodes.size and not answers.has((part, target))
   }
 
   // Both kinds of check look for a move that settles them. For `some_move` it's one that passes all
@@ -200,6 +220,8 @@ fn Test.advance(self, graph: Graph<Tag, Label>, answers: Answers, edit trial: Tr
       while trial.move < moves.size {
         invariant trial.check == old trial.check and trial.node == old trial.node
         invariant @is_on_track(trial, graph)
+
+        decreases (moves.size - trial.move, parts.size - trial.part, trial.guess)
 
         move = moves[trial.move]
         if move.label == label and not @accepts_tag(trial.check, graph, move.to) {
@@ -261,6 +283,14 @@ spec fn Choice.lists<Tag: Key + Copy + Owned, Label: Key + Copy + Owned>(
 
 spec fn Test.are_right(self, answers: Answers, graph: Graph<Tag, Label>) -> Bool {
   every key, passes in answers { passes == holds(@checks, key.0, graph, key.1) }
+}
+
+// None of the trials has an answer, and each is for an earlier check than those below it.
+spec fn are_pending(trials: [Trial], answers: Answers) -> Bool {
+  every at, trial in trials {
+    not answers.has((trial.check, trial.node))
+      and every below in 0..at { trials[below].check > trial.check }
+  }
 }
 
 // No move that the trial has left behind settles its check, and the move that it's at still might.

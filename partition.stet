@@ -37,8 +37,9 @@ pub fn Partition.new(node_count: Size) -> Partition {
 pub fn Partition.block_count(self) -> Size { @blocks.size }
 
 pub fn Partition.members(self, block: Size) -> List<Size> {
-  proved require @is_valid()
+  proved require @is_valid(), block < @block_count()
 
+  claim never panics
   claim result.all_distinct(node => node)
   claim every node in result { node < @node_count() }
   claim every node in 0..@node_count() { result.has(node) == (@block_of(node) == block) }
@@ -47,8 +48,9 @@ pub fn Partition.members(self, block: Size) -> List<Size> {
 }
 
 pub fn Partition.is_alone(self, node: Size) -> Bool {
-  proved require @is_valid()
+  proved require @is_valid(), node < @node_count()
 
+  claim never panics
   claim if result { not @has_company(node) }
 
   block = @blocks[@places[node].block]
@@ -58,8 +60,10 @@ pub fn Partition.is_alone(self, node: Size) -> Bool {
 // Splits each block that has both some of these nodes and some others. The smaller side becomes a
 // new block, so no node changes its block more than a logarithmic number of times.
 pub fn Partition.split_by(edit self, nodes: [Size], round: Size) {
-  proved require @is_valid(), @last_round() <= round
+  proved require @is_valid(), @last_round() <= round, every node in nodes { node < @node_count() }
 
+  claim terminates
+  claim never panics
   claim @is_valid() and @refines(old self, round)
   claim every a in 0..@node_count() {
     every b in 0..@node_count() {
@@ -88,8 +92,9 @@ pub fn Partition.split_by(edit self, nodes: [Size], round: Size) {
 }
 
 fn Partition.mark(edit self, node: Size) {
-  proved require @is_laid_out(), @lists_marked_blocks()
+  proved require @is_laid_out(), @lists_marked_blocks(), node < @node_count()
 
+  claim never panics
   claim @is_laid_out() and @has_same_blocks(old self) and @lists_marked_blocks()
   claim every other in 0..@node_count() {
     @is_marked(other) == (other == node or (old self).is_marked(other))
@@ -106,8 +111,9 @@ fn Partition.mark(edit self, node: Size) {
 }
 
 fn Partition.split(edit self, parent: Size, round: Size) {
-  proved require @is_laid_out(), @last_round() <= round
+  proved require @is_laid_out(), @last_round() <= round, parent < @blocks.size
 
+  claim never panics
   claim @is_laid_out() and @refines(old self, round) and @touched == old @touched
   claim every number, block in @blocks {
     block.marked_end == block.start or (number != parent and (old @blocks).get(number) == block)

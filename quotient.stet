@@ -20,6 +20,8 @@ pub fn merge<Tag: Key + Copy + Owned, Label: Key + Copy + Owned>(
 ) -> Quotient<Tag, Label> {
   proved require history.describes(graph)
 
+  claim terminates
+  claim never panics
   claim mirrors(result.graph, graph, result.group_of)
   claim every group in 0..result.graph.nodes.size { result.group_of.has(group) }
   claim every group in result.graph.nodes { group.moves.all_distinct(move => move) }
@@ -37,6 +39,10 @@ pub fn merge<Tag: Key + Copy + Owned, Label: Key + Copy + Owned>(
     node = graph.nodes[member]
     Node { tag: node.tag, moves: images(node, group_of).into_list() }
   })
+
+  prove every group in groups {
+    every move in group.moves { move.to < groups.size }
+  }
 
   small = Graph.of_nodes(groups) catch _ { panic("every group has a first member") }
   prove every group, member in first_members {
@@ -66,6 +72,9 @@ pub fn merge<Tag: Key + Copy + Owned, Label: Key + Copy + Owned>(
 
 // Returns each node's group, and each group's first member.
 fn group_blocks(block_of: [Size], block_count: Size) -> (List<Size>, List<Size>) {
+  proved require every block in block_of { block < block_count }
+
+  claim never panics
   claim numbers_blocks(result.0, block_of)
   claim every group in result.0 { group < result.1.size }
   claim every group, node in result.1 { result.0.get(node) == group }
@@ -105,6 +114,9 @@ fn images<Tag: Key + Copy + Owned, Label: Key + Copy + Owned>(
   node: Node<Tag, Label>,
   group_of: [Size],
 ) -> Set<Move<Label>> {
+  proved require every move in node.moves { move.to < group_of.size }
+
+  claim never panics
   claim every move in node.moves {
     move.to < group_of.size and result.has(Move { label: move.label, to: group_of[move.to] })
   }

@@ -12,7 +12,7 @@ import ./graphs { Graph }
 import ./history { History }
 import ./incoming { Edge, Incoming, lists_moves }
 import ./likeness { are_alike }
-import ./partition { Partition }
+import ./partition { Partition, blocks_are_few }
 
 type Refiner {
   partition: Partition,
@@ -28,6 +28,8 @@ type Refiner {
 pub fn refine<Tag: Key + Copy + Owned, Label: Key + Copy + Owned>(
   graph: Graph<Tag, Label>,
 ) -> History {
+  claim terminates
+  claim never panics
   claim result.describes(graph)
 
   (index, _labels) = incoming.index(graph)
@@ -51,6 +53,9 @@ pub fn refine<Tag: Key + Copy + Owned, Label: Key + Copy + Owned>(
     // Each round so far has ended with just the nodes together that are alike to its depth.
     invariant is_right_until(refiner.partition, graph, round)
 
+    decreases graph.nodes.size + 1 - first_new
+
+    proof blocks_are_few(refiner.partition)
     block_count = refiner.partition.block_count()
     spec now = refiner.partition
     refiner.run_round(index, first_new, round + 1, proof_only(stage))
@@ -85,6 +90,10 @@ fn split_by_tag<Tag: Key + Copy + Owned, Label: Key + Copy + Owned>(
   var nodes_by_tag = Map<Tag, List<Size>>(), partition = Partition.new(graph.nodes.size)
   for number, node in graph.nodes {
     invariant every done in 0..number { nodes_by_tag.has(graph.nodes[done].tag) }
+    invariant every _, nodes in nodes_by_tag {
+      every other in nodes { other < number }
+    }
+
     invariant every tag, nodes in nodes_by_tag {
       every other, found in graph.nodes {
         nodes.has(other) == (other < number and found.tag == tag)
@@ -127,6 +136,8 @@ fn Refiner.run_round(
     stage.block == first_new,
     first_new <= @partition.block_count()
 
+  claim terminates
+  claim never panics
   claim @is_idle() and @is_partway(index, stage.now, round)
   claim @tracks_all(index, stage.at(stage.now.block_count()))
 
@@ -149,11 +160,14 @@ fn Refiner.split_by_moves_into(
     @is_partway(index, stage.now, round),
     @tracks_all(index, stage),
     stage.is_valid()
-  proved require splitter.all_distinct(node => node)
+  proved require splitter.all_distinct(node => node),
+    every node in splitter { node < index.node_count }
   proved require every node in 0..index.node_count {
     splitter.has(node) == stage.is_splitting(node)
   }
 
+  claim terminates
+  claim never panics
   claim @is_idle() and @is_partway(index, stage.now, round) and @tracks_all(index, stage.next())
 
   @gather_edges_into(index, splitter)
@@ -184,7 +198,10 @@ fn Refiner.split_by_moves_into(
 
 fn Refiner.gather_edges_into(edit self, index: Incoming, targets: [Size]) {
   proved require @is_valid(index), @is_idle(), targets.all_distinct(node => node)
+  proved require every node in targets { node < index.node_count }
 
+  claim terminates
+  claim never panics
   claim @partition == old @partition
     and @counters == old @counters
     and @is_valid(index)
@@ -225,6 +242,8 @@ fn Refiner.split_by_label(
   proved require @is_partway(index, stage.now, round), stage.is_valid(), label < index.label_count
   proved require @tracks(index, stage, label), @has_gathered(index, stage, label)
 
+  claim terminates
+  claim never panics
   claim @is_partway(index, stage.now, round) and @tracks(index, stage.next(), label)
   claim @labels_found == old @labels_found
     and @edges_by_label == (old @edges_by_label).with_item_at(label, [])

@@ -59,6 +59,7 @@ spec fn Refiner.is_valid(self, index: Incoming) -> Bool {
   @partition.is_valid()
     and @partition.node_count() == index.node_count
     and @counters.is_valid()
+    and @counters.node_count() == index.node_count
     and keeps_sources_apart(@counters.of_edge, index.edges)
     and @edges_by_label.size == index.label_count
 }
