@@ -72,6 +72,8 @@ pub fn Minimized.groups(self) -> List<List<Size>> {
 // were merged. No test that tells them apart is nested less deeply.
 pub fn Minimized.distinguish(self, passer: Int, failer: Int) -> Test<Tag, Label>?
     fails UnknownNode {
+  claim terminates
+  claim never panics
   claim succeeds == (0 <= passer < @group_of.size and 0 <= failer < @group_of.size)
   claim if succeeds { (result is none) == (@group_of[passer] == @group_of[failer]) }
   claim if succeeds and result is some(test) {
@@ -82,6 +84,11 @@ pub fn Minimized.distinguish(self, passer: Int, failer: Int) -> Test<Tag, Label>
     every depth: Size {
       are_alike(@graph, depth, @group_of[passer], @group_of[failer]) or test.is_within(depth)
     }
+  }
+
+  // It has at most two checks for each pair of groups.
+  claim if succeeds and result is some(test) {
+    test.checks.size <= @graph.nodes.size * (@graph.nodes.size - 1)
   }
 
   pair = Pair {

@@ -5,7 +5,7 @@
 // each of the other node's replies does. Those parted in an earlier round, so this ends with tags
 // or with a move that has no reply.
 
-part proofs/explaining
+part proofs/explaining, proofs/scheduling
 
 import ./graphs { Graph, Move }
 import ./history { History }
@@ -31,8 +31,11 @@ pub fn explain<Tag: Key + Copy + Owned, Label: Key + Copy + Owned>(
   history: History,
   outermost: Pair,
 ) -> Test<Tag, Label> {
-  proved require history.describes(graph)
+  proved require history.describes(graph), outermost.is_apart(history)
 
+  claim terminates
+  claim never panics
+  claim result.checks.size <= pair_count(graph.nodes.size)
   claim result.is_true_of(graph, outermost.passer)
     and not result.is_true_of(graph, outermost.failer)
   claim every depth: Size {
@@ -42,27 +45,50 @@ pub fn explain<Tag: Key + Copy + Owned, Label: Key + Copy + Owned>(
   // There can be as many rounds as nodes, which is too deep for recursion.
   var draft = Draft<Tag, Label> { checks: Set(), made: Map() }
   var tasks: List<Task<Label>> = [:start(outermost)]
+  spec var opened = List<Pair>()
   while tasks.pop() is some(task) {
     invariant draft.is_right(graph, history) and draft.is_shallow()
     invariant every queued in tasks {
       if queued is :finish(parting, plan) { plan.suits(parting, graph, history) }
     }
 
+    invariant is_orderly(tasks, draft.made, history)
+      and is_due(outermost, tasks, 0, draft.made, history)
+    invariant are_opened(opened, tasks, draft.made, history)
+    invariant draft.checks.size + tasks.count(queued => queued is :finish(_, _)) <= opened.size
+    decreases (pair_count(graph.nodes.size) - opened.size, tasks.size)
+
+    spec rest = tasks
+    spec earlier = opened
+    proof opened_are_few(opened, history)
     (parting, check) = match task {
       :start(pair) => {
         started = parting_of(history, pair)
-        if draft.made.has(started) { continue }
+        if draft.made.has(started) {
+          proof retiring_is_orderly(
+            rest, task, started, draft.made, draft.made, opened, history, outermost,
+          )
+          continue
+        }
+
+        proof is_opened_once(rest, task, pair, started, draft.made, opened, history)
+        spec opened = opened + [pair]
         if started.round > 0 {
           plan = plan_for(graph, history, pair, started.round - 1)
           proof plan_serves_blocks(graph, history, pair, started, plan)
           schedule(edit tasks, started, plan)
+          proof planning_is_orderly(
+            rest, tasks, pair, started, plan, draft.made, earlier, history, outermost,
+          )
           continue
         }
 
         (started, Check<Tag, Label>.has_tag(graph.nodes[pair.passer].tag))
       }
-      :finish(finished, plan) =>
+      :finish(finished, plan) => {
+        proof parts_are_made(rest, finished, plan, draft.made, history)
         (finished, draft.carry_out(plan, history, proof_only(finished), proof_only(graph)))
+      }
     }
 
     spec before = draft
@@ -70,7 +96,12 @@ pub fn explain<Tag: Key + Copy + Owned, Label: Key + Copy + Owned>(
     draft.made[parting] = at
     proof adding_keeps_right(before, draft, parting, check, at, graph, history)
     proof adding_keeps_shallow(before, draft, parting, check, at)
+    proof retiring_is_orderly(
+      rest, task, parting, before.made, draft.made, earlier, history, outermost,
+    )
   }
+
+  proof opened_are_few(opened, history)
 
   // A test ends with its outermost check.
   last = draft.made[parting_of(history, outermost)]
@@ -87,9 +118,9 @@ fn schedule<Label: Key + Copy + Owned>(
   parting: Parting,
   plan: Plan<Label>,
 ) {
-  claim every task in tasks {
-    task is :start(_) or task == :finish(parting, plan) or (old tasks).has(task)
-  }
+  claim is_scheduled(tasks, old tasks, parting, plan)
+  claim tasks.count(task => task is :finish(_, _))
+    == (old tasks).count(task => task is :finish(_, _)) + 1
 
   tasks.push(:finish(parting, plan))
   for pair in reverse plan.pairs { tasks.push(:start(pair)) }
@@ -113,7 +144,12 @@ fn Draft.carry_out(
     @is_right(graph, history),
     @is_shallow(),
     plan.suits(parting, graph, history)
+  proved require every pair in plan.pairs {
+    pair.is_apart(history) and is_made(pair, @made, history)
+  }
 
+  claim terminates
+  claim never panics
   claim can_add(@checks.keys(), result, parting, graph, history)
   claim stays_within(@checks.keys(), result, parting.round)
 
@@ -151,9 +187,12 @@ fn Draft.carry_out(
 }
 
 fn parting_of(history: History, pair: Pair) -> Parting {
-  proved require history.is_valid()
+  proved require history.is_valid(), pair.is_apart(history)
 
+  claim terminates
+  claim never panics
   claim is_parting(result, pair, history)
+  claim every parting: Parting { is_parting(parting, pair, history) == (parting == result) }
 
   round = history.parting_round(pair.passer, pair.failer) else panic("the pair is in two blocks")
   Parting {
@@ -178,18 +217,22 @@ fn plan_for<Tag: Key + Copy + Owned, Label: Key + Copy + Owned>(
   pair: Pair,
   round: Size,
 ) -> Plan<Label> {
-  proved require history.is_valid()
+  proved require history.describes(graph), pair.is_apart(history)
+  proved require history.are_together(round, pair.passer, pair.failer),
+    not history.are_together(round + 1, pair.passer, pair.failer)
 
+  claim terminates
+  claim never panics
   claim result.pairs.all(
-    inner => inner.passer < history.block_of.size
-      and inner.failer < history.block_of.size
-      and not history.are_together(round, inner.passer, inner.failer)
+    inner => inner.is_apart(history) and not history.are_together(round, inner.passer, inner.failer)
   )
   claim result.lets_pass(graph, history, round, pair.passer)
     and result.makes_fail(graph, history, round, pair.failer)
 
   passers = options_after(history, round, graph.nodes[pair.passer].moves)
   failers = options_after(history, round, graph.nodes[pair.failer].moves)
+  prove are_alike(graph, round, pair.passer, pair.failer)
+    and not are_alike(graph, round + 1, pair.passer, pair.failer)
   by_passer = best_challenge(passers, failers)
   by_failer = best_challenge(failers, passers)
   if by_passer is some(move)
@@ -208,8 +251,10 @@ fn options_after<Label: Key + Copy + Owned>(
   round: Size,
   moves: [Move<Label>],
 ) -> Options<Label> {
-  proved require history.is_valid()
+  proved require history.is_valid(), every move in moves { move.to < history.block_of.size }
 
+  claim terminates
+  claim never panics
   claim every option, to in result {
     to < history.block_of.size
       and option.to == history.block_in(round, to)
@@ -237,6 +282,9 @@ fn best_challenge<Label: Key + Copy + Owned>(
   own: Options<Label>,
   others: Options<Label>,
 ) -> Challenge<Label>? {
+  claim terminates
+  claim never panics
+  claim (result is none) == every option, _ in own { others.has(option) }
   claim if result is some(move) {
     any option, to in own {
       option.label == move.label and to == move.to and not others.has(option)

@@ -1,3 +1,5 @@
+import random
+
 import ./bisim { UnknownNode, minimize }
 import ./model
 import ./samples { Sketch }
@@ -23,11 +25,13 @@ test "a missing node is refused, and isn't taken to be merged" {
 
 fn expect_right_tests(graph: Graph<Int, Int>) {
   minimized = minimize(graph)
+  group_count = minimized.graph.nodes.size
   for a, depths in model.parting_depths(graph) {
     for b, depth in depths {
       found = minimized.distinguish(a, b)
       expect found.map(test => model.depth_of(test)) == depth
       test = found else continue
+      expect test.checks.size <= group_count * (group_count - 1)
       passes = model.passing_nodes(test, graph)
       expect passes[a] and not passes[b]
     }
@@ -73,4 +77,36 @@ test "a node with very many edges gets a test that's quick to build and to run" 
     expect test.checks.size <= (distance + 1) * size and "{test}".size < 60 * test.checks.size
     expect test.is_passed_by(graph, passer) and not test.is_passed_by(graph, failer)
   }
+}
+
+// Layers of nodes with random moves into the next layer, and tags only on the last. The first nodes
+// differ only at the far end, along more paths than could ever be listed.
+fn layers(seed: Int, width: Size, depth: Size) -> Graph<Int, Int> {
+  var rng = random.new(seed)
+  var graph = Graph<Int, Int>.of(List.filled(width * depth, 0), [])
+  for end in 0..width { _ = graph.add_node(end + 1) }
+  for layer in 0..depth {
+    // Each node lacks a different move, so no two in a layer are merged.
+    var lacked = List.filled_by(width, at => at)
+    rng.shuffle(edit lacked)
+    for from in 0..width {
+      for to in 0..width {
+        if to != lacked[from] {
+          graph.add_edge(layer * width + from, 0, (layer + 1) * width + to)
+        }
+      }
+    }
+  }
+
+  graph
+}
+
+test "densely joined layers get a test and a text that grow only with their depth" (seed: u16) {
+  (width, depth) = (each(3, 6), 40)
+  graph = layers(seed, width, depth)
+  test = minimize(graph).distinguish(0, 1) else panic("each lacks a different move")
+  expect model.depth_of(test) == depth
+  expect test.checks.size <= (depth + 1) * width * (width - 1)
+  expect "{test}".size < 60 * test.checks.sum(check => 1 + check.parts().size)
+  expect test.is_passed_by(graph, 0) and not test.is_passed_by(graph, 1)
 }

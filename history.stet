@@ -16,8 +16,10 @@ pub data History {
 // The block that a node was in when a round ended. A block starts with at most half of its parent's
 // nodes, so this takes logarithmic time, as `parting_round` does.
 pub fn History.block_after(self, round: Size, node: Size) -> Size {
-  proved require @is_valid()
+  proved require @is_valid(), node < @block_of.size
 
+  claim terminates
+  claim never panics
   claim result == @block_in(round, node)
 
   var block = @block_of[node]
@@ -32,8 +34,10 @@ pub fn History.block_after(self, round: Size, node: Size) -> Size {
 
 // The first round that ended with two nodes in different blocks, or none if they stayed together.
 pub fn History.parting_round(self, first: Size, second: Size) -> Size? {
-  proved require @is_valid()
+  proved require @is_valid(), first < @block_of.size, second < @block_of.size
 
+  claim terminates
+  claim never panics
   claim (result is none) == (@block_of[first] == @block_of[second])
   claim every round: Size {
     @are_together(round, first, second) == not (result is some(parted) and parted <= round)

@@ -53,6 +53,19 @@ test "the text of a deep test is in proportion to its checks, whether or not the
   expect text.count("after some") == depth and text.size < 60 * depth
 }
 
+test "no nested check is written twice" (checks: List<CheckSketch>) {
+  test = samples.test_of<Int>(checks, [0, 1])
+  var is_used = List.filled(test.checks.size, false), nested_count = 0
+  is_used[test.checks.size - 1] = true
+  for at, check in reverse test.checks {
+    if not is_used[at] or check.parts().is_empty() { continue }
+    nested_count += 1
+    for part in check.parts() { is_used[part] = true }
+  }
+
+  expect "{test}".count("after ") == nested_count
+}
+
 // Each of these could be mistaken for a part of the text around it.
 const awkward: List<Text> = [
   "",
