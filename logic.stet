@@ -46,7 +46,12 @@ type Choice<Tag: Key + Copy + Owned> { tags: Set<Tag>, other_parts: List<Size> }
 Choice is Equal
 
 Test<Tag: Key + Copy + Owned + Shown, Label: Key + Copy + Owned + Shown> is Shown {
-  fn text(self) -> Text { wording.describe(@checks) }
+  fn text(self) -> Text {
+    claim terminates
+    claim never panics
+
+    wording.describe(@checks)
+  }
 }
 
 // Returns none if there are no checks, or if one has a part that doesn't come before it.

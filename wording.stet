@@ -13,6 +13,10 @@ pub fn describe<Tag: Key + Copy + Owned + Shown, Label: Key + Copy + Owned + Sho
   checks: [Check<Tag, Label>],
 ) -> Text {
   require checks.size > 0
+  proved require are_in_order(checks)
+
+  claim terminates
+  claim never panics
 
   numbers = number_shared(checks)
   var out = ""
@@ -29,12 +33,18 @@ pub fn describe<Tag: Key + Copy + Owned + Shown, Label: Key + Copy + Owned + Sho
 fn number_shared<Tag: Key + Copy + Owned, Label: Key + Copy + Owned>(
   checks: [Check<Tag, Label>],
 ) -> Map<Size, Size> {
+  proved require checks.size > 0, are_in_order(checks)
+
+  claim never panics
+  claim every at, _ in result { at < checks.size }
+
+  // Uses are only counted up to two.
   var use_counts = List.filled(checks.size, 0), numbers = Map<Size, Size>()
   use_counts[checks.size - 1] = 1
   for at, check in reverse checks {
     if use_counts[at] == 0 { continue }
     if use_counts[at] > 1 and not check.parts().is_empty() { numbers[at] = numbers.size + 1 }
-    for part in check.parts() { use_counts[part] += 1 }
+    for part in check.parts() { use_counts[part] = min(use_counts[part], 1) + 1 }
   }
 
   numbers
@@ -46,14 +56,24 @@ fn write_line<Tag: Key + Copy + Owned + Shown, Label: Key + Copy + Owned + Shown
   numbers: Map<Size, Size>,
   outermost: Size,
 ) {
+  proved require outermost < checks.size, are_in_order(checks)
+
+  claim terminates
+  claim never panics
+
   var pieces: List<Piece> = [:part(outermost)]
   while pieces.pop() is some(piece) {
+    invariant every waiting in pieces { waiting.is_before(checks.size) }
+    decreases pieces.sum(waiting => waiting.weight())
+
     match piece {
       :words(words) => out.add(words)
       :part(at) => if at != outermost and numbers.get(at) is some(number) {
         out.add("#{number}")
       } else {
-        pieces.append(pieces_of(checks[at]).reversed())
+        inner = pieces_of(checks[at]).reversed()
+        proof parts_weigh_less(inner, at)
+        pieces.append(inner)
       }
     }
   }
@@ -62,6 +82,10 @@ fn write_line<Tag: Key + Copy + Owned + Shown, Label: Key + Copy + Owned + Shown
 fn pieces_of<Tag: Key + Copy + Owned + Shown, Label: Key + Copy + Owned + Shown>(
   check: Check<Tag, Label>,
 ) -> List<Piece> {
+  claim every piece in result {
+    if piece is :part(at) { check.parts().has(at) }
+  }
+
   match check {
     :has_tag(tag) => [:words("tag is {quoted(tag)}")]
     :some_move(label, parts) if parts.is_empty() => [:words("can {quoted(label)}")]
@@ -84,3 +108,42 @@ fn nested(moves: Str, parts: [Size], separator: Str) -> List<Piece> {
 
 // Quoting keeps a tag or a label from being read as a part of the test.
 fn quoted<T: Shown>(value: T) -> Text { json.quote("{value}") }
+
+spec fn are_in_order<Tag: Key + Copy + Owned, Label: Key + Copy + Owned>(
+  checks: [Check<Tag, Label>],
+) -> Bool {
+  every at, check in checks {
+    every part in check.parts() { part < at }
+  }
+}
+
+spec fn Piece.is_before(self, end: Int) -> Bool { not (self is :part(at) and at >= end) }
+
+// A check outweighs any list of words and earlier checks, so writing it out leaves less to do.
+spec fn Piece.weight(self) -> Int {
+  claim result >= 1
+
+  match self {
+    :words(_) => 1
+    :part(at) => weight_before(at + 1)
+  }
+}
+
+// The most that a piece which is before this position can weigh.
+spec fn weight_before(end: Int) -> Int {
+  decreases end
+
+  claim result >= 1
+  claim every earlier in 0..end { weight_before(earlier) <= result }
+
+  if end <= 0 { 1 } else { 1 + Int.max_value() * weight_before(end - 1) }
+}
+
+proof fn parts_weigh_less(pieces: [Piece], at: Size) {
+  require pieces.size <= Int.max_value(), every piece in pieces { piece.is_before(at) }
+
+  claim pieces.sum(piece => piece.weight()) < weight_before(at + 1)
+
+  prove every piece in pieces { piece.weight() <= weight_before(at) }
+  prove pieces.sum(piece => piece.weight()) <= pieces.size * weight_before(at)
+}
