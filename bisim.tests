@@ -1,4 +1,5 @@
 import ./model
+import ./reader
 import ./samples { Sketch }
 
 test "the drink machines share only the node where they end" {
@@ -47,7 +48,7 @@ test "an empty graph stays empty" {
   expect minimized.groups().is_empty()
 }
 
-type Light = red | green
+type Light = red | green | blinking(Int)
 data Signal { name: Text, is_urgent: Bool }
 
 test "tags and labels can be the caller's own types" {
@@ -56,6 +57,50 @@ test "tags and labels can be the caller's own types" {
   graph =
     Graph<Light, Signal>.of([:red, :red, :red, :green], [(0, go, 3), (1, rush, 3), (2, go, 3)])
   expect minimize(graph).group_of == [0, 1, 0, 2]
+}
+
+test "a difference is explained and printed in the caller's own types" {
+  rush = Signal { name: "go", is_urgent: true }
+  graph =
+    Graph<Light, Signal>.of([:red, :red, :blinking(1), :blinking(2)], [(0, rush, 2), (1, rush, 3)])
+  test = minimize(graph).distinguish(0, 1) else panic("they blink differently")
+  expect test.checks == [Check<Light, Signal>.has_tag(:blinking(1)), :some_move(rush, [0])]
+  expect "{test}" == `after some "Signal { name: \"go\", is_urgent: true }" (tag is "blinking(1)")`
+  expect test.is_passed_by(graph, 0) and not test.is_passed_by(graph, 1)
+}
+
+test "texts and the caller's own types are treated just as numbers are" (sketch: Sketch, seed: u8) {
+  graph = each(sketch.graph(), samples.near_copies(seed))
+  expect_same_as_numbers<Text, Text>(graph, ["", " "], ["a", "A", "a\0"])
+  expect_same_as_numbers<Light, Signal>(
+    graph,
+    [:blinking(0), :blinking(1)],
+    [
+      Signal { name: "go", is_urgent: false },
+      Signal { name: "go", is_urgent: true },
+      Signal { name: "stop", is_urgent: true },
+    ],
+  )
+}
+
+fn expect_same_as_numbers<Tag: Key + Copy + Owned + Shown, Label: Key + Copy + Owned + Shown>(
+  numbered: Graph<Int, Int>,
+  tags: [Tag],
+  labels: [Label],
+) {
+  graph = samples.renamed(numbered, tags, labels)
+  (minimized, expected) = (minimize(graph), minimize(numbered))
+  expect minimized.group_of == expected.group_of
+  expect minimized.graph == samples.renamed(expected.graph, tags, labels)
+  for other, depth in model.parting_depths(graph)[0] {
+    found = minimized.distinguish(0, other)
+    expect found.map(test => model.depth_of(test)) == depth
+    test = found else continue
+    passes = model.passing_nodes(test, graph)
+    expect passes[0] and not passes[other]
+    expect test.is_passed_by(graph, 0) and not test.is_passed_by(graph, other)
+    expect reader.read_back("{test}") == reader.meaning_of(test)
+  }
 }
 
 fn expect_right(graph: Graph<Int, Int>) {

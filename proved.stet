@@ -9,7 +9,11 @@ import ./quotient { images_in_order, is_numbered_in_order, mirror_keeps_likeness
 
 // Merging loses nothing that could be observed: any test at all gives a node and its group the same
 // answer. So no test tells two merged nodes apart.
-pub fn group_answers_as_node(graph: Graph<Text, Text>, test: Test<Text, Text>, node: Size) -> Bool {
+pub fn group_answers_as_node<Tag: Key + Copy + Owned, Label: Key + Copy + Owned>(
+  graph: Graph<Tag, Label>,
+  test: Test<Tag, Label>,
+  node: Size,
+) -> Bool {
   require graph.has(node)
 
   claim succeeds and result
@@ -27,7 +31,11 @@ pub fn group_answers_as_node(graph: Graph<Text, Text>, test: Test<Text, Text>, n
 
 // Two nodes are either merged, or get a test that the first passes and the second fails when it's
 // run on the original graph.
-pub fn are_merged_or_explained(graph: Graph<Text, Text>, a: Size, b: Size) -> Bool {
+pub fn are_merged_or_explained<Tag: Key + Copy + Owned, Label: Key + Copy + Owned>(
+  graph: Graph<Tag, Label>,
+  a: Size,
+  b: Size,
+) -> Bool {
   require graph.has(a), graph.has(b)
 
   claim succeeds and result
@@ -46,11 +54,11 @@ pub fn are_merged_or_explained(graph: Graph<Text, Text>, a: Size, b: Size) -> Bo
 
 // An explanation looks as few moves ahead as any test could: if a rival tells the two nodes apart
 // within some depth, the explanation is within that depth too.
-pub fn is_as_shallow_as_rival(
-  graph: Graph<Text, Text>,
+pub fn is_as_shallow_as_rival<Tag: Key + Copy + Owned, Label: Key + Copy + Owned>(
+  graph: Graph<Tag, Label>,
   a: Size,
   b: Size,
-  rival: Test<Text, Text>,
+  rival: Test<Tag, Label>,
   depth: Size,
 ) -> ProofOnly<Bool> {
   require graph.has(a), graph.has(b)
@@ -70,9 +78,9 @@ pub fn is_as_shallow_as_rival(
 
 // No two groups could be merged: any other way of shrinking the graph that keeps each node's tag
 // and moves has to keep apart the nodes that this one does.
-pub fn merges_as_much_as(
-  graph: Graph<Text, Text>,
-  rival: Graph<Text, Text>,
+pub fn merges_as_much_as<Tag: Key + Copy + Owned, Label: Key + Copy + Owned>(
+  graph: Graph<Tag, Label>,
+  rival: Graph<Tag, Label>,
   rival_group_of: [Size],
   a: Size,
   b: Size,
@@ -97,7 +105,9 @@ pub fn merges_as_much_as(
 }
 
 // A graph with nothing to merge and no repeated edges comes back unchanged.
-pub fn comes_back_unchanged(graph: Graph<Text, Text>) -> Bool {
+pub fn comes_back_unchanged<Tag: Key + Copy + Owned, Label: Key + Copy + Owned>(
+  graph: Graph<Tag, Label>,
+) -> Bool {
   claim if is_minimal(graph) { result }
 
   minimized = minimize(graph)
@@ -120,7 +130,38 @@ pub fn comes_back_unchanged(graph: Graph<Text, Text>) -> Bool {
   minimized.graph == graph
 }
 
-spec fn is_minimal(graph: Graph<Text, Text>) -> Bool {
+// A generic function is only proved for the types that it's given, so each of the next three gives
+// one kind to every promise and to every call that a user can make.
+pub fn with_texts(graph: Graph<Text, Text>, test: Test<Text, Text>) { use_everything(graph, test) }
+
+pub fn with_numbers(graph: Graph<Int, Int>, test: Test<Int, Int>) { use_everything(graph, test) }
+
+pub fn with_own_types(graph: Graph<Light, Signal>, test: Test<Light, Signal>) {
+  use_everything(graph, test)
+}
+
+pub type Light = red | green | blinking(Int)
+pub data Signal { name: Text, is_urgent: Bool }
+
+fn use_everything<Tag: Key + Copy + Owned + Shown, Label: Key + Copy + Owned + Shown>(
+  graph: Graph<Tag, Label>,
+  test: Test<Tag, Label>,
+) {
+  _ = Graph<Tag, Label>.of([], [])
+  _ = minimize(graph).groups()
+  _ = "{test}"
+  _ = comes_back_unchanged(graph)
+  for node in 0..graph.nodes.size {
+    _ = group_answers_as_node(graph, test, node)
+    _ = are_merged_or_explained(graph, 0, node)
+    _ = is_as_shallow_as_rival(graph, 0, node, test, 0)
+    _ = merges_as_much_as(graph, graph, [], 0, node)
+  }
+}
+
+spec fn is_minimal<Tag: Key + Copy + Owned, Label: Key + Copy + Owned>(
+  graph: Graph<Tag, Label>,
+) -> Bool {
   every a, node in graph.nodes {
     node.moves.all_distinct(move => move)
       and every b in 0..graph.nodes.size { a == b or not are_bisimilar(graph, a, b) }
@@ -141,7 +182,7 @@ proof fn lone_nodes_keep_numbers(group_of: [Size], count: Int) {
   }
 }
 
-proof fn moves_are_own_images(moves: [Move<Text>], group_of: [Size]) {
+proof fn moves_are_own_images<Label: Key + Copy + Owned>(moves: [Move<Label>], group_of: [Size]) {
   require moves.all_distinct(move => move), every move in moves { group_of.get(move.to) == move.to }
 
   claim images_in_order(moves, group_of) == moves
@@ -149,7 +190,10 @@ proof fn moves_are_own_images(moves: [Move<Text>], group_of: [Size]) {
   if moves.size > 0 { moves_are_own_images(moves[..moves.size - 1], group_of) }
 }
 
-proof fn is_alike_to_itself(graph: Graph<Text, Text>, depth: Int) {
+proof fn is_alike_to_itself<Tag: Key + Copy + Owned, Label: Key + Copy + Owned>(
+  graph: Graph<Tag, Label>,
+  depth: Int,
+) {
   require depth >= 0
 
   claim every node in 0..graph.nodes.size { are_alike(graph, depth, node, node) }
@@ -157,9 +201,9 @@ proof fn is_alike_to_itself(graph: Graph<Text, Text>, depth: Int) {
   if depth > 0 { is_alike_to_itself(graph, depth - 1) }
 }
 
-proof fn alike_nodes_answer_alike(
-  graph: Graph<Text, Text>,
-  checks: [Check<Text, Text>],
+proof fn alike_nodes_answer_alike<Tag: Key + Copy + Owned, Label: Key + Copy + Owned>(
+  graph: Graph<Tag, Label>,
+  checks: [Check<Tag, Label>],
   depth: Size,
 ) {
   decreases depth
@@ -177,11 +221,11 @@ proof fn alike_nodes_answer_alike(
   if depth > 0 { alike_nodes_answer_alike(graph, checks, depth - 1) }
 }
 
-proof fn mirror_keeps_answers(
-  small: Graph<Text, Text>,
-  graph: Graph<Text, Text>,
+proof fn mirror_keeps_answers<Tag: Key + Copy + Owned, Label: Key + Copy + Owned>(
+  small: Graph<Tag, Label>,
+  graph: Graph<Tag, Label>,
   group_of: [Size],
-  checks: [Check<Text, Text>],
+  checks: [Check<Tag, Label>],
   last: Int,
 ) {
   require mirrors(small, graph, group_of), last < checks.size
