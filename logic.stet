@@ -87,9 +87,7 @@ fn choice_of<Tag: Key + Copy + Owned, Label: Key + Copy + Owned>(
   claim result.lists(checks, parts)
 
   var choice = Choice<Tag> { tags: Set(), other_parts: [] }
-  for done, part in parts {
-    invariant choice.lists(checks, parts[..done])
-
+  for part in parts {
     if checks[part] is :has_tag(tag) { choice.tags.add(tag) } else { choice.other_parts.push(part) }
   }
 

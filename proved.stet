@@ -71,7 +71,6 @@ pub fn is_as_shallow_as_rival<Tag: Key + Copy + Owned, Label: Key + Copy + Owned
   minimized = minimize(graph)
   proof mirror_keeps_likeness(minimized.graph, graph, minimized.group_of, depth)
   proof alike_nodes_answer_alike(graph, rival.checks, depth)
-  proof is_alike_to_itself(minimized.graph, depth)
   test = minimized.distinguish(a, b) else return proof_only(false)
   proof_only(test.is_within(depth))
 }
@@ -175,11 +174,7 @@ proof fn lone_nodes_keep_numbers(group_of: [Size], count: Int) {
 
   claim every node in 0..count { group_of[node] == node }
 
-  if count > 0 {
-    lone_nodes_keep_numbers(group_of, count - 1)
-    group = group_of[count - 1]
-    prove if group < count - 1 { group_of[group] == group }
-  }
+  if count > 0 { lone_nodes_keep_numbers(group_of, count - 1) }
 }
 
 proof fn moves_are_own_images<Label: Key + Copy + Owned>(moves: [Move<Label>], group_of: [Size]) {

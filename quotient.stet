@@ -84,7 +84,7 @@ fn group_blocks(block_of: [Size], block_count: Size) -> (List<Size>, List<Size>)
   var group_of_block = List<Size?>.filled(block_count, none)
   var group_of = List<Size>(), first_members = List<Size>()
   for node, block in block_of {
-    invariant group_of.size == node and group_of_block.size == block_count
+    // Each node so far has its block's group, whose first member is no later than it is.
     invariant every done, group in group_of {
       group_of_block.get(block_of[done]) is some(found)
         and found == group
@@ -92,8 +92,6 @@ fn group_blocks(block_of: [Size], block_count: Size) -> (List<Size>, List<Size>)
     }
 
     invariant every done, group in group_of { first_members[group] <= done }
-    invariant every group, member in first_members { group_of.get(member) == group }
-    invariant is_numbered_in_order(group_of)
     invariant every other, found in group_of_block {
       if found is some(group) {
         first_members.get(group) is some(member) and block_of[member] == other

@@ -210,6 +210,8 @@ fn Refiner.gather_edges_into(edit self, index: Incoming, targets: [Size]) {
 
   for done, target in targets {
     invariant @is_valid(index) and @lists_labels()
+
+    // The buckets have the edges that enter the targets so far.
     invariant every label in 0..index.label_count {
       @is_bucket(index, label, targets[..done], 0, 0)
     }

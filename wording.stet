@@ -144,6 +144,5 @@ proof fn parts_weigh_less(pieces: [Piece], at: Size) {
 
   claim pieces.sum(piece => piece.weight()) < weight_before(at + 1)
 
-  prove every piece in pieces { piece.weight() <= weight_before(at) }
   prove pieces.sum(piece => piece.weight()) <= pieces.size * weight_before(at)
 }

@@ -194,8 +194,6 @@ proof fn plan_serves_blocks<Tag: Key + Copy + Owned, Label: Key + Copy + Owned>(
     if history.are_together(parting.round, node, pair.failer) {
       plan.makes_fail(graph, history, round, node)
     }
-  } by {
-    prove are_alike(graph, parting.round, node, pair.failer)
   }
 }
 

@@ -132,15 +132,6 @@ proof fn is_opened_once<Label: Key + Copy + Owned>(
   claim not opened.has(pair)
 
   plans_are_later(rest, pair, parting, made, history)
-  prove every queued in rest + [task] {
-    not (queued is :finish(_, _) and covers(queued, pair, history))
-  } by {
-    if queued is :finish(other, _) {
-      prove rest.has(queued)
-      prove parting.round < other.round
-      prove not history.are_together(parting.round, pair.passer, pair.failer)
-    }
-  }
 }
 
 // The plans that are waiting for a pair are for later rounds than its own.
@@ -163,7 +154,6 @@ proof fn plans_are_later<Label: Key + Copy + Owned>(
   } by {
     if below is :finish(other, _) {
       prove queued[at] == below and queued[rest.size] == :start(pair)
-      prove is_before(queued[rest.size], other.round, history)
       prove not history.are_together(other.round - 1, pair.passer, pair.failer)
     }
   }
@@ -179,8 +169,6 @@ proof fn parts_are_made<Label: Key + Copy + Owned>(
   require is_orderly(rest + [:finish(parting, plan)], made, history)
 
   claim every pair in plan.pairs { pair.is_apart(history) and is_made(pair, made, history) }
-
-  prove (rest + [:finish(parting, plan)])[rest.size] == :finish(parting, plan)
 }
 
 // A task can leave the stack once its parting has a check.
@@ -205,22 +193,6 @@ proof fn retiring_is_orderly<Label: Key + Copy + Owned>(
 
   claim is_orderly(rest, after, history) and are_opened(opened, rest, after, history)
   claim is_due(outermost, rest, 0, after, history)
-
-  prove every pair: Pair {
-    if is_made(pair, before, history) or covers(task, pair, history) {
-      is_made(pair, after, history)
-    }
-  }
-
-  prove every pair: Pair {
-    every from in 0..=rest.size {
-      if is_due(pair, rest + [task], from, before, history) {
-        is_due(pair, rest, from, after, history)
-      }
-    }
-  }
-
-  prove every at, below in rest { (rest + [task])[at] == below }
 }
 
 // A plan and its pairs take the place of the task that started it.
@@ -249,14 +221,6 @@ proof fn planning_is_orderly<Label: Key + Copy + Owned>(
 
   claim is_orderly(tasks, made, history) and are_opened(opened + [pair], tasks, made, history)
   claim is_due(outermost, tasks, 0, made, history)
-
-  prove every at, below in rest { queued[at] == below and tasks[at] == below }
-  prove queued[rest.size] == :start(pair) and covers(tasks[rest.size], pair, history)
-  prove every other: Pair {
-    every from in 0..=rest.size {
-      if is_due(other, queued, from, made, history) { is_due(other, tasks, from, made, history) }
-    }
-  }
 
   plans_are_later(rest, pair, parting, made, history)
   prove every inner in plan.pairs {
