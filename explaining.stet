@@ -74,6 +74,7 @@ pub fn explain<Tag: Key + Copy + Owned, Label: Key + Copy + Owned>(
         proof is_opened_once(rest, task, pair, started, draft.made, opened, history)
         spec opened = opened + [pair]
         if started.round > 0 {
+          proof parting_has_challenge(graph, history, pair, started)
           plan = plan_for(graph, history, pair, started.round - 1)
           proof plan_serves_blocks(graph, history, pair, started, plan)
           schedule(edit tasks, started, plan)
@@ -217,9 +218,11 @@ fn plan_for<Tag: Key + Copy + Owned, Label: Key + Copy + Owned>(
   pair: Pair,
   round: Size,
 ) -> Plan<Label> {
-  proved require history.describes(graph), pair.is_apart(history)
-  proved require history.are_together(round, pair.passer, pair.failer),
-    not history.are_together(round + 1, pair.passer, pair.failer)
+  proved require history.is_valid(),
+    history.block_of.size == graph.nodes.size,
+    pair.is_apart(history)
+  proved require can_challenge(graph, history, round, pair.passer, pair.failer)
+    or can_challenge(graph, history, round, pair.failer, pair.passer)
 
   claim terminates
   claim never panics
@@ -231,8 +234,6 @@ fn plan_for<Tag: Key + Copy + Owned, Label: Key + Copy + Owned>(
 
   passers = options_after(history, round, graph.nodes[pair.passer].moves)
   failers = options_after(history, round, graph.nodes[pair.failer].moves)
-  prove are_alike(graph, round, pair.passer, pair.failer)
-    and not are_alike(graph, round + 1, pair.passer, pair.failer)
   by_passer = best_challenge(passers, failers)
   by_failer = best_challenge(failers, passers)
   if by_passer is some(move)

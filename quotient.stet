@@ -40,6 +40,11 @@ pub fn merge<Tag: Key + Copy + Owned, Label: Key + Copy + Owned>(
     Node { tag: node.tag, moves: images(node, group_of).into_list() }
   })
 
+  // This is quick to prove here, and slow once the facts below are in the way.
+  prove every group, member in first_members {
+    groups[group].moves == images_in_order(graph.nodes[member].moves, group_of)
+  }
+
   prove every group in groups {
     every move in group.moves { move.to < groups.size }
   }
@@ -197,6 +202,8 @@ pub spec fn images_in_order<Label: Key + Copy + Owned>(
   moves: [Move<Label>],
   group_of: [Size],
 ) -> [Move<Label>] {
+  claim result.all_distinct(image => image)
+
   last = moves.last() else return []
   earlier = images_in_order(moves[..moves.size - 1], group_of)
   image = Move { label: last.label, to: group_of.get(last.to) else 0 }

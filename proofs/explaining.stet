@@ -162,6 +162,38 @@ spec fn are_parts_for<Tag: Key + Copy + Owned, Label: Key + Copy + Owned>(
     }
 }
 
+// The leader has a move that the follower can't match, by the blocks of this round.
+spec fn can_challenge<Tag: Key + Copy + Owned, Label: Key + Copy + Owned>(
+  graph: Graph<Tag, Label>,
+  history: History,
+  round: Int,
+  leader: Size,
+  follower: Size,
+) -> Bool {
+  leader < graph.nodes.size
+    and follower < graph.nodes.size
+    and any move in graph.nodes[leader].moves {
+      every reply in graph.nodes[follower].moves {
+        reply.label != move.label or not history.are_together(round, move.to, reply.to)
+      }
+    }
+}
+
+proof fn parting_has_challenge<Tag: Key + Copy + Owned, Label: Key + Copy + Owned>(
+  graph: Graph<Tag, Label>,
+  history: History,
+  pair: Pair,
+  parting: Parting,
+) {
+  require history.describes(graph), is_parting(parting, pair, history), parting.round > 0
+
+  claim can_challenge(graph, history, parting.round - 1, pair.passer, pair.failer)
+    or can_challenge(graph, history, parting.round - 1, pair.failer, pair.passer)
+
+  prove are_alike(graph, parting.round - 1, pair.passer, pair.failer)
+  prove not are_alike(graph, parting.round, pair.passer, pair.failer)
+}
+
 // The members of a block match each other's moves, so a plan for two nodes suits their blocks.
 proof fn plan_serves_blocks<Tag: Key + Copy + Owned, Label: Key + Copy + Owned>(
   graph: Graph<Tag, Label>,
