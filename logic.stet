@@ -156,7 +156,7 @@ type Answers = Map<(Size, Size), Bool>
 
 type Progress = answered(Bool) | needs(Size, Size)
 
-// Whether the node passes this test. No check is worked out twice for the same node.
+// Whether the node passes this test. Only the quickest checks are worked out twice for a node.
 pub fn Test.is_passed_by(self, graph: Graph<Tag, Label>, node: Int) -> Bool fails UnknownNode {
   claim terminates
   claim never panics
@@ -230,7 +230,10 @@ fn Test.advance(self, graph: Graph<Tag, Label>, answers: Answers, edit trial: Tr
         if move.label == label and not @accepts_tag(trial.check, graph, move.to) {
           if trial.part == parts.size { return :answered(sought) }
           tried = if trial.has_guess(parts.size) { trial.guess } else { trial.part }
-          passes = answers.get((parts[tried], move.to)) else return :needs(parts[tried], move.to)
+          part = parts[tried]
+          passes = answers.get((part, move.to))
+            else @glance(part, graph, move.to)
+            else return :needs(part, move.to)
           if passes == sought {
             if tried == trial.part { trial.part += 1 } else { trial.guess = 0 }
             continue
@@ -247,6 +250,25 @@ fn Test.advance(self, graph: Graph<Tag, Label>, answers: Answers, edit trial: Tr
     }
   }
 }
+
+// Answers a check that has no parts, unless that means going through many moves. Such an answer is
+// as quick to find again as to look up, and keeping them all could take quadratic memory.
+fn Test.glance(self, at: Size, graph: Graph<Tag, Label>, node: Size) -> Bool? {
+  proved require at < @checks.size, node < graph.nodes.size
+
+  claim if result is some(passes) { passes == holds(@checks, at, graph, node) }
+
+  moves = graph.nodes[node].moves
+  match @checks[at] {
+    :has_tag(tag) => graph.nodes[node].tag == tag
+    :some_move(label, parts) | :every_move(label, parts) => {
+      if not parts.is_empty() or moves.size > few_moves { return none }
+      moves.any(move => move.label == label) == (@checks[at] is :some_move(_, _))
+    }
+  }
+}
+
+const few_moves = 8
 
 fn Trial.has_guess(self, part_count: Size) -> Bool {
   part_count > few_parts and @part < @guess < part_count

@@ -84,3 +84,16 @@ test "very many tags are quick to run, in any order and beside a part that very 
   graph.add_edge(0, 0, stray)
   expect not test.is_passed_by(graph, 0)
 }
+
+test "an answer about a tag or a label isn't kept, unless the node has many moves" {
+  move_count = each(few_moves, few_moves + 1)
+  graph =
+    Graph<Int, Int>.of([0, 1], [(0, 0, 1)] + List.filled_by(move_count, label => (1, label, 1)))
+  leaf = each<Check<Int, Int>>(:has_tag(1), :some_move(1, []), :every_move(-1, []))
+  test = Test.of([leaf, :some_move(0, [0])]) else panic("each part comes before its check")
+  var trial = Trial { check: 1, node: 0 }
+  is_quick = leaf is :has_tag(_) or move_count == few_moves
+  expect test.advance(graph, Answers(), edit trial)
+    == if is_quick { :answered(true) } else { :needs(0, 1) }
+  expect test.is_passed_by(graph, 0)
+}
