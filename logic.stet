@@ -274,13 +274,20 @@ fn Trial.has_guess(self, part_count: Size) -> Bool {
   part_count > few_parts and @part < @guess < part_count
 }
 
-// A check's parts, apart from any that `accepts_tag` answers for.
+// A check's parts, apart from any that `accepts_tag` answers for. Most tests have no choices, so
+// both of these rule that out before they hash.
 inline fn Test.parts_to_try(self, at: Size) -> [Size] {
-  if @choices.get(at) is some(choice) { choice.other_parts } else { @checks[at].parts() }
+  if not @choices.is_empty() and @choices.get(at) is some(choice) {
+    choice.other_parts
+  } else {
+    @checks[at].parts()
+  }
 }
 
 inline fn Test.accepts_tag(self, at: Size, graph: Graph<Tag, Label>, node: Size) -> Bool {
-  @choices.get(at) is some(choice) and choice.tags.has(graph.nodes[node].tag)
+  not @choices.is_empty()
+    and @choices.get(at) is some(choice)
+    and choice.tags.has(graph.nodes[node].tag)
 }
 
 spec fn Choice.stands_for<Tag: Key + Copy + Owned, Label: Key + Copy + Owned>(
