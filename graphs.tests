@@ -1,3 +1,5 @@
+import ./samples { Bit, Pick }
+
 test "a graph keeps its nodes and edges in the order that they were added" {
   var graph = Graph<Text, Text>.new()
   shut = graph.add_node("shut")
@@ -23,4 +25,14 @@ test "a graph can be made from whole nodes, unless an edge dangles" {
   graph = Graph<Text, Text>.of(["a", "b"], [(0, "go", 1)])
   expect Graph.of_nodes(graph.nodes) == graph
   expect Graph.of_nodes(copy graph.nodes[..1]) fails UnknownNode { node: 1 }
+}
+
+test "a whole graph keeps its edges' order and repeats" (picks: List<(Pick, Bit, Pick)>) {
+  edges = picks.map(((from, label, to)) => (Int(from % 3), Int(label), Int(to % 3)))
+  graph = Graph<Int, Int>.of([0, 0, 0], edges)
+  expect graph.edge_count() == edges.size
+  for number, node in graph.nodes {
+    expect node.moves.map(move => (number, move.label, Int(move.to)))
+      == edges.filter(edge => edge.0 == number)
+  }
 }
