@@ -5,6 +5,9 @@
 - The spec doesn't say whether any label is silent. None is: every move counts, which is strong
   bisimulation.
 - The spec names no start node, so nodes that nothing leads to are kept like any others.
+- The spec doesn't say how quickly a test has to be built or run. Some shapes with very many edges
+  take quadratic time (README.md, Speed). A check that says "the tag isn't X" would shorten some of
+  those tests, but would add a case to the public `Check` and change their texts, so there's none.
 
 ## Rules that must always hold
 1. Nodes that are merged have the same tag, and can make the same labeled moves into the same groups.
@@ -14,12 +17,15 @@
 4. Any two nodes that are kept apart get a test, which the first passes and the second fails.
 5. When I run a test on a node, the answer is what the test says.
 6. A long chain or a node with very many edges doesn't overflow the stack or stall the merging, and
-   a test doesn't grow exponentially.
+   a test doesn't grow exponentially: it has at most two checks for each pair of groups.
+7. A test's text says what its checks do, and no test that looks fewer moves ahead would serve.
+8. Every call comes to an end, and none panics.
 
 ## Other rules
 - Groups are numbered in the order of their first members, so node 0 is always in group 0.
 - A group's moves are in the order of its first member's, so a graph that's already minimal and has
   no repeated edges comes back unchanged.
 - A node counts as merged with itself, so `distinguish(a, a)` returns none.
-- A test's text shows each tag and label as a JSON string, whatever its type.
+- A test's text shows each tag and label as a JSON string, whatever its type. So two values that
+  print alike look the same there, though the test's checks still tell them apart.
 - `Test.of` returns none if there are no checks, or if a check has a part that isn't before it.

@@ -68,20 +68,31 @@ A nested part that's needed twice is written as `#1`, and spelled out on a later
   that keeps tags and moves can join two nodes that this one keeps separate.
 - Any two nodes that are kept separate get a test, which the first passes and the second fails when
   it's run on the original graph.
+- That test looks as few moves ahead as any other test that tells the two nodes apart, and it has at
+  most two checks for each pair of groups.
 - Every test gives a node and its group the same answer.
 - `is_passed_by` answers as the table above says, for the test's `checks`.
+- Groups are numbered in the order of their first members, and `groups()` lists each group's members
+  in order. A group's moves are in the order of its first member's. A graph with nothing to merge
+  and no repeated edges comes back unchanged.
 - A graph holds just the nodes and edges that it was given, and no edge dangles.
+- Building a graph, minimizing it, listing its groups, explaining a difference, and making, running
+  and printing a test all come to an end without a panic, unless memory runs out.
 
-The proofs are checked here with texts as the tags and labels, except that of `groups()`, which is
-checked with numbers. They cover the calls that return.
+The prover checks a generic function for one pair of types at a time. Here all of the above is
+checked for three: texts, numbers, and a variant for the tags with a record for the labels. The code
+is the same for your own types, but these proofs don't cover them, or a `Shown` that you write.
 
 ## What's only tested
-- That every call does return, with no panic.
-- That a test looks as few moves ahead as possible, and that its text says what its checks do.
-- The order of the groups, and the time that each call takes.
+- That a test's text says what its checks do, and spells out no nested check twice. A separate
+  reader parses the text of generated tests and explanations, including those whose tags and labels
+  look like the text's own words.
+- That `Graph.of` keeps the order of its edges and any repeats, and what `edge_count` returns.
+- Time and memory. test/scale.stet runs graphs of half a million nodes, including some where one
+  node has an edge to each.
 
-The tests compare the package with a slow, plain model, on every graph of three nodes with one label
-and two tags, and on generated graphs. test/scale.stet runs graphs of half a million nodes.
+The tests also compare the package with a slow, plain model, on every graph of three nodes with one
+label and two tags, and on generated graphs with each of the three pairs of types.
 
 ## Speed
 `minimize` takes O(m log n) time for n nodes and m edges. On one core, a chain of a million nodes
@@ -92,3 +103,13 @@ moves away. A test has at most two checks for each pair of groups, and can outgr
 the difference is both far away and along very many paths: a thousand layers of a hundred nodes,
 joined at random, gave 1.3 million checks. Running a test takes at worst its size times the graph's,
 in time and in memory, and took 24 s and 1.6 GB on the two nodes of that example.
+
+A node with very many edges can need a part for each. With 200,000 edges to nodes that each have
+their own tag, building the test took 0.13 s and running it on both nodes took 0.02 s. If those nodes
+differ in some other way, it's about as quick when the two nodes list their edges in the same order.
+Two shapes still take quadratic time:
+- Running the test, when the edges are in another order and lead to nodes that share a tag. With
+  8,000 edges to nodes that differ in their labels, it took 0.15 s. If they differ only further on,
+  or have many moves themselves, the memory is quadratic too.
+- Building a test that has to tell one node with very many edges from very many other nodes. With
+  8,000 of each, it took 1.5 s.
