@@ -105,7 +105,7 @@ joined at random, gave 1.3 million checks. Running a test takes at worst its siz
 in time and in memory, and took 24 s and 1.6 GB on the two nodes of that example.
 
 A node with very many edges can need a part for each. With 200,000 edges to nodes that each have
-their own tag, building the test took 0.13 s and running it on both nodes took 0.02 s. If those nodes
+their own tag, building the test took 0.13 s and running it on both nodes took 0.02 s. If they
 differ in some other way, it's about as quick when the two nodes list their edges in the same order.
 Two shapes still take quadratic time:
 - Running the test, when the edges are in another order and lead to nodes that share a tag. With

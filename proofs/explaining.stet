@@ -189,9 +189,6 @@ proof fn parting_has_challenge<Tag: Key + Copy + Owned, Label: Key + Copy + Owne
 
   claim can_challenge(graph, history, parting.round - 1, pair.passer, pair.failer)
     or can_challenge(graph, history, parting.round - 1, pair.failer, pair.passer)
-
-  prove are_alike(graph, parting.round - 1, pair.passer, pair.failer)
-  prove not are_alike(graph, parting.round, pair.passer, pair.failer)
 }
 
 // The members of a block match each other's moves, so a plan for two nodes suits their blocks.
