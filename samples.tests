@@ -127,3 +127,17 @@ pub fn hubs(spoke_count: Size, distance: Size) -> Graph<Int, Int> {
 
   graph
 }
+
+// Node 0 can set a timer to any count below this size, and node 1 to any but the middle one. A
+// timer ticks down until it's at zero.
+pub fn timers(size: Size) -> Graph<Int, Int> {
+  var graph = Graph<Int, Int>.of([0, 0], [])
+  for count in 0..size {
+    timer = graph.add_node(0)
+    if count > 0 { graph.add_edge(timer, 1, timer - 1) }
+    graph.add_edge(0, 0, timer)
+    if count != size / 2 { graph.add_edge(1, 0, timer) }
+  }
+
+  graph
+}
