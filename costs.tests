@@ -5,16 +5,32 @@ import tasks { Limits }
 import ./bisim { Graph, Test, minimize }
 import ./samples
 
-fn explanation(graph: Graph<Int, Int>) -> Test<Int, Int> {
-  minimize(graph).distinguish(0, 1) else panic("nodes 0 and 1 differ")
-}
-
-fn expect_runs_within(limits: Limits, test: Test<Int, Int>, graph: Graph<Int, Int>) {
-  expect tasks.isolated(limits: limits, () => test.is_passed_by(graph, 0))
-  expect not tasks.isolated(limits: limits, () => test.is_passed_by(graph, 1))
+// Tells nodes 0 and 1 apart both ways, and runs each test on both nodes.
+fn expect_runs_within(graph: Graph<Int, Int>, limits_for: fn(Test<Int, Int>) -> Limits) {
+  minimized = minimize(graph)
+  for (passer, failer) in [(0, 1), (1, 0)] {
+    test = minimized.distinguish(passer, failer) else panic("nodes 0 and 1 differ")
+    limits = limits_for(test)
+    expect tasks.isolated(limits: limits, () => test.is_passed_by(graph, passer))
+    expect not tasks.isolated(limits: limits, () => test.is_passed_by(graph, failer))
+  }
 }
 
 test "a test about a thousand timers runs in two megabytes" {
-  graph = samples.timers(1000)
-  expect_runs_within(Limits { memory: 2 << 20 }, explanation(graph), graph)
+  expect_runs_within(samples.timers(1000), _ => Limits { memory: 2 << 20 })
+}
+
+type Shape = timers | hubs | versions
+
+// Each of these graphs has a test that asks many of its checks of many of its nodes.
+test "a run takes at most a byte for each check and node" (seed: u16) {
+  graph = samples.shuffled(seed, match each(Shape.all) {
+    :timers => samples.timers(300)
+    :hubs => samples.hubs(200, 1)
+    :versions => samples.versions(seed, 800)
+  })
+
+  expect_runs_within(graph, test => Limits {
+    memory: (64 << 10) + test.checks.size * graph.nodes.size,
+  })
 }

@@ -141,3 +141,32 @@ pub fn timers(size: Size) -> Graph<Int, Int> {
 
   graph
 }
+
+// Two versions of a workflow whose steps each lead to a few of the next ten. They start at nodes 0
+// and 1, and only the second has a move from its last step.
+pub fn versions(seed: Int, size: Size) -> Graph<Int, Int> {
+  var graph = Graph<Int, Int>.of(List.filled(2 * size, 0), []), rng = random.new(seed)
+  for from in 0..size - 1 {
+    for _ in 0..3 {
+      to = min(from + rng.between(1, 10), size - 1)
+      for version in 0..2 { graph.add_edge(2 * from + version, 0, 2 * to + version) }
+    }
+  }
+
+  graph.add_edge(2 * size - 1, 1, 2 * size - 1)
+  graph
+}
+
+// The same graph with each node's moves in a random order, and its nodes too, apart from 0 and 1.
+pub fn shuffled(seed: Int, graph: Graph<Int, Int>) -> Graph<Int, Int> {
+  var numbers = List<Size>.filled_by(graph.nodes.size, node => node), rng = random.new(seed)
+  rng.shuffle(edit numbers[2..])
+  var nodes = copy graph.nodes
+  for number, node in graph.nodes {
+    var moves = node.moves.map(move => Move<Int> { label: move.label, to: numbers[move.to] })
+    rng.shuffle(edit moves)
+    nodes[numbers[number]] = Node<Int, Int> { tag: node.tag, moves }
+  }
+
+  Graph.of_nodes(nodes)
+}
