@@ -1,5 +1,6 @@
 // Tests that a node passes or fails, which are the formulas of Hennessy-Milner logic.
 
+import ./answers { Answers }
 import ./graphs { Graph, UnknownNode }
 import ./pairs { pairs_are_few }
 import ./wording
@@ -151,9 +152,6 @@ type Trial {
   guess: Size = 0,
 }
 
-// The answers so far, by check and node.
-type Answers = Map<(Size, Size), Bool>
-
 type Progress = answered(Bool) | needs(Size, Size)
 
 // Whether the node passes this test. Only the quickest checks are worked out twice for a node.
@@ -168,25 +166,32 @@ pub fn Test.is_passed_by(self, graph: Graph<Tag, Label>, node: Int) -> Bool fail
   // A test can be as deep as its graph is large, which is too deep for recursion.
   outermost = @checks.size - 1
   var answers = Answers(), trials: List<Trial> = [Trial { check: outermost, node }]
+  spec var finished = List<(Size, Size)>()
   while trials.pop() is some(popped) {
     invariant @are_right(answers, graph)
     invariant every trial in trials { @is_on_track(trial, graph) }
 
-    invariant every key, _ in answers { key.0 < @checks.size and key.1 < graph.nodes.size }
+    invariant finished.all_distinct(key => key) and every key in finished {
+      key.0 < @checks.size and key.1 < graph.nodes.size and answers.get(key.0, key.1) is not none
+    }
+
     invariant are_pending(trials, answers)
     invariant if trials.first() is some(first) {
       first.check == outermost and first.node == node
     } else {
-      answers.has((outermost, node))
+      answers.get(outermost, node) is not none
     }
 
     // Each pass finds a new answer, or else turns to an earlier check.
-    decreases (@checks.size * graph.nodes.size - answers.size, trials.last()?.check else 0)
+    decreases (@checks.size * graph.nodes.size - finished.size, trials.last()?.check else 0)
 
-    proof pairs_are_few(answers.keys(), @checks.size, graph.nodes.size)
+    proof pairs_are_few(finished, @checks.size, graph.nodes.size)
     var trial = popped
     match @advance(graph, answers, edit trial) {
-      :answered(passes) => answers[(trial.check, trial.node)] = passes
+      :answered(passes) => {
+        answers.put(trial.check, trial.node, passes)
+        spec finished = finished + [(trial.check, trial.node)]
+      }
       :needs(part, target) => {
         trials.push(trial)
         trials.push(Trial { check: part, node: target })
@@ -194,7 +199,7 @@ pub fn Test.is_passed_by(self, graph: Graph<Tag, Label>, node: Int) -> Bool fail
     }
   }
 
-  answers[(outermost, node)]
+  answers.get(outermost, node) else panic("the first trial is the last to finish")
 }
 
 // Takes a trial as far as the answers so far allow.
@@ -208,7 +213,7 @@ fn Test.advance(self, graph: Graph<Tag, Label>, answers: Answers, edit trial: Tr
   claim match result {
     :answered(passes) => passes == holds(@checks, trial.check, graph, trial.node)
     :needs(part, target) =>
-      part < trial.check and target < graph.nodes.size and not answers.has((part, target))
+      part < trial.check and target < graph.nodes.size and answers.get(part, target) is none
   }
 
   // Both kinds of check look for a move that settles them. For `some_move` it's one that passes all
@@ -231,7 +236,7 @@ fn Test.advance(self, graph: Graph<Tag, Label>, answers: Answers, edit trial: Tr
           if trial.part == parts.size { return :answered(sought) }
           tried = if trial.has_guess(parts.size) { trial.guess } else { trial.part }
           part = parts[tried]
-          passes = answers.get((part, move.to))
+          passes = answers.get(part, move.to)
             else @glance(part, graph, move.to)
             else return :needs(part, move.to)
           if passes == sought {
@@ -314,13 +319,17 @@ spec fn Choice.lists<Tag: Key + Copy + Owned, Label: Key + Copy + Owned>(
 }
 
 spec fn Test.are_right(self, answers: Answers, graph: Graph<Tag, Label>) -> Bool {
-  every key, passes in answers { passes == holds(@checks, key.0, graph, key.1) }
+  every at: Size {
+    every node: Size {
+      if answers.get(at, node) is some(passes) { passes == holds(@checks, at, graph, node) }
+    }
+  }
 }
 
 // None of the trials has an answer, and each is for an earlier check than those below it.
 spec fn are_pending(trials: [Trial], answers: Answers) -> Bool {
   every at, trial in trials {
-    not answers.has((trial.check, trial.node))
+    answers.get(trial.check, trial.node) is none
       and every below in 0..at { trials[below].check > trial.check }
   }
 }
