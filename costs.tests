@@ -34,3 +34,7 @@ test "a run takes at most a byte for each check and node" (seed: u16) {
     memory: (64 << 10) + test.checks.size * graph.nodes.size,
   })
 }
+
+test "a test about a few densely joined layers is quick to run" {
+  expect_runs_within(samples.random_layers(0, 80, 6, 40), _ => Limits { cpu: :total(400ms) })
+}
