@@ -5,11 +5,12 @@ import tasks { Limits }
 import ./bisim { Graph, Test, minimize }
 import ./samples
 
-// Tells nodes 0 and 1 apart both ways, and runs each test on both nodes.
+// Tells groups 0 and 1 apart both ways, and runs each test on a node of each.
 fn expect_runs_within(graph: Graph<Int, Int>, limits_for: fn(Test<Int, Int>) -> Limits) {
   minimized = minimize(graph)
-  for (passer, failer) in [(0, 1), (1, 0)] {
-    test = minimized.distinguish(passer, failer) else panic("nodes 0 and 1 differ")
+  other = minimized.group_of.find(1) else panic("there are two groups")
+  for (passer, failer) in [(0, other), (other, 0)] {
+    test = minimized.distinguish(passer, failer) else panic("they're in different groups")
     limits = limits_for(test)
     expect tasks.isolated(limits: limits, () => test.is_passed_by(graph, passer))
     expect not tasks.isolated(limits: limits, () => test.is_passed_by(graph, failer))
@@ -37,4 +38,16 @@ test "a run takes at most a byte for each check and node" (seed: u16) {
 
 test "a test about a few densely joined layers is quick to run" {
   expect_runs_within(samples.random_layers(0, 80, 6, 40), _ => Limits { cpu: :total(400ms) })
+}
+
+type Width = Int where 30 <= it <= 60
+
+// A check is only asked of one layer. It can look at each of that layer's edges, and ask each of
+// its parts about each node of the next, but it mustn't multiply the two.
+test "a run's time doesn't multiply a check's parts by the edges" (seed: u16, width: Width) {
+  move_count = each(width / 2, 2 * width)
+  expect_runs_within(samples.random_layers(seed, width, 5, move_count), test => {
+    work = test.checks.sum(check => width * move_count + check.parts().size * width)
+    Limits { cpu: :total(2ms + 1us * (work / 50)) }
+  })
 }
