@@ -165,10 +165,11 @@ pub fn Test.is_passed_by(self, graph: Graph<Tag, Label>, node: Int) -> Bool fail
 
   // A test can be as deep as its graph is large, which is too deep for recursion.
   outermost = @checks.size - 1
-  var answers = Answers(), trials: List<Trial> = [Trial { check: outermost, node }]
+  var answers = Answers(), ruled_out = Answers()
+  var trials: List<Trial> = [Trial { check: outermost, node }]
   spec var finished = List<(Size, Size)>()
   while trials.pop() is some(popped) {
-    invariant @are_right(answers, graph)
+    invariant @are_right(answers, graph) and @are_ruled_out(ruled_out, graph)
     invariant every trial in trials { @is_on_track(trial, graph) }
 
     invariant finished.all_distinct(key => key) and every key in finished {
@@ -187,7 +188,7 @@ pub fn Test.is_passed_by(self, graph: Graph<Tag, Label>, node: Int) -> Bool fail
 
     proof pairs_are_few(finished, @checks.size, graph.nodes.size)
     var trial = popped
-    match @advance(graph, answers, edit trial) {
+    match @advance(graph, answers, edit ruled_out, edit trial) {
       :answered(passes) => {
         answers.put(trial.check, trial.node, passes)
         spec finished = finished + [(trial.check, trial.node)]
@@ -202,14 +203,23 @@ pub fn Test.is_passed_by(self, graph: Graph<Tag, Label>, node: Int) -> Bool fail
   answers.get(outermost, node) else panic("the first trial is the last to finish")
 }
 
-// Takes a trial as far as the answers so far allow.
-fn Test.advance(self, graph: Graph<Tag, Label>, answers: Answers, edit trial: Trial) -> Progress {
-  proved require @are_right(answers, graph), @is_on_track(trial, graph)
+// Takes a trial as far as the answers so far allow. When a check with many parts rules out a move,
+// it notes the target in `ruled_out`, so that other moves to that node needn't try the parts again.
+fn Test.advance(
+  self,
+  graph: Graph<Tag, Label>,
+  answers: Answers,
+  edit ruled_out: Answers,
+  edit trial: Trial,
+) -> Progress {
+  proved require @are_right(answers, graph),
+    @are_ruled_out(ruled_out, graph),
+    @is_on_track(trial, graph)
 
   claim terminates
   claim never panics
   claim trial.check == old trial.check and trial.node == old trial.node
-  claim @is_on_track(trial, graph)
+  claim @is_on_track(trial, graph) and @are_ruled_out(ruled_out, graph)
   claim match result {
     :answered(passes) => passes == holds(@checks, trial.check, graph, trial.node)
     :needs(part, target) =>
@@ -225,14 +235,19 @@ fn Test.advance(self, graph: Graph<Tag, Label>, answers: Answers, edit trial: Tr
     :some_move(label, _) | :every_move(label, _) => {
       moves = graph.nodes[trial.node].moves
       parts = @parts_to_try(trial.check)
+      has_many_parts = parts.size > few_parts
       while trial.move < moves.size {
         invariant trial.check == old trial.check and trial.node == old trial.node
-        invariant @is_on_track(trial, graph)
+        invariant @is_on_track(trial, graph) and @are_ruled_out(ruled_out, graph)
 
         decreases (moves.size - trial.move, parts.size - trial.part, trial.guess)
 
         move = moves[trial.move]
-        if move.label == label and not @accepts_tag(trial.check, graph, move.to) {
+        is_ruled_out =
+          has_many_parts and trial.part == 0 and ruled_out.get(trial.check, move.to) == true
+        if move.label == label
+            and not is_ruled_out
+            and not @accepts_tag(trial.check, graph, move.to) {
           if trial.part == parts.size { return :answered(sought) }
           tried = if trial.has_guess(parts.size) { trial.guess } else { trial.part }
           part = parts[tried]
@@ -244,9 +259,12 @@ fn Test.advance(self, graph: Graph<Tag, Label>, answers: Answers, edit trial: Tr
             continue
           }
 
+          prove @cannot_settle(trial.check, graph, move.to)
           trial.guess = tried + 1
+          if has_many_parts { ruled_out.put(trial.check, move.to, true) }
         }
 
+        prove move.label != label or @cannot_settle(trial.check, graph, move.to)
         trial.move += 1
         trial.part = 0
       }
@@ -326,6 +344,21 @@ spec fn Test.are_right(self, answers: Answers, graph: Graph<Tag, Label>) -> Bool
   }
 }
 
+spec fn Test.are_ruled_out(self, ruled_out: Answers, graph: Graph<Tag, Label>) -> Bool {
+  every at: Size {
+    every node: Size {
+      if ruled_out.get(at, node) == true { @cannot_settle(at, graph, node) }
+    }
+  }
+}
+
+// A move to this node fails a part of a `some_move`, or passes a part of an `every_move`.
+spec fn Test.cannot_settle(self, at: Int, graph: Graph<Tag, Label>, node: Int) -> Bool {
+  @checks.get(at) is some(check) and any part in check.parts() {
+    holds(@checks, part, graph, node) != (check is :some_move(_, _))
+  }
+}
+
 // None of the trials has an answer, and each is for an earlier check than those below it.
 spec fn are_pending(trials: [Trial], answers: Answers) -> Bool {
   every at, trial in trials {
@@ -341,11 +374,10 @@ spec fn Test.is_on_track(self, trial: Trial, graph: Graph<Tag, Label>) -> Bool {
   sought = @checks[trial.check] is :some_move(_, _)
   match @checks[trial.check] {
     :has_tag(_) => true
-    :some_move(label, parts) | :every_move(label, parts) => trial.move <= moves.size
+    :some_move(label, _) | :every_move(label, _) => trial.move <= moves.size
       and trial.part <= @parts_to_try(trial.check).size
       and (every i in 0..trial.move {
-        moves[i].label != label
-          or any part in parts { holds(@checks, part, graph, moves[i].to) != sought }
+        moves[i].label != label or @cannot_settle(trial.check, graph, moves[i].to)
       })
       and (trial.move == moves.size or every j in 0..trial.part {
         holds(@checks, @parts_to_try(trial.check)[j], graph, moves[trial.move].to) == sought

@@ -91,9 +91,9 @@ test "an answer about a tag or a label isn't kept, unless the node has many move
     Graph<Int, Int>.of([0, 1], [(0, 0, 1)] + List.filled_by(move_count, label => (1, label, 1)))
   leaf = each<Check<Int, Int>>(:has_tag(1), :some_move(1, []), :every_move(-1, []))
   test = Test.of([leaf, :some_move(0, [0])]) else panic("each part comes before its check")
-  var trial = Trial { check: 1, node: 0 }
+  var trial = Trial { check: 1, node: 0 }, ruled_out = Answers()
   is_quick = leaf is :has_tag(_) or move_count == few_moves
-  expect test.advance(graph, Answers(), edit trial)
+  expect test.advance(graph, Answers(), edit ruled_out, edit trial)
     == if is_quick { :answered(true) } else { :needs(0, 1) }
   expect test.is_passed_by(graph, 0)
 }

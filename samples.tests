@@ -171,12 +171,15 @@ pub fn shuffled(seed: Int, graph: Graph<Int, Int>) -> Graph<Int, Int> {
   Graph.of_nodes(nodes)
 }
 
-// Layers in which each node has this many moves to random nodes of the next. Only the last has tags.
+// Layers in which each node has this many moves to random nodes of the next. Only the last has
+// tags.
 pub fn random_layers(seed: Int, width: Size, depth: Size, move_count: Size) -> Graph<Int, Int> {
   var graph = Graph<Int, Int>.of(List.filled(width * depth, 0), []), rng = random.new(seed)
   for end in 0..width { _ = graph.add_node(end + 1) }
   for from in 0..width * depth {
-    for _ in 0..move_count { graph.add_edge(from, 0, (from / width + 1) * width + rng.below(width)) }
+    for _ in 0..move_count {
+      graph.add_edge(from, 0, (from / width + 1) * width + rng.below(width))
+    }
   }
 
   graph
