@@ -51,3 +51,16 @@ test "a run's time doesn't multiply a check's parts by the edges" (seed: u16, wi
     Limits { cpu: :total(2ms + 1us * (work / 50)) }
   })
 }
+
+fn expect_builds_within(graph: Graph<Int, Int>, limits: Limits) {
+  minimized = minimize(graph)
+  for (passer, failer) in [(0, 1), (1, 0)] {
+    test = tasks.isolated(limits: limits, () => minimized.distinguish(passer, failer))
+      else panic("nodes 0 and 1 differ")
+    expect test.is_passed_by(graph, passer) and not test.is_passed_by(graph, failer)
+  }
+}
+
+test "a node with very many edges is quickly told from very many others" {
+  expect_builds_within(samples.specialists(2000), Limits { cpu: :total(100ms) })
+}

@@ -184,3 +184,24 @@ pub fn random_layers(seed: Int, width: Size, depth: Size, move_count: Size) -> G
 
   graph
 }
+
+// Node 1 can hand over to a specialist in any one job. Node 0 can too, or to node 2, which does
+// them all. The specialists are the last nodes, and a job differs from the others two moves on.
+pub fn specialists(job_count: Size) -> Graph<Int, Int> {
+  var graph = Graph<Int, Int>.of([0, 0, 0], [(0, 0, 2)]), jobs = List<Size>()
+  for number in 0..job_count {
+    (job, started, done) = (graph.add_node(0), graph.add_node(0), graph.add_node(number + 1))
+    graph.add_edge(job, 0, started)
+    graph.add_edge(started, 0, done)
+    graph.add_edge(2, 0, job)
+    jobs.push(job)
+  }
+
+  for job in jobs {
+    specialist = graph.add_node(0)
+    graph.add_edge(specialist, 0, job)
+    for from in 0..2 { graph.add_edge(from, 0, specialist) }
+  }
+
+  graph
+}
