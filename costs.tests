@@ -1,5 +1,6 @@
 // Limits on time and memory. A test counts CPU time in steps, so these don't depend on the machine.
 
+import random
 import tasks { Limits }
 
 import ./bisim { Graph, Test, minimize }
@@ -63,4 +64,26 @@ fn expect_builds_within(graph: Graph<Int, Int>, limits: Limits) {
 
 test "a node with very many edges is quickly told from very many others" {
   expect_builds_within(samples.specialists(2000), Limits { cpu: :total(100ms) })
+}
+
+// What sets a specialist apart from node 2, in an earlier round than its job does.
+type Quirk = own_label | own_tag | own_label_further_on
+
+test "a wide node is told from narrow ones in linear time, however they differ" (
+  quirks: [Quirk?; 3],
+  has_many_labels: Bool,
+  seed: u16,
+) {
+  job_count = 500
+  var graph = samples.specialists(job_count), rng = random.new(seed)
+  for specialist in graph.nodes.size - job_count..graph.nodes.size {
+    if has_many_labels { graph.add_edge(2, -specialist, 2) }
+    quirk = quirks[rng.below(3)] else continue
+    extra = graph.add_node(if quirk == :own_tag { -specialist } else { 0 })
+    graph.add_edge(specialist, if quirk == :own_label { specialist } else { 0 }, extra)
+    if quirk == :own_label_further_on { graph.add_edge(extra, specialist, extra) }
+  }
+
+  limits = Limits { cpu: :total(2us * graph.edge_count()) }
+  expect_builds_within(samples.shuffled(seed, graph), limits)
 }
