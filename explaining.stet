@@ -7,11 +7,14 @@
 
 part proofs/explaining, proofs/scheduling
 
-import ./graphs { Graph, Move }
+import ./graphs { Graph }
 import ./history { History }
 import ./interning { intern }
 import ./likeness { are_alike }
 import ./logic { Check, Test, holds, looks_within }
+import ./options {
+  OptionCache, Options, are_covered, are_options, best_challenge, is_sound, options_of, replies,
+}
 
 // Two nodes that need a check, which the first is to pass and the second to fail.
 pub data Pair { passer: Size, failer: Size }
@@ -44,10 +47,11 @@ pub fn explain<Tag: Key + Copy + Owned, Label: Key + Copy + Owned>(
 
   // There can be as many rounds as nodes, which is too deep for recursion.
   var draft = Draft<Tag, Label> { checks: Set(), made: Map() }
-  var tasks: List<Task<Label>> = [:start(outermost)]
+  var tasks: List<Task<Label>> = [:start(outermost)], cache = OptionCache<Label>()
   spec var opened = List<Pair>()
   while tasks.pop() is some(task) {
     invariant draft.is_right(graph, history) and draft.is_shallow()
+    invariant is_sound(cache, graph, history)
     invariant every queued in tasks {
       if queued is :finish(parting, plan) { plan.suits(parting, graph, history) }
     }
@@ -75,7 +79,7 @@ pub fn explain<Tag: Key + Copy + Owned, Label: Key + Copy + Owned>(
         spec opened = opened + [pair]
         if started.round > 0 {
           proof parting_has_challenge(graph, history, pair, started)
-          plan = plan_for(graph, history, pair, started.round - 1)
+          plan = plan_for(edit cache, graph, history, pair, started.round - 1)
           proof plan_serves_blocks(graph, history, pair, started, plan)
           schedule(edit tasks, started, plan)
           proof planning_is_orderly(
@@ -203,16 +207,10 @@ fn parting_of(history: History, pair: Pair) -> Parting {
   }
 }
 
-// A node's moves as a round saw them. Each key leads to a block, and its value is one of the nodes
-// there that the node can really move to.
-type Options<Label: Key + Copy + Owned> = Map<Move<Label>, Size>
-
-// A move that the other node can't match, and how many options that node has with the same label.
-type Challenge<Label: Key + Copy + Owned> { label: Label, to: Size, reply_count: Int }
-
 // Of the moves that the blocks of this round leave unmatched, this picks the one with the fewest
 // replies, since each reply takes a part.
 fn plan_for<Tag: Key + Copy + Owned, Label: Key + Copy + Owned>(
+  edit cache: OptionCache<Label>,
   graph: Graph<Tag, Label>,
   history: History,
   pair: Pair,
@@ -220,94 +218,37 @@ fn plan_for<Tag: Key + Copy + Owned, Label: Key + Copy + Owned>(
 ) -> Plan<Label> {
   proved require history.is_valid(),
     history.block_of.size == graph.nodes.size,
+    is_sound(cache, graph, history),
     pair.is_apart(history)
   proved require can_challenge(graph, history, round, pair.passer, pair.failer)
     or can_challenge(graph, history, round, pair.failer, pair.passer)
 
   claim terminates
   claim never panics
+  claim is_sound(cache, graph, history)
   claim result.pairs.all(
     inner => inner.is_apart(history) and not history.are_together(round, inner.passer, inner.failer)
   )
   claim result.lets_pass(graph, history, round, pair.passer)
     and result.makes_fail(graph, history, round, pair.failer)
 
-  passers = options_after(history, round, graph.nodes[pair.passer].moves)
-  failers = options_after(history, round, graph.nodes[pair.failer].moves)
-  by_passer = best_challenge(passers, failers)
-  by_failer = best_challenge(failers, passers)
+  passers = options_of(edit cache, graph, history, round, pair.passer, rival: pair.failer)
+  failers = options_of(edit cache, graph, history, round, pair.failer, rival: pair.passer)
+  by_passer = best_challenge(passers.value, failers.value)
+  by_failer = best_challenge(failers.value, passers.value)
+  proof challenge_is_found(
+    graph, history, round, pair.passer, pair.failer, passers.value, failers.value,
+  )
+  proof challenge_is_found(
+    graph, history, round, pair.failer, pair.passer, failers.value, passers.value,
+  )
   if by_passer is some(move)
       and not (by_failer is some(other) and other.reply_count < move.reply_count) {
-    pairs = replies(failers, move.label).map(reply => Pair { passer: move.to, failer: reply })
+    pairs = replies(failers.value, move.label).map(reply => Pair { passer: move.to, failer: reply })
     return Plan { is_some: true, label: move.label, pairs }
   }
 
   move = by_failer else panic("nodes only part over a move that one of them can't match")
-  pairs = replies(passers, move.label).map(reply => Pair { passer: reply, failer: move.to })
+  pairs = replies(passers.value, move.label).map(reply => Pair { passer: reply, failer: move.to })
   Plan { is_some: false, label: move.label, pairs }
-}
-
-fn options_after<Label: Key + Copy + Owned>(
-  history: History,
-  round: Size,
-  moves: [Move<Label>],
-) -> Options<Label> {
-  proved require history.is_valid(), every move in moves { move.to < history.block_of.size }
-
-  claim terminates
-  claim never panics
-  claim every option, to in result {
-    to < history.block_of.size
-      and option.to == history.block_in(round, to)
-      and any move in moves { move.label == option.label and move.to == to }
-  }
-
-  claim every move in moves {
-    any option, _ in result {
-      option.label == move.label and option.to == history.block_in(round, move.to)
-    }
-  }
-
-  var options = Options<Label>()
-  for move in moves {
-    _ = options.get_or_insert(
-      Move { label: move.label, to: history.block_after(round, move.to) },
-      move.to,
-    )
-  }
-
-  options
-}
-
-fn best_challenge<Label: Key + Copy + Owned>(
-  own: Options<Label>,
-  others: Options<Label>,
-) -> Challenge<Label>? {
-  claim terminates
-  claim never panics
-  claim (result is none) == every option, _ in own { others.has(option) }
-  claim if result is some(move) {
-    any option, to in own {
-      option.label == move.label and to == move.to and not others.has(option)
-    }
-  }
-
-  var reply_counts = Map<Label, Int>(), best: Challenge<Label>? = none
-  for option, _ in others { reply_counts.increment(option.label) }
-  for option, to in own {
-    reply_count = reply_counts.get(option.label) else 0
-    if others.has(option) or (best is some(rival) and rival.reply_count <= reply_count) { continue }
-    best = Challenge { label: option.label, to, reply_count }
-  }
-
-  best
-}
-
-fn replies<Label: Key + Copy + Owned>(options: Options<Label>, label: Label) -> List<Size> {
-  claim every option, to in options { option.label != label or result.has(to) }
-  claim every reply in result {
-    any option, to in options { option.label == label and to == reply }
-  }
-
-  options.filter_map((option, to) => if option.label == label { some(to) } else { none })
 }

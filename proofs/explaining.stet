@@ -191,6 +191,22 @@ proof fn parting_has_challenge<Tag: Key + Copy + Owned, Label: Key + Copy + Owne
     or can_challenge(graph, history, parting.round - 1, pair.failer, pair.passer)
 }
 
+proof fn challenge_is_found<Tag: Key + Copy + Owned, Label: Key + Copy + Owned>(
+  graph: Graph<Tag, Label>,
+  history: History,
+  round: Size,
+  leader: Size,
+  follower: Size,
+  own: Options<Label>,
+  others: Options<Label>,
+) {
+  require leader < graph.nodes.size, are_options(own, history, round, graph.nodes[leader].moves)
+  require follower < graph.nodes.size,
+    are_options(others, history, round, graph.nodes[follower].moves)
+
+  claim if can_challenge(graph, history, round, leader, follower) { not are_covered(own, others) }
+}
+
 // The members of a block match each other's moves, so a plan for two nodes suits their blocks.
 proof fn plan_serves_blocks<Tag: Key + Copy + Owned, Label: Key + Copy + Owned>(
   graph: Graph<Tag, Label>,

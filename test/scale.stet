@@ -73,6 +73,20 @@ fn hubs(spoke_count: Int, has_own_tags: Bool) -> Workflow {
   graph
 }
 
+// Node 1 can hand over to a specialist in any one job. Node 0 can too, or to node 2, which does
+// them all and has to be told from each specialist.
+fn specialists(job_count: Int) -> Workflow {
+  var graph = blank(3)
+  graph.add_edge(0, "assign", 2)
+  for number in 0..job_count {
+    specialist = graph.add_node("step")
+    for worker in [2, specialist] { graph.add_edge(worker, "job {number}", worker) }
+    for from in 0..2 { graph.add_edge(from, "assign", specialist) }
+  }
+
+  graph
+}
+
 // Returns the number of groups.
 fn measure(name: Str, graph: Workflow) -> Int {
   Console.print("{name}: {graph.nodes.size} nodes and {graph.edge_count()} edges")
@@ -98,6 +112,7 @@ fn main() {
   _ = measure("layers", layers(node_count, 10))
   _ = measure("hubs with tags", hubs(node_count, has_own_tags: true))
   _ = measure("hubs with labels", hubs(node_count, has_own_tags: false))
+  _ = measure("specialists", specialists(node_count))
   original = minimize(tangle(node_count / 100))
   if measure("copies", copies(node_count)) != original.graph.nodes.size {
     panic("the copies should shrink to the size that their original does")
