@@ -5,9 +5,15 @@
 - The spec doesn't say whether any label is silent. None is: every move counts, which is strong
   bisimulation.
 - The spec names no start node, so nodes that nothing leads to are kept like any others.
-- The spec doesn't say how quickly a test has to be built or run. Some shapes with very many edges
-  take quadratic time (README.md, Speed). A check that says "the tag isn't X" would shorten some of
-  those tests, but would add a case to the public `Check` and change their texts, so there's none.
+- The spec doesn't say how quickly a test has to be built or run. Running one can take quadratic
+  time, which is 20 s for some graphs of 50,000 edges (README.md, Speed). Is that acceptable?
+  `is_passed_by` could take a limit on its work, and fail when it's reached.
+- May `Check` get more cases? With "the tag isn't X", "and" and "not", tests for wide nodes and dense
+  layers could be much smaller. That would break callers that match on a `Check`, and change the
+  texts, so there are none.
+- Should a test's text tell apart two values that print alike? It doesn't, so with a `Shown` that
+  leaves out an id, `can "build"` can read as true of both nodes. The checks still tell them apart.
+  The text could number such values, as in `"build" (2)`.
 
 ## Rules that must always hold
 1. Nodes that are merged have the same tag, and can make the same labeled moves into the same groups.
@@ -26,6 +32,5 @@
 - A group's moves are in the order of its first member's, so a graph that's already minimal and has
   no repeated edges comes back unchanged.
 - A node counts as merged with itself, so `distinguish(a, a)` returns none.
-- A test's text shows each tag and label as a JSON string, whatever its type. So two values that
-  print alike look the same there, though the test's checks still tell them apart.
+- A test's text shows each tag and label as a JSON string, whatever its type.
 - `Test.of` returns none if there are no checks, or if a check has a part that isn't before it.

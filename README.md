@@ -34,7 +34,7 @@ demo/main.stet is a longer example, which builds a workflow step by step and kee
 
 | Call | What it does |
 |-|-|
-| `Graph<Tag, Label>.new()` | Makes an empty graph. Tags and labels can be texts, numbers, or your own variants and records. |
+| `Graph<Tag, Label>.new()` | Makes an empty graph. Tags and labels can be anything that can be a Map's key, such as texts, integers, or your own variants and records. |
 | `graph.add_node(tag)` | Adds a node and returns its number, counting from 0. |
 | `graph.add_edge(from, label, to)` | Adds an edge. Loops and repeated edges are allowed. |
 | `Graph.of(tags, edges)`, `Graph.of_nodes(nodes)` | Make a whole graph at once. |
@@ -60,6 +60,9 @@ both in one, as the example does.
 A nested part that's needed twice is written as `#1`, and spelled out on a later line that starts
 `where #1 is:`. A test looks as few moves ahead as any could, but it may not be the shortest.
 
+To print a test, its tags and labels have to be `Shown`. Give different values different texts, or a
+test such as `can "build"` may seem to be true of both nodes.
+
 ## What's proved
 - Each node's group has the node's tag, and has a move just where the node has one into a group. So
   merged nodes have the same tag and the same moves into the same groups. Every group has a member,
@@ -80,16 +83,19 @@ A nested part that's needed twice is written as `#1`, and spelled out on a later
   and printing a test all come to an end without a panic, unless memory runs out.
 
 The prover checks a generic function for one pair of types at a time. Here all of the above is
-checked for three: texts, numbers, and a variant for the tags with a record for the labels. The code
-is the same for your own types, but these proofs don't cover them, or a `Shown` that you write.
+checked for three: texts, integers, and a variant for the tags with a record for the labels. The code
+is the same for your own types, but these proofs don't cover them, or a `Shown` that you write. Your
+own `stet prove` checks the package's inner preconditions again, which takes about ten seconds for
+each pair of types that you use.
 
 ## What's only tested
 - That a test's text says what its checks do, and spells out no nested check twice. A separate
   reader parses the text of generated tests and explanations, including those whose tags and labels
   look like the text's own words.
 - That `Graph.of` keeps the order of its edges and any repeats, and what `edge_count` returns.
-- Time and memory. test/scale.stet runs graphs of half a million nodes, including some where one
-  node has an edge to each.
+- Time and memory. costs.tests sets limits on building and running tests, for generated graphs of
+  the shapes that strain them. test/scale.stet runs graphs of half a million nodes, including some
+  where one node has an edge to each.
 
 The tests also compare the package with a slow, plain model, on every graph of three nodes with one
 label and two tags, and on generated graphs with each of the three pairs of types.
@@ -99,17 +105,23 @@ label and two tags, and on generated graphs with each of the three pairs of type
 took 0.4 s, and a million nodes with four million random edges took about 4 s and under 1 GB.
 
 `distinguish` took under a millisecond when the difference was near, and 0.9 s when it was a million
-moves away. A test has at most two checks for each pair of groups, and can outgrow its graph when
-the difference is both far away and along very many paths: a thousand layers of a hundred nodes,
-joined at random, gave 1.3 million checks. Running a test takes at worst its size times the graph's,
-in time and in memory, and took 24 s and 1.6 GB on the two nodes of that example.
+moves away. It took under half a second to tell apart two nodes with 200,000 edges each, or to tell
+one such node from 200,000 narrow ones. It's slower in two cases:
+- A test can outgrow its graph, when the difference is both far away and along very many paths. A
+  thousand layers of a hundred nodes, with two random edges from each, gave 1.3 million checks in
+  3 s. Twenty layers of 200, with a hundred edges from each, took 16 s and gave 300 MB of text.
+- A wide node's edges are read again for each distance at which it differs from another node. With
+  16,000 edges and as many distances, that took 2 s.
 
-A node with very many edges can need a part for each. With 200,000 edges to nodes that each have
-their own tag, building the test took 0.13 s and running it on both nodes took 0.02 s. If they
-differ in some other way, it's about as quick when the two nodes list their edges in the same order.
-Two shapes still take quadratic time:
-- Running the test, when the edges are in another order and lead to nodes that share a tag. With
-  8,000 edges to nodes that differ in their labels, it took 0.15 s. If they differ only further on,
-  or have many moves themselves, the memory is quadratic too.
-- Building a test that has to tell one node with very many edges from very many other nodes. With
-  8,000 of each, it took 1.5 s.
+**Running a large test can take far longer than building it.** At worst `is_passed_by` takes the
+test's size times the graph's, and ordinary graphs can come close to that. Memory can grow the same
+way, though the tests hold it to a byte for each check and node. There's no need to run a test just
+to confirm it, since `distinguish` is proved right.
+
+| The graph | Edges | One run took | Memory |
+|-|-|-|-|
+| Two nodes with 200,000 edges each, in any order, to nodes that each have their own tag | 400,000 | under 0.2 s | 100 MB |
+| Two nodes with 8,000 edges each, in different orders, to nodes that differ two moves on | 32,000 | up to 13 s | 150 MB |
+| A timer that can be set to any of 16,000 counts, and one that lacks a count | 48,000 | up to 21 s | 140 MB |
+| Two versions of a branching workflow of 20,000 steps, which differ only at the end | 120,000 | 6 s | 60 MB |
+| The thousand layers above | 200,000 | 9 s | 280 MB |
