@@ -8,9 +8,9 @@
 - The spec doesn't say how quickly a test has to be built or run. Running one can take quadratic
   time, which is 20 s for some graphs of 50,000 edges (README.md, Speed). Is that acceptable?
   `is_passed_by` could take a limit on its work, and fail when it's reached.
-- May `Check` get more cases? With "the tag isn't X", "and" and "not", tests for wide nodes and dense
-  layers could be much smaller. That would break callers that match on a `Check`, and change the
-  texts, so there are none.
+- May `Check` get more cases? With "the tag isn't X", "and" and "not", tests for wide nodes and
+  dense layers could be much smaller. That would break callers that match on a `Check`, and change
+  the texts, so there are none.
 - Should a test's text tell apart two values that print alike? It doesn't, so with a `Shown` that
   leaves out an id, `can "build"` can read as true of both nodes. The checks still tell them apart.
   The text could number such values, as in `"build" (2)`.

@@ -83,9 +83,9 @@ test such as `can "build"` may seem to be true of both nodes.
   and printing a test all come to an end without a panic, unless memory runs out.
 
 The prover checks a generic function for one pair of types at a time. Here all of the above is
-checked for three: texts, integers, and a variant for the tags with a record for the labels. The code
-is the same for your own types, but these proofs don't cover them, or a `Shown` that you write. Your
-own `stet prove` checks the package's inner preconditions again, which can add ten seconds for
+checked for three: texts, integers, and a variant for the tags with a record for the labels. The
+code is the same for your own types, but these proofs don't cover them, or a `Shown` that you write.
+Your own `stet prove` checks the package's inner preconditions again, which can add ten seconds for
 each pair of types that you use.
 
 ## What's only tested
