@@ -120,3 +120,7 @@ pub spec fn Graph.is_made_of(self, tags: [Tag], edges: [(Int, Label, Int)]) -> B
         and any move in node.moves { edge.1 == move.label and edge.2 == move.to }
     }
 }
+
+pub spec fn Graph.has_same_tag(self, a: Int, b: Int) -> Bool {
+  @nodes.get(a) is some(first) and @nodes.get(b) is some(second) and first.tag == second.tag
+}

@@ -1,12 +1,17 @@
 // Tests that a node passes or fails, which are the formulas of Hennessy-Milner logic.
 
+part searching
+
 import ./answers { Answers }
 import ./graphs { Graph, UnknownNode }
 import ./pairs { pairs_are_few }
+import ./steps { Action, Hiding, leads }
+import ./walking { Place, Walk, start_of }
 import ./wording
 
 // One question about a node. The numbers are its parts: the positions of earlier checks in the same
-// test, which are asked of the nodes that the moves lead to.
+// test, which are asked of the nodes that the moves lead to. If the test hides labels, a move here
+// means a step, and a check that names a hidden label finds none.
 pub type Check<Tag: Key + Copy + Owned, Label: Key + Copy + Owned> =
   // The node has this tag.
   | has_tag(Tag)
@@ -22,10 +27,21 @@ pub fn Check.parts(self) -> [Size] {
   }
 }
 
+// What a node does before the parts are asked, or none for a tag.
+fn Check.action(self) -> Action<Label>? {
+  match self {
+    :has_tag(_) => none
+    :some_move(label, _) | :every_move(label, _) => :labeled(label)
+  }
+}
+
+fn Check.is_some(self) -> Bool { self is :some_move(_, _) }
+
 // A nested test, whose outermost check is the last. It's a list and not a tree so that checks can
 // share their parts, without which a test could be exponentially larger than its graph.
 pub type Test<Tag: Key + Copy + Owned, Label: Key + Copy + Owned> {
   pub readonly checks: List<Check<Tag, Label>>,
+  hiding: Hiding<Label>,
   // An index of each `every_move` that accepts several tags, by its position.
   choices: Map<Size, Choice<Tag>>,
 }
@@ -51,12 +67,12 @@ Test<Tag: Key + Copy + Owned + Shown, Label: Key + Copy + Owned + Shown> is Show
     claim terminates
     claim never panics
 
-    wording.describe(@checks)
+    wording.describe(@checks, @hiding.labels)
   }
 }
 
 // Returns none if there are no checks, or if one has a part that doesn't come before it.
-pub fn Test.of(take checks: List<Check<Tag, Label>>) -> Test<Tag, Label>? {
+pub fn Test.of(take checks: List<Check<Tag, Label>>, hiding: [Label] = []) -> Test<Tag, Label>? {
   claim terminates
   claim never panics
   claim (result is not none)
@@ -76,8 +92,11 @@ pub fn Test.of(take checks: List<Check<Tag, Label>>) -> Test<Tag, Label>? {
     }
   }
 
-  Test { checks, choices }
+  Test { checks, hiding: Hiding.of(hiding), choices }
 }
+
+// The labels that the test hides, each once and in the order that they were given.
+pub fn Test.hidden(self) -> [Label] { @hiding.labels }
 
 fn choice_of<Tag: Key + Copy + Owned, Label: Key + Copy + Owned>(
   checks: [Check<Tag, Label>],
@@ -96,6 +115,33 @@ fn choice_of<Tag: Key + Copy + Owned, Label: Key + Copy + Owned>(
 }
 
 // What a check means: whether the node passes the check at this position.
+pub spec fn holds_hiding<Tag: Key + Copy + Owned, Label: Key + Copy + Owned>(
+  checks: [Check<Tag, Label>],
+  at: Int,
+  graph: Graph<Tag, Label>,
+  hidden: [Label],
+  node: Int,
+) -> Bool {
+  decreases at
+
+  if not (0 <= at < checks.size and 0 <= node < graph.nodes.size) { return false }
+  check = checks[at]
+  action = check.action() else return check is :has_tag(tag) and graph.nodes[node].tag == tag
+  if check.is_some() {
+    any to in 0..graph.nodes.size {
+      leads(graph, hidden, node, action, to) and every part in check.parts() {
+        part < at and holds_hiding(checks, part, graph, hidden, to)
+      }
+    }
+  } else {
+    every to in 0..graph.nodes.size {
+      not leads(graph, hidden, node, action, to)
+        or any part in check.parts() { part < at and holds_hiding(checks, part, graph, hidden, to) }
+    }
+  }
+}
+
+// What that comes to when nothing is hidden, so that each step is one move.
 pub spec fn holds<Tag: Key + Copy + Owned, Label: Key + Copy + Owned>(
   checks: [Check<Tag, Label>],
   at: Int,
@@ -118,7 +164,11 @@ pub spec fn holds<Tag: Key + Copy + Owned, Label: Key + Copy + Owned>(
 }
 
 pub spec fn Test.is_true_of(self, graph: Graph<Tag, Label>, node: Int) -> Bool {
-  holds(@checks, @checks.size - 1, graph, node)
+  if @hidden().is_empty() {
+    holds(@checks, @checks.size - 1, graph, node)
+  } else {
+    holds_hiding(@checks, @checks.size - 1, graph, @hidden(), node)
+  }
 }
 
 // The check at this position looks no more than this many moves ahead.
@@ -162,6 +212,7 @@ pub fn Test.is_passed_by(self, graph: Graph<Tag, Label>, node: Int) -> Bool fail
   claim if succeeds { result == @is_true_of(graph, node) }
 
   if not graph.has(node) { fail UnknownNode { node } }
+  if not @hidden().is_empty() { return @search(graph, node) }
 
   // A test can be as deep as its graph is large, which is too deep for recursion.
   outermost = @checks.size - 1

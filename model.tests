@@ -1,27 +1,81 @@
 // Slow and obvious versions of the package's jobs, which call none of its algorithms.
 
-import ./graphs { Graph, Node }
+import ./graphs { Graph, Move, Node }
 import ./logic { Test }
+
+// What's seen of a wait or a step.
+type Sight<Label: Key + Copy + Owned> = nothing | unnamed | named(Label)
+
+// Every node that zero or more silent moves lead to.
+fn waits_from<Tag: Key + Copy + Owned, Label: Key + Copy + Owned>(
+  graph: Graph<Tag, Label>,
+  hidden: [Label],
+  start: Size,
+) -> List<Size> {
+  var found: List<Size> = [start], done = 0
+  while done < found.size {
+    node = graph.nodes[found[done]]
+    for move in node.moves {
+      if hidden.has(move.label) and graph.nodes[move.to].tag == node.tag {
+        found.push_unique(move.to)
+      }
+    }
+
+    done += 1
+  }
+
+  found
+}
+
+// The graph with a move for each wait and each step.
+fn as_seen<Tag: Key + Copy + Owned, Label: Key + Copy + Owned>(
+  graph: Graph<Tag, Label>,
+  hidden: [Label],
+) -> Graph<Tag, Sight<Label>> {
+  waits = List.filled_by(graph.nodes.size, node => waits_from(graph, hidden, node))
+  Graph.of_nodes(List.filled_by(graph.nodes.size, from => {
+    tag = graph.nodes[from].tag
+    var moves = Set<Move<Sight<Label>>>()
+    for middle in waits[from] {
+      moves.put(Move { label: :nothing, to: middle })
+      for move in graph.nodes[middle].moves {
+        if hidden.has(move.label) and graph.nodes[move.to].tag == tag { continue }
+        sight: Sight<Label> = if hidden.has(move.label) { :unnamed } else { :named(move.label) }
+        for to in waits[move.to] { moves.put(Move { label: sight, to }) }
+      }
+    }
+
+    Node { tag, moves: moves.into_list() }
+  }))
+}
 
 // Works out every check for every node, and returns the last check's answers.
 pub fn passing_nodes<Tag: Key + Copy + Owned, Label: Key + Copy + Owned>(
   test: Test<Tag, Label>,
   graph: Graph<Tag, Label>,
 ) -> List<Bool> {
+  seen = as_seen(graph, test.hidden())
   var passes = List<List<Bool>>()
   for check in test.checks {
-    row = graph.nodes.map(node => match check {
+    row = seen.nodes.map(node => match check {
       :has_tag(tag) => node.tag == tag
       :some_move(label, parts) =>
-        node.moves.any(move => move.label == label and parts.all(part => passes[part][move.to]))
+        ends(node, :named(label)).any(to => parts.all(part => passes[part][to]))
       :every_move(label, parts) =>
-        node.moves.all(move => move.label != label or parts.any(part => passes[part][move.to]))
+        ends(node, :named(label)).all(to => parts.any(part => passes[part][to]))
     })
 
     passes.push(row)
   }
 
   passes[passes.size - 1]
+}
+
+fn ends<Tag: Key + Copy + Owned, Label: Key + Copy + Owned>(
+  node: Node<Tag, Sight<Label>>,
+  sight: Sight<Label>,
+) -> List<Size> {
+  node.moves.filter(move => move.label == sight).map(move => move.to)
 }
 
 // For each two nodes, the fewest moves that tell them apart, or none if no moves do. This starts

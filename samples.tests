@@ -37,7 +37,11 @@ pub data CheckSketch { is_some: Bool, label: Bit, parts: List<Pick> }
 
 // Each part is counted back from its check, so that the last check reaches many of the others. Two
 // names serve as both the tags and the labels.
-pub fn test_of<T: Key + Copy + Owned>(sketches: [CheckSketch], names: [T]) -> Test<T, T> {
+pub fn test_of<T: Key + Copy + Owned>(
+  sketches: [CheckSketch],
+  names: [T],
+  hiding: [T] = [],
+) -> Test<T, T> {
   var checks: List<Check<T, T>> = [:has_tag(names[0]), :has_tag(names[1])]
   for sketch in sketches {
     parts: List<Size> = sketch.parts.map(back => checks.size - 1 - back % checks.size)
@@ -50,7 +54,7 @@ pub fn test_of<T: Key + Copy + Owned>(sketches: [CheckSketch], names: [T]) -> Te
     )
   }
 
-  Test.of(checks) else panic("each part comes before its check")
+  Test.of(checks, hiding) else panic("each part comes before its check")
 }
 
 // Node 0 takes a coin and then offers a choice. Node 3 makes the choice itself as it takes the
@@ -67,6 +71,14 @@ pub fn drink_machines() -> Graph<Text, Text> {
       (4, "tea", 6),
       (5, "coffee", 6),
     ],
+  )
+}
+
+// Nodes 0 and 2 can both ship or cancel, but node 2 has to time out first, and then can't cancel.
+pub fn timeouts() -> Graph<Text, Text> {
+  Graph<Text, Text>.of(
+    ["s", "s", "s", "s"],
+    [(0, "ship", 1), (0, "cancel", 1), (2, "cancel", 1), (2, "timeout", 3), (3, "ship", 1)],
   )
 }
 

@@ -8,9 +8,10 @@ import ./logic { Check }
 type Piece = words(Text) | part(Size)
 
 // Returns the last check as a line. A nested check that's used more than once gets a number and a
-// line of its own, which keeps the text in proportion to the list.
+// line of its own, which keeps the text in proportion to the list. Any hidden labels come last.
 pub fn describe<Tag: Key + Copy + Owned + Shown, Label: Key + Copy + Owned + Shown>(
   checks: [Check<Tag, Label>],
+  hidden: [Label],
 ) -> Text {
   require checks.size > 0
   proved require are_in_order(checks)
@@ -24,6 +25,11 @@ pub fn describe<Tag: Key + Copy + Owned + Shown, Label: Key + Copy + Owned + Sho
   for at, number in numbers {
     out.add("\nwhere #{number} is: ")
     write_line(edit out, checks, numbers, at)
+  }
+
+  for at, label in hidden {
+    out.add(if at == 0 { "\nhiding: " } else { ", " })
+    out.add(quoted(label))
   }
 
   out

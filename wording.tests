@@ -20,6 +20,17 @@ test "parts are joined by and under some, and by or under every" {
     == `after every "coin" (can "tea" or cannot "milk")`
 }
 
+test "the text ends with the hidden labels, each once and in the order given" {
+  checks: List<Check<Text, Text>> = [:has_tag("end"), :some_move("a", [0]), :some_move("b", [1, 1])]
+  test = Test.of(checks, hiding: ["retry", "a\", \"b", "retry", "log"]) else panic("it's in order")
+  expect test.hidden() == ["retry", "a\", \"b", "log"]
+  expect "{test}".lines() == [
+    `after some "b" (#1 and #1)`,
+    `where #1 is: after some "a" (tag is "end")`,
+    `hiding: "retry", "a\", \"b", "log"`,
+  ]
+}
+
 test "a label can't pass for the test's own words" {
   expect shown([:some_move("a\" and can \"b\n", [])]) == `can "a\" and can \"b\n"`
 }

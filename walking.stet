@@ -1,0 +1,90 @@
+// A depth-first walk along every way of doing one action, which its caller takes a turn at a time.
+//
+// Silent moves can go round in a loop, and nothing can be said of one place in a loop until all of
+// them have been walked. So this is Gabow's algorithm for strongly connected components, which
+// keeps a loop's places open and leaves them together.
+
+import ./graphs { Graph, Move }
+import ./steps { Action, Hiding }
+
+// A node that the action passes through. The action can end there once it has made its one move
+// that isn't silent, and a wait has no such move to make.
+pub data Place { node: Size, can_end: Bool }
+
+pub fn start_of<Label: Key + Copy + Owned>(action: Action<Label>, node: Size) -> Place {
+  Place { node, can_end: action is :wait }
+}
+
+// A position in `open`, and how many of that place's moves have been taken.
+type Frame { at: Size, done: Size = 0 }
+
+pub type Walk<Label: Key + Copy + Owned> {
+  pub readonly action: Action<Label>,
+  // The places that have been entered and not left. Each leads to all of those after it.
+  pub readonly open: List<Place>,
+  // Where each place was put in `open`, though it may have been left since.
+  positions: Map<Place, Size>,
+  // Where each loop that's been found so far starts in `open`. One place can be a loop by itself.
+  loop_starts: List<Size>,
+  path: List<Frame>,
+}
+
+pub type Turn =
+  // A move led to a place that isn't open, which the caller may now enter.
+  | reached(Place)
+  // These places are a loop, and all of their moves have been taken.
+  | left(List<Place>)
+  | carried_on
+
+pub fn Walk.new(take action: Action<Label>) -> Walk<Label> {
+  Walk { action, open: [], positions: Map(), loop_starts: [], path: [] }
+}
+
+pub fn Walk.enter(edit self, place: Place) {
+  @positions[place] = @open.size
+  @loop_starts.push(@open.size)
+  @path.push(Frame { at: @open.size })
+  @open.push(place)
+}
+
+// Takes the next move of the place that the walk is at, or else goes back. A place has to be open.
+pub fn Walk.turn<Label: Key + Copy + Owned, Tag: Key + Copy + Owned>(
+  edit self,
+  graph: Graph<Tag, Label>,
+  hiding: Hiding<Label>,
+) -> Turn {
+  Frame { at, done } = @path[@path.size - 1]
+  place = @open[at]
+  if graph.nodes[place.node].moves.get(done) is some(move) {
+    @path[@path.size - 1].done += 1
+    target = place_after(graph, hiding, @action, place, move) else return :carried_on
+    earlier = @position_of(target) else return :reached(target)
+
+    // All that's been opened since the target is in a loop with it.
+    @loop_starts.truncate(@loop_starts.partition_point(start => start <= earlier))
+    return :carried_on
+  }
+
+  _ = @path.pop()
+  if @loop_starts.last() != at { return :carried_on }
+  _ = @loop_starts.pop()
+  :left(@open.split_off(at))
+}
+
+fn Walk.position_of(self, place: Place) -> Size? {
+  at = try @positions.get(place)
+  if @open.get(at) == place { at } else { none }
+}
+
+// Where a move leads, or none if it's no part of the action.
+fn place_after<Tag: Key + Copy + Owned, Label: Key + Copy + Owned>(
+  graph: Graph<Tag, Label>,
+  hiding: Hiding<Label>,
+  action: Action<Label>,
+  place: Place,
+  move: Move<Label>,
+) -> Place? {
+  if hiding.is_silent(graph, place.node, move) { return Place { ..place, node: move.to } }
+  if place.can_end or hiding.action_of(graph, place.node, move) != action { return none }
+  Place { node: move.to, can_end: true }
+}
