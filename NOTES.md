@@ -32,6 +32,8 @@ None.
   are repeats, and the first keeps its label.
 - The list of hidden labels may have repeats, or labels that no edge has. A test's text ends with a
   line that gives each of them once, in the caller's order, unless the list is empty.
+- A caller's own check of waits that has no parts reads `can wait`, which every node passes, or
+  `cannot wait`, which none does. With nothing hidden, a wait stays put and no step is hidden.
 - A check that names a hidden label finds no step.
 - A node counts as merged with itself, so `distinguish(a, a)` returns none.
 - A test's text shows each tag and label as a JSON string, whatever its type. Values that print

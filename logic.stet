@@ -19,11 +19,18 @@ pub type Check<Tag: Key + Copy + Owned, Label: Key + Copy + Owned> =
   | some_move(Label, List<Size>)
   // Every move with this label leads to a node that passes at least one of the parts.
   | every_move(Label, List<Size>)
+  // The same two, of waits.
+  | some_wait(List<Size>)
+  | every_wait(List<Size>)
+  // The same two, of the steps that have any hidden label.
+  | some_hidden(List<Size>)
+  | every_hidden(List<Size>)
 
 pub fn Check.parts(self) -> [Size] {
   match self {
     :has_tag(_) => []
     :some_move(_, parts) | :every_move(_, parts) => parts
+    :some_wait(parts) | :every_wait(parts) | :some_hidden(parts) | :every_hidden(parts) => parts
   }
 }
 
@@ -32,16 +39,23 @@ fn Check.action(self) -> Action<Label>? {
   match self {
     :has_tag(_) => none
     :some_move(label, _) | :every_move(label, _) => :labeled(label)
+    :some_wait(_) | :every_wait(_) => :wait
+    :some_hidden(_) | :every_hidden(_) => :hidden
   }
 }
 
-fn Check.is_some(self) -> Bool { self is :some_move(_, _) }
+fn Check.is_some(self) -> Bool { self is :some_move(_, _) | :some_wait(_) | :some_hidden(_) }
+
+// It asks about neither waits nor hidden steps.
+pub fn Check.is_plain(self) -> Bool { self is :has_tag(_) | :some_move(_, _) | :every_move(_, _) }
 
 // A nested test, whose outermost check is the last. It's a list and not a tree so that checks can
 // share their parts, without which a test could be exponentially larger than its graph.
 pub type Test<Tag: Key + Copy + Owned, Label: Key + Copy + Owned> {
   pub readonly checks: List<Check<Tag, Label>>,
   hiding: Hiding<Label>,
+  // Nothing is hidden and every check is plain, so the test can be run a move at a time.
+  is_plain: Bool,
   // An index of each `every_move` that accepts several tags, by its position.
   choices: Map<Size, Choice<Tag>>,
 }
@@ -49,6 +63,7 @@ pub type Test<Tag: Key + Copy + Owned, Label: Key + Copy + Owned> {
   claim every at, check in @checks {
     every part in check.parts() { part < at }
   }
+  claim @is_plain == (@hiding.labels.is_empty() and @checks.all(check => check.is_plain()))
   claim every at, choice in @choices { choice.stands_for(@checks, at) }
 
 pub Test is Equal
@@ -92,7 +107,8 @@ pub fn Test.of(take checks: List<Check<Tag, Label>>, hiding: [Label] = []) -> Te
     }
   }
 
-  Test { checks, hiding: Hiding.of(hiding), choices }
+  is_plain = hiding.is_empty() and checks.all(check => check.is_plain())
+  Test { checks, hiding: Hiding.of(hiding), is_plain, choices }
 }
 
 // The labels that the test hides, each once and in the order that they were given.
@@ -141,7 +157,7 @@ pub spec fn holds_hiding<Tag: Key + Copy + Owned, Label: Key + Copy + Owned>(
   }
 }
 
-// What that comes to when nothing is hidden, so that each step is one move.
+// What that comes to for plain checks when nothing is hidden, so that each step is one move.
 pub spec fn holds<Tag: Key + Copy + Owned, Label: Key + Copy + Owned>(
   checks: [Check<Tag, Label>],
   at: Int,
@@ -160,18 +176,16 @@ pub spec fn holds<Tag: Key + Copy + Owned, Label: Key + Copy + Owned>(
     :every_move(label, parts) => every move in graph.nodes[node].moves {
       move.label != label or any part in parts { part < at and holds(checks, part, graph, move.to) }
     }
+    else => false
   }
 }
 
 pub spec fn Test.is_true_of(self, graph: Graph<Tag, Label>, node: Int) -> Bool {
-  if @hidden().is_empty() {
-    holds(@checks, @checks.size - 1, graph, node)
-  } else {
-    holds_hiding(@checks, @checks.size - 1, graph, @hidden(), node)
-  }
+  holds_hiding(@checks, @checks.size - 1, graph, @hidden(), node)
 }
 
-// The check at this position looks no more than this many moves ahead.
+// The check at this position looks no more than this many moves ahead. A step or a wait counts as
+// one.
 pub spec fn looks_within<Tag: Key + Copy + Owned, Label: Key + Copy + Owned>(
   checks: [Check<Tag, Label>],
   at: Int,
@@ -180,11 +194,9 @@ pub spec fn looks_within<Tag: Key + Copy + Owned, Label: Key + Copy + Owned>(
   decreases at
 
   if not (0 <= at < checks.size) { return false }
-  match checks[at] {
-    :has_tag(_) => depth >= 0
-    :some_move(_, parts) | :every_move(_, parts) => depth >= 1
-      and every part in parts { part < at and looks_within(checks, part, depth - 1) }
-  }
+  if checks[at] is :has_tag(_) { return depth >= 0 }
+  depth >= 1
+    and every part in checks[at].parts() { part < at and looks_within(checks, part, depth - 1) }
 }
 
 pub spec fn Test.is_within(self, depth: Int) -> Bool {
@@ -212,7 +224,7 @@ pub fn Test.is_passed_by(self, graph: Graph<Tag, Label>, node: Int) -> Bool fail
   claim if succeeds { result == @is_true_of(graph, node) }
 
   if not graph.has(node) { fail UnknownNode { node } }
-  if not @hidden().is_empty() { return @search(graph, node) }
+  if not @is_plain { return @search(graph, node) }
 
   // A test can be as deep as its graph is large, which is too deep for recursion.
   outermost = @checks.size - 1
@@ -263,7 +275,8 @@ fn Test.advance(
   edit ruled_out: Answers,
   edit trial: Trial,
 ) -> Progress {
-  proved require @are_right(answers, graph),
+  proved require @is_plain,
+    @are_right(answers, graph),
     @are_ruled_out(ruled_out, graph),
     @is_on_track(trial, graph)
 
@@ -322,6 +335,7 @@ fn Test.advance(
 
       :answered(not sought)
     }
+    else => panic("the test is plain")
   }
 }
 
@@ -339,6 +353,7 @@ fn Test.glance(self, at: Size, graph: Graph<Tag, Label>, node: Size) -> Bool? {
       if not parts.is_empty() or moves.size > few_moves { return none }
       moves.any(move => move.label == label) == (@checks[at] is :some_move(_, _))
     }
+    else => none
   }
 }
 
@@ -433,5 +448,6 @@ spec fn Test.is_on_track(self, trial: Trial, graph: Graph<Tag, Label>) -> Bool {
       and (trial.move == moves.size or every j in 0..trial.part {
         holds(@checks, @parts_to_try(trial.check)[j], graph, moves[trial.move].to) == sought
       })
+    else => false
   }
 }

@@ -63,6 +63,10 @@ pub fn passing_nodes<Tag: Key + Copy + Owned, Label: Key + Copy + Owned>(
         ends(node, :named(label)).any(to => parts.all(part => passes[part][to]))
       :every_move(label, parts) =>
         ends(node, :named(label)).all(to => parts.any(part => passes[part][to]))
+      :some_wait(parts) => ends(node, :nothing).any(to => parts.all(part => passes[part][to]))
+      :every_wait(parts) => ends(node, :nothing).all(to => parts.any(part => passes[part][to]))
+      :some_hidden(parts) => ends(node, :unnamed).any(to => parts.all(part => passes[part][to]))
+      :every_hidden(parts) => ends(node, :unnamed).all(to => parts.any(part => passes[part][to]))
     })
 
     passes.push(row)
@@ -118,11 +122,8 @@ fn can_match<Tag: Key + Copy + Owned, Label: Key + Copy + Owned>(
 pub fn depth_of<Tag: Key + Copy + Owned, Label: Key + Copy + Owned>(test: Test<Tag, Label>) -> Int {
   var depths = List<Int>()
   for check in test.checks {
-    depths.push(match check {
-      :has_tag(_) => 0
-      :some_move(_, parts) | :every_move(_, parts) =>
-        1 + (parts.map(part => depths[part]).max() else 0)
-    })
+    deepest = check.parts().map(part => depths[part]).max() else 0
+    depths.push(if check is :has_tag(_) { 0 } else { 1 + deepest })
   }
 
   depths[depths.size - 1]

@@ -6,13 +6,13 @@ import ./logic { Check, Test }
 
 // A test written out in full, so that two can be compared however they share their parts. Each
 // different check is listed once, in the order that a reading from left to right finishes it.
-pub type Meaning = List<Check<Text, Text>>
+pub data Meaning { checks: List<Check<Text, Text>> = [], hidden: List<Text> = [] }
 
 // What the test's checks say, with its tags and labels as they're shown.
 pub fn meaning_of<Tag: Key + Copy + Owned + Shown, Label: Key + Copy + Owned + Shown>(
   test: Test<Tag, Label>,
 ) -> Meaning {
-  var meaning = Meaning(), found = Map<Size, Size>()
+  var meaning = Meaning { hidden: test.hidden().map(label => "{label}") }, found = Map<Size, Size>()
   _ = follow(test.checks, test.checks.size - 1, edit meaning, edit found)
   meaning
 }
@@ -30,14 +30,18 @@ fn follow<Tag: Key + Copy + Owned + Shown, Label: Key + Copy + Owned + Shown>(
     :has_tag(tag) => :has_tag("{tag}")
     :some_move(label, _) => :some_move("{label}", parts)
     :every_move(label, _) => :every_move("{label}", parts)
+    :some_wait(_) => :some_wait(parts)
+    :every_wait(_) => :every_wait(parts)
+    :some_hidden(_) => :some_hidden(parts)
+    :every_hidden(_) => :every_hidden(parts)
   })
 
   found[at]
 }
 
 fn place(edit meaning: Meaning, check: Check<Text, Text>) -> Size {
-  meaning.push_unique(check)
-  meaning.find(check) else panic("it was just added")
+  meaning.checks.push_unique(check)
+  meaning.checks.find(check) else panic("it was just added")
 }
 
 pub data Unreadable { rest: Text }
@@ -47,8 +51,13 @@ pub data Unreadable { rest: Text }
 pub fn read_back(text: Str) -> Meaning fails Unreadable {
   lines = text.lines()
   var reader = Reader {}
-  for line in lines[1..] {
+  for at, line in lines[1..] {
     reader.rest = line
+    if at + 2 == lines.size and reader.skip("hiding: ") {
+      reader.hidden_labels()
+      break
+    }
+
     reader.demand("where #")
     number = reader.number()
     reader.demand(" is: ")
@@ -62,7 +71,7 @@ pub fn read_back(text: Str) -> Meaning fails Unreadable {
 
 type Reader {
   rest: Text = "",
-  meaning: Meaning = [],
+  meaning: Meaning = Meaning {},
   // The `where` lines by number, before and after they're read.
   unread: Map<Int, Text> = Map(),
   named: Map<Int, Size> = Map(),
@@ -76,10 +85,35 @@ fn Reader.line(edit self, take line: Text) -> Size fails Unreadable {
   at
 }
 
+fn Reader.hidden_labels(edit self) fails Unreadable {
+  loop {
+    label = @string()
+    @meaning.hidden.push(label)
+    if @rest.is_empty() { return }
+    @demand(", ")
+  }
+}
+
 fn Reader.check(edit self) -> Size fails Unreadable {
   if @skip("#") { return @named_check(@number()) }
   check: Check<Text, Text> = if @skip("tag is ") {
     :has_tag(@string())
+  } else if @skip("can wait") {
+    :some_wait([])
+  } else if @skip("cannot wait") {
+    :every_wait([])
+  } else if @skip("after some wait") {
+    :some_wait(@parts(" and "))
+  } else if @skip("after every wait") {
+    :every_wait(@parts(" or "))
+  } else if @skip("can hidden") {
+    :some_hidden([])
+  } else if @skip("cannot hidden") {
+    :every_hidden([])
+  } else if @skip("after some hidden") {
+    :some_hidden(@parts(" and "))
+  } else if @skip("after every hidden") {
+    :every_hidden(@parts(" or "))
   } else if @skip("can ") {
     :some_move(@string(), [])
   } else if @skip("cannot ") {

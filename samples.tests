@@ -37,11 +37,7 @@ pub data CheckSketch { is_some: Bool, label: Bit, parts: List<Pick> }
 
 // Each part is counted back from its check, so that the last check reaches many of the others. Two
 // names serve as both the tags and the labels.
-pub fn test_of<T: Key + Copy + Owned>(
-  sketches: [CheckSketch],
-  names: [T],
-  hiding: [T] = [],
-) -> Test<T, T> {
+pub fn test_of<T: Key + Copy + Owned>(sketches: [CheckSketch], names: [T]) -> Test<T, T> {
   var checks: List<Check<T, T>> = [:has_tag(names[0]), :has_tag(names[1])]
   for sketch in sketches {
     parts: List<Size> = sketch.parts.map(back => checks.size - 1 - back % checks.size)
@@ -54,7 +50,7 @@ pub fn test_of<T: Key + Copy + Owned>(
     )
   }
 
-  Test.of(checks, hiding) else panic("each part comes before its check")
+  Test.of(checks) else panic("each part comes before its check")
 }
 
 // Node 0 takes a coin and then offers a choice. Node 3 makes the choice itself as it takes the
@@ -72,6 +68,27 @@ pub fn drink_machines() -> Graph<Text, Text> {
       (5, "coffee", 6),
     ],
   )
+}
+
+pub type Form = as_it_is | of_waits | of_hidden_steps
+
+// The same, with some of the checks made to ask about waits or hidden steps.
+pub fn hiding_test_of<T: Key + Copy + Owned>(
+  sketches: [(CheckSketch, Form)],
+  names: [T],
+  hiding: [Bit],
+) -> Test<T, T> {
+  var checks = copy test_of(sketches.map(sketch => sketch.0), names).checks
+  for at, (sketch, form) in sketches {
+    parts = copy checks[at + 2].parts()
+    checks[at + 2] = match form {
+      :as_it_is => continue
+      :of_waits => if sketch.is_some { :some_wait(parts) } else { :every_wait(parts) }
+      :of_hidden_steps => if sketch.is_some { :some_hidden(parts) } else { :every_hidden(parts) }
+    }
+  }
+
+  Test.of(checks, hiding.map(at => names[at])) else panic("each part comes before its check")
 }
 
 // Nodes 0 and 2 can both ship or cancel, but node 2 has to time out first, and then can't cancel.

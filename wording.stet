@@ -94,10 +94,24 @@ fn pieces_of<Tag: Key + Copy + Owned + Shown, Label: Key + Copy + Owned + Shown>
 
   match check {
     :has_tag(tag) => [:words("tag is {quoted(tag)}")]
-    :some_move(label, parts) if parts.is_empty() => [:words("can {quoted(label)}")]
-    :every_move(label, parts) if parts.is_empty() => [:words("cannot {quoted(label)}")]
-    :some_move(label, parts) => nested("some {quoted(label)}", parts, " and ")
-    :every_move(label, parts) => nested("every {quoted(label)}", parts, " or ")
+    :some_move(label, parts) => after_some(quoted(label), parts)
+    :every_move(label, parts) => after_every(quoted(label), parts)
+    :some_wait(parts) => after_some("wait", parts)
+    :every_wait(parts) => after_every("wait", parts)
+    :some_hidden(parts) => after_some("hidden", parts)
+    :every_hidden(parts) => after_every("hidden", parts)
+  }
+}
+
+fn after_some(action: Str, parts: [Size]) -> List<Piece> {
+  if parts.is_empty() { [:words("can {action}")] } else { nested("some {action}", parts, " and ") }
+}
+
+fn after_every(action: Str, parts: [Size]) -> List<Piece> {
+  if parts.is_empty() {
+    [:words("cannot {action}")]
+  } else {
+    nested("every {action}", parts, " or ")
   }
 }
 

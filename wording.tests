@@ -2,7 +2,7 @@ import ./bisim { minimize }
 import ./logic { Test }
 import ./model
 import ./reader { Unreadable, meaning_of, read_back }
-import ./samples { CheckSketch }
+import ./samples { Bit, CheckSketch, Form }
 
 fn shown(take checks: List<Check<Text, Text>>) -> Text {
   "{Test.of(checks) else panic("each part comes before its check")}"
@@ -18,6 +18,17 @@ test "parts are joined by and under some, and by or under every" {
     == `after some "coin" (can "tea" and cannot "milk")`
   expect shown(drinks + [:every_move("coin", [0, 1])])
     == `after every "coin" (can "tea" or cannot "milk")`
+}
+
+test "waits and hidden steps have words without quotes" {
+  leaves: List<Check<Text, Text>> = [:some_hidden([]), :every_hidden([]), :some_move("hidden", [])]
+  expect shown(leaves + [:some_wait([0, 2])]) == `after some wait (can hidden and can "hidden")`
+  expect shown(leaves + [:every_wait([1, 2])]) == `after every wait (cannot hidden or can "hidden")`
+  expect shown(leaves + [:some_hidden([0, 1])])
+    == `after some hidden (can hidden and cannot hidden)`
+  expect shown(leaves + [:every_hidden([0, 1])])
+    == `after every hidden (can hidden or cannot hidden)`
+  expect shown([:some_wait([])]) == "can wait" and shown([:every_wait([])]) == "cannot wait"
 }
 
 test "the text ends with the hidden labels, each once and in the order given" {
@@ -103,6 +114,17 @@ test "a text reads back when its tags and labels look like its own words" (
   }
 }
 
+test "a text reads back with its waits, hidden steps and hidden labels" (
+  checks: List<(CheckSketch, Form)>,
+  hiding: List<Bit>,
+) {
+  words: List<Text> = awkward + ["wait", "hidden", "a\nhiding: \"b\"", "\", \""]
+  for at in 1..words.size {
+    test = samples.hiding_test_of(checks, words[at - 1..], hiding)
+    expect read_back("{test}") == meaning_of(test)
+  }
+}
+
 test "going by an explanation's text, the first node passes and the second fails" {
   var texts_with_names = 0
   for seed in 0..40 {
@@ -116,7 +138,8 @@ test "going by an explanation's text, the first node passes and the second fails
         text = "{test}"
         meaning = read_back(text)
         expect meaning == meaning_of(test)
-        passes = model.passing_nodes(Test.of(meaning) else panic("its parts come first"), graph)
+        passes =
+          model.passing_nodes(Test.of(meaning.checks) else panic("its parts come first"), graph)
         expect passes[a] and not passes[b]
         if text.lines().size > 1 { texts_with_names += 1 }
       }
@@ -132,6 +155,8 @@ test "the reader refuses a text that the README doesn't describe" {
     `after every "a" ()`,
     `can "a" and can "b"`,
     `can a`,
+    "can \"a\"\nhiding: ",
+    "#1\nhiding: \"a\"\nwhere #1 is: can \"b\"",
     `after some "a" (#1)`,
     "can \"a\"\nwhere #1 is: can \"b\"",
     "#1\nwhere #1 is: after some \"a\" (#1)",

@@ -53,6 +53,7 @@ spec fn would_hold<Tag: Key + Copy + Owned, Label: Key + Copy + Owned>(
     :every_move(label, parts) => every move in found.moves {
       move.label != label or any part in parts { holds(checks, part, graph, move.to) }
     }
+    else => false
   }
 }
 
