@@ -4,12 +4,15 @@
 pub module
 
 import ./explaining { Pair }
+import ./folding
 import ./graphs
 import ./history { History }
-import ./likeness { are_alike, are_bisimilar }
+import ./likeness { are_alike_hiding, are_bisimilar, behave_alike }
 import ./logic
+import ./observing
 import ./quotient
 import ./refinement
+import ./steps { Action, Hiding }
 
 pub type Graph<Tag: Key + Copy + Owned, Label: Key + Copy + Owned> = graphs.Graph<Tag, Label>
 pub type Node<Tag: Key + Copy + Owned, Label: Key + Copy + Owned> = graphs.Node<Tag, Label>
@@ -24,30 +27,67 @@ pub type Minimized<Tag: Key + Copy + Owned, Label: Key + Copy + Owned> {
   pub readonly graph: Graph<Tag, Label>,
   // The group of each of the original graph's nodes.
   pub readonly group_of: List<Size>,
+  // The labels that were hidden, each once and in the order that they were given.
+  pub readonly hidden: List<Label>,
+  // Each group's waits and steps, if any labels were hidden.
+  actions: Graph<Tag, Action<Label>>?,
   // How the groups were split from each other.
   history: History,
 }
   claim every group in @group_of { group < @graph.nodes.size }
-  claim @history.describes(@graph) and @history.block_of.all_distinct(block => block)
+  claim @history.block_of.all_distinct(block => block)
+  claim if @actions is some(actions) {
+    @history.describes(actions)
+  } else {
+    @history.describes(@graph) and @hidden.is_empty()
+  }
 
 // Merges the nodes that no sequence of moves can tell apart, in O(m log n) time for n nodes and m
-// edges.
+// edges. If labels are hidden, it's waits and steps that tell nodes apart, and the time also
+// depends on how many of those the groups have.
 pub fn minimize<Tag: Key + Copy + Owned, Label: Key + Copy + Owned>(
   graph: Graph<Tag, Label>,
+  hiding: [Label] = [],
 ) -> Minimized<Tag, Label> {
   claim terminates
   claim never panics
-  claim quotient.mirrors(result.graph, graph, result.group_of)
   claim every group in 0..result.graph.nodes.size { result.group_of.has(group) }
   claim every group in result.graph.nodes { group.moves.all_distinct(move => move) }
   claim quotient.is_numbered_in_order(result.group_of)
-  claim quotient.keeps_move_order(result.graph, graph, result.group_of)
   claim every a, first in result.group_of {
-    every b, second in result.group_of { (first == second) == are_bisimilar(graph, a, b) }
+    every b, second in result.group_of {
+      (first == second) == behave_alike(graph, result.hidden, a, b)
+    }
   }
 
-  merged = quotient.merge(graph, refinement.refine(graph))
-  Minimized { graph: merged.graph, group_of: merged.group_of, history: merged.history }
+  claim if hiding.is_empty() {
+    quotient.mirrors(result.graph, graph, result.group_of)
+      and quotient.keeps_move_order(result.graph, graph, result.group_of)
+      and every a, first in result.group_of {
+        every b, second in result.group_of { (first == second) == are_bisimilar(graph, a, b) }
+      }
+  }
+
+  if hiding.is_empty() {
+    merged = quotient.merge(graph, refinement.refine(graph))
+    return Minimized {
+      graph: merged.graph,
+      group_of: merged.group_of,
+      hidden: [],
+      actions: none,
+      history: merged.history,
+    }
+  }
+
+  hidden = Hiding.of(hiding)
+  seen = observing.observe(graph, hidden)
+  Minimized {
+    graph: folding.fold(graph, hidden, seen.group_of, seen.graph.nodes.map(group => group.tag)),
+    group_of: seen.group_of,
+    hidden: hidden.labels,
+    actions: seen.graph,
+    history: seen.history,
+  }
 }
 
 // The original nodes in each group, in order.
@@ -69,7 +109,8 @@ pub fn Minimized.groups(self) -> List<List<Size>> {
 }
 
 // Returns a test that the first of two original nodes passes and the second fails, or none if they
-// were merged. No test that tells them apart is nested less deeply.
+// were merged. It hides the same labels, and no such test that tells them apart is nested less
+// deeply.
 pub fn Minimized.distinguish(self, passer: Int, failer: Int) -> Test<Tag, Label>?
     fails UnknownNode {
   claim terminates
@@ -82,7 +123,8 @@ pub fn Minimized.distinguish(self, passer: Int, failer: Int) -> Test<Tag, Label>
 
   claim if succeeds and result is some(test) {
     every depth: Size {
-      are_alike(@graph, depth, @group_of[passer], @group_of[failer]) or test.is_within(depth)
+      are_alike_hiding(@graph, @hidden, depth, @group_of[passer], @group_of[failer])
+        or test.is_within(depth)
     }
   }
 
@@ -97,5 +139,6 @@ pub fn Minimized.distinguish(self, passer: Int, failer: Int) -> Test<Tag, Label>
   }
 
   if pair.passer == pair.failer { return none }
+  if @actions is some(actions) { return observing.explain(actions, @history, @hidden, pair) }
   explaining.explain(@graph, @history, pair)
 }

@@ -4,7 +4,7 @@ import ./graphs { Graph, Move, Node }
 import ./logic { Test }
 
 // What's seen of a wait or a step.
-type Sight<Label: Key + Copy + Owned> = nothing | unnamed | named(Label)
+pub type Sight<Label: Key + Copy + Owned> = nothing | unnamed | named(Label)
 
 // Every node that zero or more silent moves lead to.
 fn waits_from<Tag: Key + Copy + Owned, Label: Key + Copy + Owned>(
@@ -28,7 +28,7 @@ fn waits_from<Tag: Key + Copy + Owned, Label: Key + Copy + Owned>(
 }
 
 // The graph with a move for each wait and each step.
-fn as_seen<Tag: Key + Copy + Owned, Label: Key + Copy + Owned>(
+pub fn as_seen<Tag: Key + Copy + Owned, Label: Key + Copy + Owned>(
   graph: Graph<Tag, Label>,
   hidden: [Label],
 ) -> Graph<Tag, Sight<Label>> {
@@ -127,4 +127,27 @@ pub fn depth_of<Tag: Key + Copy + Owned, Label: Key + Copy + Owned>(test: Test<T
   }
 
   depths[depths.size - 1]
+}
+
+// The smaller graph for these groups, when labels are hidden.
+pub fn folded<Tag: Key + Copy + Owned, Label: Key + Copy + Owned>(
+  graph: Graph<Tag, Label>,
+  hidden: [Label],
+  groups: [List<Size>],
+) -> Graph<Tag, Label> {
+  Graph.of_nodes(groups.map(members => {
+    var moves = List<Move<Label>>()
+    for move in members.flat_map(member => graph.nodes[member].moves) {
+      if hidden.has(move.label) and members.has(move.to) { continue }
+      to = groups.find_where(others => others.has(move.to)) else panic("each node has a group")
+      is_repeat = moves.any(
+        earlier => earlier.to == to
+          and (earlier.label == move.label
+            or (hidden.has(earlier.label) and hidden.has(move.label)))
+      )
+      if not is_repeat { moves.push(Move { label: move.label, to }) }
+    }
+
+    Node { tag: graph.nodes[members[0]].tag, moves }
+  }))
 }

@@ -138,6 +138,26 @@ pub fn near_copies(seed: Int) -> Graph<Int, Int> {
   graph
 }
 
+// A workflow whose labels 0 and 1 are meant to be hidden. They mostly lead a little way on, so they
+// make long runs and a few loops. The other moves go to few places, so many nodes behave alike.
+pub fn silent_runs(seed: Int, size: Size) -> Graph<Int, Int> {
+  var rng = random.new(seed)
+  var graph = Graph<Int, Int>.of(List.filled_by(size, _ => Int(rng.chance(0.05))), [])
+  places = List.filled_by(rng.between(1, 4), _ => rng.below(size))
+  for from in 0..size {
+    for _ in 0..Int(rng.chance(0.8)) + Int(rng.chance(0.3)) {
+      to = if rng.chance(0.1) { from - rng.below(3) } else { from + rng.between(1, 2) }
+      if graph.has(to) { graph.add_edge(from, rng.below(2), to) }
+    }
+
+    if rng.chance(0.4) {
+      graph.add_edge(from, rng.between(2, 3), places[rng.below(places.size)])
+    }
+  }
+
+  shuffled(seed, graph)
+}
+
 // Node 0 has a move to each of many spokes, and node 1 has one to all but the middle spoke. The
 // spokes differ only by a tag that's this many moves further on.
 pub fn hubs(spoke_count: Size, distance: Size) -> Graph<Int, Int> {

@@ -1,0 +1,130 @@
+import ./bisim { Graph, Minimized, Move, minimize }
+import ./model
+import ./reader
+import ./samples { Bit, CheckSketch, Form, Sketch }
+
+type Edge = (Int, Text, Int)
+
+fn untagged(size: Size, edges: [Edge]) -> Graph<Text, Text> {
+  Graph<Text, Text>.of(List.filled(size, Text("s")), edges)
+}
+
+// The lines of the test for two nodes, once it's been run on them both.
+fn explanation(graph: Graph<Text, Text>, hiding: [Text], passer: Int, failer: Int) -> List<Text> {
+  test = minimize(graph, hiding).distinguish(passer, failer) else return []
+  expect test.is_passed_by(graph, passer) and not test.is_passed_by(graph, failer)
+  "{test}".lines().map(line => Text(line))
+}
+
+test "logging isn't seen if it's hidden, and an empty list hides nothing" {
+  graph = untagged(7, [(0, "pay", 1), (1, "ship", 2), (3, "pay", 4), (4, "log", 5), (5, "ship", 6)])
+  minimized = minimize(graph, hiding: ["log"])
+  expect minimized.group_of == [0, 1, 2, 0, 1, 1, 2]
+  expect minimized.graph == untagged(3, [(0, "pay", 1), (1, "ship", 2)])
+  expect minimized.distinguish(0, 3) is none
+  expect minimize(graph, hiding: []).group_of == [0, 1, 2, 3, 4, 1, 2]
+  expect explanation(graph, [], 0, 3) == [`after some "pay" (can "ship")`]
+}
+
+test "silently losing a choice is seen" {
+  graph = samples.timeouts()
+  minimized = minimize(graph, hiding: ["timeout"])
+  expect minimized.group_of == [0, 1, 2, 3] and minimized.graph == graph
+  expect explanation(graph, ["timeout"], 2, 0)
+    == [`after some wait (cannot "cancel")`, `hiding: "timeout"`]
+}
+
+test "a hidden move that changes the tag is seen, but its label isn't" {
+  hiding: List<Text> = ["sync", "auto", "sync"]
+  var graph = Graph<Text, Text>.of(
+    ["new", "approved", "sent", "new"],
+    [(0, "auto", 1), (1, "auto", 2), (3, "sync", 1)],
+  )
+  minimized = minimize(graph, hiding)
+  expect minimized.group_of == [0, 1, 2, 0] and minimized.hidden == ["sync", "auto"]
+  expect minimized.graph
+    == Graph<Text, Text>.of(["new", "approved", "sent"], [(0, "auto", 1), (1, "auto", 2)])
+  graph.add_edge(3, "auto", 2)
+  expect minimize(graph, hiding).group_of == [0, 1, 2, 3]
+  expect explanation(graph, hiding, 3, 0)
+    == [`after some hidden (tag is "sent")`, `hiding: "sync", "auto"`]
+}
+
+test "a silent loop is never seen" {
+  graph =
+    untagged(5, [(0, "retry", 1), (1, "retry", 0), (1, "send", 2), (3, "send", 2), (4, "retry", 4)])
+  minimized = minimize(graph, hiding: ["retry"])
+  expect minimized.group_of == [0, 0, 1, 0, 1]
+  expect minimized.graph == untagged(2, [(0, "send", 1)])
+}
+
+test "a group has the moves of all its members, in their order" {
+  graph =
+    untagged(5, [(0, "a", 1), (1, "log", 2), (1, "b", 3), (2, "c", 3), (4, "a", 2), (4, "a", 1)])
+  minimized = minimize(graph, hiding: ["log"])
+  expect minimized.group_of == [0, 1, 2, 3, 0]
+  expect minimized.graph
+    == untagged(4, [(0, "a", 1), (0, "a", 2), (1, "log", 2), (1, "b", 3), (2, "c", 3)])
+  expect minimize(minimized.graph, hiding: ["log"]).graph == minimized.graph
+}
+
+test "a label that no edge has only adds a line to the text" {
+  graph = samples.drink_machines()
+  expect minimize(graph, hiding: ["log"]).graph == minimize(graph).graph
+  expect explanation(graph, ["log"], 0, 3) == explanation(graph, [], 0, 3) + [`hiding: "log"`]
+}
+
+test "an empty graph stays empty when a label is hidden" {
+  minimized = minimize(untagged(0, []), hiding: ["log"])
+  expect minimized.graph.nodes.is_empty() and minimized.group_of.is_empty()
+}
+
+fn expect_right<Tag: Key + Copy + Owned + Shown, Label: Key + Copy + Owned + Shown>(
+  graph: Graph<Tag, Label>,
+  hiding: [Label],
+) {
+  minimized = minimize(graph, hiding)
+  firsts = minimized.groups().map(members => members[0])
+  expect firsts.is_sorted()
+  expect minimized.graph == model.folded(graph, hiding, minimized.groups())
+  expect minimize(minimized.graph, hiding).graph == minimized.graph
+  for a, depths in model.parting_depths(model.as_seen(graph, hiding)) {
+    for b, depth in depths {
+      expect (minimized.group_of[a] == minimized.group_of[b]) == (depth is none)
+      found = minimized.distinguish(a, b)
+      expect found.map(test => model.depth_of(test)) == depth
+      test = found else continue
+      expect test.checks.size <= firsts.size * (firsts.size - 1)
+      expect test.is_passed_by(graph, a) and not test.is_passed_by(graph, b)
+      if a > 0 { continue }
+      passes = model.passing_nodes(test, graph)
+      expect passes[a] and not passes[b]
+      expect reader.read_back("{test}") == reader.meaning_of(test)
+    }
+  }
+}
+
+test "with labels hidden, a generated graph agrees with the model" (sketch: Sketch, other: Bit) {
+  expect_right<Int, Int>(sketch.graph(), [other, 0])
+}
+
+test "with its label hidden, every tiny graph agrees with the model" {
+  for number in 0..samples.tiny_count { expect_right<Int, Int>(samples.tiny(number), [0]) }
+}
+
+test "a workflow with many silent runs agrees with the model" (seed: u16) {
+  graph = samples.silent_runs(seed, 14)
+  expect_right<Text, Text>(samples.renamed(graph, ["a", "b"], ["w", "x", "y", "z"]), ["w", "x"])
+}
+
+test "a test that hides the same labels gives a node and its group the same answer" (
+  seed: u16,
+  checks: List<(CheckSketch, Form)>,
+) {
+  graph = samples.silent_runs(seed, 14)
+  minimized = minimize(graph, hiding: [0])
+  test = samples.hiding_test_of<Int>(checks, [0, 1], [0])
+  for node, group in minimized.group_of {
+    expect test.is_passed_by(graph, node) == test.is_passed_by(minimized.graph, group)
+  }
+}
