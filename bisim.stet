@@ -81,8 +81,9 @@ pub fn minimize<Tag: Key + Copy + Owned, Label: Key + Copy + Owned>(
 
   hidden = Hiding.of(hiding)
   seen = observing.observe(graph, hidden)
+  tags = seen.graph.nodes.map(group => group.tag)
   Minimized {
-    graph: folding.fold(graph, hidden, seen.group_of, seen.graph.nodes.map(group => group.tag)),
+    graph: folding.fold(graph, hidden, seen.group_of, tags, List.filled(graph.nodes.size, true)),
     group_of: seen.group_of,
     hidden: hidden.labels,
     actions: seen.graph,

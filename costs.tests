@@ -87,3 +87,48 @@ test "a wide node is told from narrow ones in linear time, however they differ" 
   limits = Limits { cpu: :total(2us * graph.edge_count()) }
   expect_builds_within(samples.shuffled(seed, graph), limits)
 }
+
+// Labels below 2 are hidden. The limit is in proportion to the graph.
+fn expect_hides_quickly(graph: Graph<Int, Int>, group_count: Size) {
+  limits = Limits { cpu: :total(20us * (graph.nodes.size + graph.edge_count())) }
+  minimized = tasks.isolated(limits: limits, () => minimize(graph, hiding: [0, 1]))
+  expect minimized.graph.nodes.size == group_count
+}
+
+fn blank(size: Size) -> Graph<Int, Int> { Graph<Int, Int>.of(List.filled(size, 0), []) }
+
+const run_size = 3000
+
+test "a silent ring is quickly merged, though each node has a move of its own" (seed: u8) {
+  var graph = blank(run_size + 1)
+  for node in 0..run_size {
+    graph.add_edge(node, node % 2, (node + 1) % run_size)
+    graph.add_edge(node, node + 2, run_size)
+  }
+
+  expect_hides_quickly(samples.shuffled(seed, graph), 2)
+}
+
+test "many copies of a node can lead to one that silently makes a wide choice" {
+  var graph = blank(2)
+  for job in 0..run_size {
+    (caller, worker) = (graph.add_node(0), graph.add_node(0))
+    graph.add_edge(caller, 2, 0)
+    graph.add_edge(0, 0, worker)
+    graph.add_edge(worker, job + 3, 1)
+  }
+
+  expect_hides_quickly(graph, run_size + 3)
+}
+
+test "many different steps can end at a wide node" {
+  var graph = blank(1)
+  for job in 0..run_size {
+    (logger, worker) = (graph.add_node(0), graph.add_node(0))
+    graph.add_edge(0, job + 2, logger)
+    graph.add_edge(logger, 0, worker)
+    graph.add_edge(worker, job + 2, 0)
+  }
+
+  expect_hides_quickly(graph, run_size + 1)
+}

@@ -7,7 +7,7 @@ import ./logic { Test }
 pub type Sight<Label: Key + Copy + Owned> = nothing | unnamed | named(Label)
 
 // Every node that zero or more silent moves lead to.
-fn waits_from<Tag: Key + Copy + Owned, Label: Key + Copy + Owned>(
+pub fn waits_from<Tag: Key + Copy + Owned, Label: Key + Copy + Owned>(
   graph: Graph<Tag, Label>,
   hidden: [Label],
   start: Size,

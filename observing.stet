@@ -1,12 +1,16 @@
 // Finds the nodes that behave alike when labels are hidden, a relation called weak bisimulation.
 //
 // It's the same as bisimulation in the graph that has a move for each wait and step, so that graph
-// is merged and explained like any other.
+// is merged and explained like any other. That graph can be quadratic in the length of a silent
+// run, so the nodes of a run that behave alike are folded together first.
 
+import ./anchoring { Anchors }
 import ./explaining { Pair }
+import ./folding
 import ./graphs { Graph }
 import ./history { History }
 import ./logic { Check, Test }
+import ./loops { silent_loops }
 import ./quotient { Quotient }
 import ./refinement
 import ./saturation { saturate }
@@ -17,8 +21,25 @@ pub fn observe<Tag: Key + Copy + Owned, Label: Key + Copy + Owned>(
   graph: Graph<Tag, Label>,
   hiding: Hiding<Label>,
 ) -> Quotient<Tag, Action<Label>> {
-  actions = saturate(graph, hiding)
-  quotient.merge(actions, refinement.refine(actions))
+  observe_anchors(graph, hiding, anchoring.choose(silent_loops(graph, hiding), graph.nodes.size))
+}
+
+// Does that job for just the anchors, and puts each node in its anchor's group.
+fn observe_anchors<Tag: Key + Copy + Owned, Label: Key + Copy + Owned>(
+  graph: Graph<Tag, Label>,
+  hiding: Hiding<Label>,
+  anchors: Anchors,
+) -> Quotient<Tag, Action<Label>> {
+  (home_of, first_members) = quotient.group_blocks(anchors.anchor_of, graph.nodes.size)
+  tags = first_members.map(member => graph.nodes[member].tag)
+  folded = folding.fold(graph, hiding, home_of, tags, anchors.is_kept)
+
+  // Copies of a node would each get a copy of its steps, so they're merged first.
+  small = quotient.merge(folded, refinement.refine(folded))
+  actions = saturate(small.graph, hiding)
+  seen = quotient.merge(actions, refinement.refine(actions))
+  group_of = home_of.map(home => seen.group_of[small.group_of[home]])
+  Quotient { graph: seen.graph, group_of, history: seen.history }
 }
 
 // Returns a test that hides these labels, and tells apart two groups that `observe` made.

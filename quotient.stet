@@ -76,7 +76,7 @@ pub fn merge<Tag: Key + Copy + Owned, Label: Key + Copy + Owned>(
 }
 
 // Returns each node's group, and each group's first member.
-fn group_blocks(block_of: [Size], block_count: Size) -> (List<Size>, List<Size>) {
+pub fn group_blocks(block_of: [Size], block_count: Size) -> (List<Size>, List<Size>) {
   proved require every block in block_of { block < block_count }
 
   claim never panics
