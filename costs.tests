@@ -132,3 +132,49 @@ test "many different steps can end at a wide node" {
 
   expect_hides_quickly(graph, run_size + 1)
 }
+
+// What the nodes of a silent chain can do besides going on. None of it keeps them apart.
+type Extra = cancel | own_end | poll | restart | retry | skip | own_job | either_choice
+
+test "a silent chain is quickly merged, whatever else its nodes can do" (
+  extras: [Extra?; 3],
+  seed: u16,
+) {
+  // Node `choice` can silently turn into either of the two after it.
+  (last, end, choice) = (run_size - 1, run_size, run_size + 1)
+  var graph = blank(run_size + 4), rng = random.new(seed)
+  for option in 1..=2 {
+    graph.add_edge(choice, 0, choice + option)
+    graph.add_edge(choice + option, option + 1, end)
+  }
+
+  for (label, to) in [(2, end), (3, last), (4, choice)] { graph.add_edge(last, label, to) }
+  for node in 0..last {
+    graph.add_edge(node, 0, node + 1)
+    match (extras[rng.below(3)] else continue) {
+      :cancel => graph.add_edge(node, 2, end)
+      :own_end => graph.add_edge(node, 2, graph.add_node(0))
+      :poll => graph.add_edge(node, 3, node)
+      :restart => graph.add_edge(node, 3, 0)
+      :retry => graph.add_edge(node + 1, 1, node)
+      :skip => graph.add_edge(node, 1, rng.between(node, last))
+      :own_job => for from in [node, last] { graph.add_edge(from, node + 5, graph.add_node(0)) }
+      :either_choice => graph.add_edge(node, 4, choice + rng.between(1, 2))
+    }
+  }
+
+  expect_hides_quickly(samples.shuffled(seed, graph), 5)
+}
+
+// The chain's nodes look the same until the counts that they can set a timer to are told apart.
+test "a silent chain that loses a few choices on the way is quickly merged" (seed: u8) {
+  timer_count = 10
+  var graph = blank(run_size + timer_count)
+  for count in 1..timer_count { graph.add_edge(run_size + count, 3, run_size + count - 1) }
+  for node in 0..run_size {
+    if node > 0 { graph.add_edge(node - 1, 0, node) }
+    graph.add_edge(node, 2, run_size + node * timer_count / run_size)
+  }
+
+  expect_hides_quickly(samples.shuffled(seed, graph), 2 * timer_count)
+}

@@ -7,8 +7,9 @@
 import ./anchoring { Anchors }
 import ./explaining { Pair }
 import ./folding
-import ./graphs { Graph }
+import ./graphs { Graph, Move }
 import ./history { History }
+import ./interning { intern }
 import ./logic { Check, Test }
 import ./loops { silent_loops }
 import ./quotient { Quotient }
@@ -21,7 +22,40 @@ pub fn observe<Tag: Key + Copy + Owned, Label: Key + Copy + Owned>(
   graph: Graph<Tag, Label>,
   hiding: Hiding<Label>,
 ) -> Quotient<Tag, Action<Label>> {
-  observe_anchors(graph, hiding, anchoring.choose(silent_loops(graph, hiding), graph.nodes.size))
+  loops = silent_loops(graph, hiding)
+
+  // The first guess goes by tags, and each later one by the groups that the one before it gave.
+  var tags = Set<Tag>()
+  var color_of = graph.nodes.map(node => intern(edit tags, node.tag))
+  for _ in 0..4 {
+    anchors = anchoring.choose(graph, hiding, loops, color_of)
+    seen = observe_anchors(graph, hiding, anchors)
+    if has_dropped_moves(seen, graph, hiding, anchors.is_kept) { return seen }
+    color_of = seen.group_of
+  }
+
+  observe_anchors(graph, hiding, Anchors.all(graph.nodes.size))
+}
+
+// The anchors were right if each group can still make the moves of its members that weren't kept.
+fn has_dropped_moves<Tag: Key + Copy + Owned, Label: Key + Copy + Owned>(
+  seen: Quotient<Tag, Action<Label>>,
+  graph: Graph<Tag, Label>,
+  hiding: Hiding<Label>,
+  is_kept: [Bool],
+) -> Bool {
+  var offers = Map<Size, Set<Move<Action<Label>>>>()
+  for from, node in graph.nodes {
+    if is_kept[from] { continue }
+    group = seen.group_of[from]
+    if not offers.has(group) { offers[group] = Set.of(seen.graph.nodes[group].moves) }
+    for move in node.moves {
+      image = Move { label: hiding.action_of(graph, from, move), to: seen.group_of[move.to] }
+      if not offers[group].has(image) { return false }
+    }
+  }
+
+  true
 }
 
 // Does that job for just the anchors, and puts each node in its anchor's group.

@@ -1,0 +1,66 @@
+// Runs large graphs with hidden labels through the package, and prints how long each takes. It
+// panics on a wrong answer.
+
+import bisim { Graph, Minimized, minimize }
+
+type Workflow = Graph<Text, Text>
+
+const size = 200_000
+
+fn blank(node_count: Int) -> Workflow { Workflow.of(List.filled(node_count, Text("s")), []) }
+
+// Each node can log or cancel, and the last can ship. Node `size` is the end.
+fn silent_chain(is_ring: Bool) -> Workflow {
+  var graph = blank(size + 1)
+  for node in 0..size {
+    if node + 1 < size or is_ring { graph.add_edge(node, "log", (node + 1) % size) }
+    graph.add_edge(node, "cancel", size)
+  }
+
+  graph.add_edge(size - 1, "ship", size)
+  graph
+}
+
+// A chain of moves from node 0, and one from node `size + 1` that logs after each.
+fn two_chains() -> Workflow {
+  var graph = blank(3 * size + 2)
+  for done in 0..size {
+    graph.add_edge(done, "do", done + 1)
+    from = size + 1 + 2 * done
+    graph.add_edge(from, "do", from + 1)
+    graph.add_edge(from + 1, "log", from + 2)
+  }
+
+  graph
+}
+
+// Minimizes the graph, and tells two of its nodes apart both ways.
+fn measure(name: Str, graph: Workflow, group_count: Int, a: Int, b: Int) -> Minimized<Text, Text> {
+  start = Clock.monotonic()
+  minimized = minimize(graph, hiding: ["log"])
+  if minimized.graph.nodes.size != group_count { panic("{name} has the wrong groups") }
+  middle = Clock.monotonic()
+  for (passer, failer) in [(a, b), (b, a)] {
+    test = minimized.distinguish(passer, failer) else panic("{name} has no test")
+    if not test.is_passed_by(graph, passer) or test.is_passed_by(graph, failer) {
+      panic("{name} has a wrong test")
+    }
+  }
+
+  Console.print("{name}: {graph.nodes.size} nodes and {graph.edge_count()} edges")
+  Console.print("  minimize: {(middle - start).ms()} ms")
+  Console.print("  build and run two tests: {(Clock.monotonic() - middle).ms()} ms")
+  minimized
+}
+
+fn main() {
+  for name, is_ring in Map.of_pairs([("silent chain", false), ("silent ring", true)]) {
+    minimized = measure(name, silent_chain(is_ring), 2, 0, size)
+    if minimized.graph != Workflow.of(["s", "s"], [(0, "cancel", 1), (0, "ship", 1)]) {
+      panic("{name} has the wrong edges")
+    }
+  }
+
+  minimized = measure("two chains", two_chains(), size + 1, size + 1, size + 2)
+  if minimized.group_of[0] != minimized.group_of[size + 1] { panic("the chains behave alike") }
+}
