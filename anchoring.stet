@@ -3,7 +3,8 @@
 //
 // A node behaves like one that it silently reaches just if that one can match all of its moves.
 // That depends on which of their targets behave alike, which isn't known yet. So the caller gives
-// each node a color, and targets of one color are taken to be alike.
+// each node a color, and targets of one color are taken to be alike. Nodes with fewer anchors
+// below them than the caller's `caution` ignore the colors, and need the very same targets.
 
 import ./graphs { Graph, Move }
 import ./steps { Action, Hiding }
@@ -26,14 +27,15 @@ pub fn Anchors.all(node_count: Size) -> Anchors {
 // A move of a loop's member. If it's silent, it leaves the loop and goes straight to an anchor.
 type Exit<Label: Key + Copy + Owned> = Move<Action<Label>>
 
+type Target = node(Size) | color(Size)
+
 type Anchor<Label: Key + Copy + Owned> {
   exits: List<Exit<Label>> = [],
   // The highest anchor that an exit silently leads to, and how many are stacked up from there.
   below: Size,
   height: Size = 0,
-  // Actions that it's known to have, each with a target's color. It's filled when it's first
-  // needed.
-  offers: Set<(Action<Label>, Size)> = Set(),
+  // Actions that it's known to have. It's filled when it's first needed.
+  offers: Set<(Action<Label>, Target)> = Set(),
 }
 
 // The loops have to be in the order that `silent_loops` gives, or else few nodes will be folded.
@@ -42,6 +44,7 @@ pub fn choose<Tag: Key + Copy + Owned, Label: Key + Copy + Owned>(
   hiding: Hiding<Label>,
   loops: [List<Size>],
   color_of: [Size],
+  caution: Size,
 ) -> Anchors {
   var chosen = Anchors.all(graph.nodes.size)
   var anchors = List.filled_by(graph.nodes.size, node => Anchor<Label> { below: node })
@@ -50,7 +53,7 @@ pub fn choose<Tag: Key + Copy + Owned, Label: Key + Copy + Owned>(
     exits = exits_of(graph, hiding, members, chosen.anchor_of)
     highest = exits.filter(exit => exit.label is :wait).max_by(exit => anchors[exit.to].height)?.to
     if highest is some(below)
-        and exits.all(exit => can_match(edit anchors, color_of, below, exit)) {
+        and exits.all(exit => can_match(edit anchors, color_of, caution, below, exit)) {
       chosen.assign(members, below, is_kept: false)
     } else {
       height = if highest is some(below) { anchors[below].height + 1 } else { 0 }
@@ -93,17 +96,21 @@ fn exits_of<Tag: Key + Copy + Owned, Label: Key + Copy + Owned>(
 fn can_match<Label: Key + Copy + Owned>(
   edit anchors: List<Anchor<Label>>,
   color_of: [Size],
+  caution: Size,
   top: Size,
   exit: Exit<Label>,
 ) -> Bool {
   if exit.label is :wait and exit.to == top { return true }
-  wanted = (exit.label, color_of[exit.to])
+  is_cautious = anchors[top].height < caution
+  wanted = (exit.label, if is_cautious { Target.node(exit.to) } else { :color(color_of[exit.to]) })
   var at = top
   for _ in 0..=anchors[top].height {
     edit anchor = anchors[at]
     if anchor.offers.is_empty() {
-      anchor.offers.put((:wait, color_of[at]))
-      for own in anchor.exits { anchor.offers.put((own.label, color_of[own.to])) }
+      for own in anchor.exits + [Move { label: :wait, to: at }] {
+        anchor.offers.put((own.label, :node(own.to)))
+        anchor.offers.put((own.label, :color(color_of[own.to])))
+      }
     }
 
     if anchor.offers.has(wanted) {

@@ -178,3 +178,41 @@ test "a silent chain that loses a few choices on the way is quickly merged" (see
 
   expect_hides_quickly(samples.shuffled(seed, graph), 2 * timer_count)
 }
+
+// Each step of the old version can silently move to the new, and only the old has a last move. So
+// each of those silent moves loses a choice only because the next one does.
+test "a long run of doubtful silent moves doesn't slow down a silent chain" (seed: u8) {
+  var graph = blank(3 * run_size)
+  for step in 0..run_size {
+    (older, newer, link) = (3 * step, 3 * step + 1, 3 * step + 2)
+    graph.add_edge(older, 0, newer)
+    graph.add_edge(link, 3, link)
+    if step + 1 == run_size {
+      graph.add_edge(older, 4, 2)
+    } else {
+      for from in [older, newer] { graph.add_edge(from, 2, from + 3) }
+      graph.add_edge(link, 0, link + 3)
+    }
+  }
+
+  expect_hides_quickly(samples.shuffled(seed, graph), 2 * run_size + 1)
+}
+
+test "a workflow is quickly merged when each of its nodes is drawn out into a silent chain" (
+  seed: u16,
+) {
+  (original, length) = (samples.silent_runs(seed, 12), 400)
+  var graph = Graph<Int, Int>.of(original.nodes.map(node => node.tag).repeat(length), [])
+  var rng = random.new(seed)
+  for from in 0..graph.nodes.size {
+    is_last = from < 12
+    if not is_last { graph.add_edge(from, 0, from - 12) }
+    for move in original.nodes[from % 12].moves {
+      if is_last or rng.chance(0.3) {
+        graph.add_edge(from, move.label, move.to + 12 * rng.below(length))
+      }
+    }
+  }
+
+  expect_hides_quickly(graph, minimize(original, hiding: [0, 1]).graph.nodes.size)
+}

@@ -24,14 +24,16 @@ pub fn observe<Tag: Key + Copy + Owned, Label: Key + Copy + Owned>(
 ) -> Quotient<Tag, Action<Label>> {
   loops = silent_loops(graph, hiding)
 
-  // The first guess goes by tags, and each later one by the groups that the one before it gave.
+  // The first guess goes by tags, and each later one by the groups that the one before it gave. One
+  // mistake can hide another, and so on down a whole workflow, so each guess is more cautious too.
   var tags = Set<Tag>()
-  var color_of = graph.nodes.map(node => intern(edit tags, node.tag))
-  for _ in 0..4 {
-    anchors = anchoring.choose(graph, hiding, loops, color_of)
+  var color_of = graph.nodes.map(node => intern(edit tags, node.tag)), caution = 0
+  while caution < graph.nodes.size {
+    anchors = anchoring.choose(graph, hiding, loops, color_of, caution)
     seen = observe_anchors(graph, hiding, anchors)
     if has_dropped_moves(seen, graph, hiding, anchors.is_kept) { return seen }
     color_of = seen.group_of
+    caution = 2 * caution + 1
   }
 
   observe_anchors(graph, hiding, Anchors.all(graph.nodes.size))
