@@ -107,7 +107,8 @@ fn can_match<Label: Key + Copy + Owned>(
   for _ in 0..=anchors[top].height {
     edit anchor = anchors[at]
     if anchor.offers.is_empty() {
-      for own in anchor.exits + [Move { label: :wait, to: at }] {
+      anchor.exits.push(Move { label: :wait, to: at })
+      for own in anchor.exits {
         anchor.offers.put((own.label, :node(own.to)))
         anchor.offers.put((own.label, :color(color_of[own.to])))
       }

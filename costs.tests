@@ -216,3 +216,17 @@ test "a workflow is quickly merged when each of its nodes is drawn out into a si
 
   expect_hides_quickly(graph, minimize(original, hiding: [0, 1]).graph.nodes.size)
 }
+
+// Each tick can be silently skipped, so a check has a part for each count that's left.
+test "a test about a silent chain whose nodes all differ is quick to run" {
+  size = 150
+  var graph = samples.chain(size)
+  for node in 1..size { graph.add_edge(node - 1, 1, node) }
+  minimized = minimize(graph, hiding: [0])
+  limits = Limits { cpu: :total(3us * size * size) }
+  for (passer, failer) in [(0, 1), (1, 0)] {
+    test = minimized.distinguish(passer, failer) else panic("one of them can go further")
+    expect tasks.isolated(limits: limits, () => test.is_passed_by(graph, passer))
+    expect not tasks.isolated(limits: limits, () => test.is_passed_by(graph, failer))
+  }
+}

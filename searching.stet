@@ -8,9 +8,17 @@ part of logic
 type Search<Label: Key + Copy + Owned> {
   check: Size,
   walk: Walk<Label>,
-  // The place that the walk has reached and not yet entered, and the part to ask of it next.
+  // The place that the walk has reached and not yet entered.
   arrival: Place?,
-  part: Size = 0,
+  tries: Tries = Tries {},
+}
+
+// How many parts have been asked of a node. They go round from the one that ruled out the last
+// node, since that or the next one tends to rule out this one too.
+type Tries { first: Size = 0, done: Size = 0 }
+
+fn Tries.next(self, part_count: Size) -> Size {
+  if @first + @done < part_count { @first + @done } else { @first + @done - part_count }
 }
 
 // By check and place, whether the rest of the action can lead to a node that settles the check.
@@ -60,17 +68,15 @@ fn Test.pursue(
   edit findings: Findings,
   edit search: Search<Label>,
 ) -> (Size, Size)? {
-  sought = @checks[search.check].is_some()
-  parts = @parts_to_try(search.check)
   loop {
     if search.arrival is some(place) {
       known = findings.get(search.check, place)
-      var is_found =
-        known else (place.can_end and not @accepts_tag(search.check, graph, place.node))
-      while known is none and is_found and search.part < parts.size {
-        part = parts[search.part]
-        passes = @recall(findings, graph, part, place.node) else return (part, place.node)
-        if passes == sought { search.part += 1 } else { is_found = false }
+      var is_found = known == true
+      if known is none and place.can_end {
+        match @try_parts(graph, findings, search.check, place.node, edit search.tries) {
+          :answered(settles) => is_found = settles
+          :needs(part, target) => return (part, target)
+        }
       }
 
       if is_found {
@@ -80,7 +86,7 @@ fn Test.pursue(
 
       if known is none { search.walk.enter(place) }
       search.arrival = none
-      search.part = 0
+      search.tries.done = 0
     }
 
     if search.walk.open.is_empty() { return none }
@@ -90,4 +96,29 @@ fn Test.pursue(
       :carried_on => {}
     }
   }
+}
+
+// Whether the node settles the check at this position.
+fn Test.try_parts(
+  self,
+  graph: Graph<Tag, Label>,
+  findings: Findings,
+  at: Size,
+  node: Size,
+  edit tries: Tries,
+) -> Progress {
+  if @accepts_tag(at, graph, node) { return :answered(false) }
+  parts = @parts_to_try(at)
+  while tries.done < parts.size {
+    tried = tries.next(parts.size)
+    passes = @recall(findings, graph, parts[tried], node) else return :needs(parts[tried], node)
+    if passes != @checks[at].is_some() {
+      tries = Tries { first: tried }
+      return :answered(false)
+    }
+
+    tries.done += 1
+  }
+
+  :answered(true)
 }
