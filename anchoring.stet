@@ -7,7 +7,8 @@
 // below them than the caller's `caution` ignore the colors, and need the very same targets.
 
 import ./graphs { Graph, Move }
-import ./steps { Action, Hiding }
+import ./loops { is_silent_loop }
+import ./steps { Action, Hiding, moves_lead, waits, waits_can_be_empty, waits_join }
 
 // Each node is taken to behave like its anchor, which it can silently reach.
 pub data Anchors {
@@ -18,6 +19,9 @@ pub data Anchors {
 
 // Makes each node its own anchor, which can't be wrong.
 pub fn Anchors.all(node_count: Size) -> Anchors {
+  claim result.anchor_of.size == node_count and result.is_kept.size == node_count
+  claim every node in 0..node_count { result.anchor_of[node] == node and result.is_kept[node] }
+
   Anchors {
     anchor_of: List<Size>.filled_by(node_count, node => node),
     is_kept: List.filled(node_count, true),
@@ -46,11 +50,22 @@ pub fn choose<Tag: Key + Copy + Owned, Label: Key + Copy + Owned>(
   color_of: [Size],
   caution: Size,
 ) -> Anchors {
+  proved require color_of.size == graph.nodes.size
+  proved require every members in loops { is_silent_loop(graph, hiding.labels, members) }
+
+  claim terminates
+  claim never panics
+  claim result.are_reached(graph, hiding.labels)
+
+  proof waits_can_be_empty(graph, hiding.labels)
   var chosen = Anchors.all(graph.nodes.size)
   var anchors = List.filled_by(graph.nodes.size, node => Anchor<Label> { below: node })
-  for members in loops {
+  for done, members in loops {
+    invariant chosen.are_reached(graph, hiding.labels) and are_in_range(anchors, graph.nodes.size)
+    invariant every anchor in anchors { anchor.height <= done }
+
     chosen.assign(members, members[0], is_kept: true)
-    exits = exits_of(graph, hiding, members, chosen.anchor_of)
+    exits = exits_of(graph, hiding, members, chosen)
     highest = exits.filter(exit => exit.label is :wait).max_by(exit => anchors[exit.to].height)?.to
     if highest is some(below)
         and exits.all(exit => can_match(edit anchors, color_of, caution, below, exit)) {
@@ -65,6 +80,19 @@ pub fn choose<Tag: Key + Copy + Owned, Label: Key + Copy + Owned>(
 }
 
 fn Anchors.assign(edit self, members: [Size], anchor: Size, is_kept: Bool) {
+  proved require @is_kept.size == @anchor_of.size,
+    every member in members { member < @anchor_of.size }
+
+  claim never panics
+  claim @anchor_of.size == (old @anchor_of).size and @is_kept.size == @anchor_of.size
+  claim every node in 0..@anchor_of.size {
+    if members.has(node) {
+      @anchor_of[node] == anchor and @is_kept[node] == is_kept
+    } else {
+      @anchor_of[node] == (old @anchor_of)[node] and @is_kept[node] == (old @is_kept)[node]
+    }
+  }
+
   for member in members {
     @anchor_of[member] = anchor
     @is_kept[member] = is_kept
@@ -75,15 +103,32 @@ fn exits_of<Tag: Key + Copy + Owned, Label: Key + Copy + Owned>(
   graph: Graph<Tag, Label>,
   hiding: Hiding<Label>,
   members: [Size],
-  anchor_of: [Size],
+  chosen: Anchors,
 ) -> List<Exit<Label>> {
+  proved require is_silent_loop(graph, hiding.labels, members),
+    chosen.are_reached(graph, hiding.labels)
+
+  claim never panics
+  claim every exit in result { is_exit(exit, graph, hiding.labels, members) }
+
+  anchor_of = chosen.anchor_of
   var exits = List<Exit<Label>>()
   for member in members {
+    invariant every exit in exits { is_exit(exit, graph, hiding.labels, members) }
+
     for move in graph.nodes[member].moves {
+      invariant every exit in exits { is_exit(exit, graph, hiding.labels, members) }
+
       action = hiding.action_of(graph, member, move)
       if action is not :wait {
         exits.push(Move { label: action, to: move.to })
       } else if anchor_of[move.to] != anchor_of[member] {
+        prove waits(graph, hiding.labels, member, move.to) by { moves_lead(graph, hiding.labels) }
+        prove every other in members { waits(graph, hiding.labels, other, anchor_of[move.to]) } by {
+          waits_join(graph, hiding.labels)
+          prove waits(graph, hiding.labels, other, move.to)
+        }
+
         exits.push(Move { label: :wait, to: anchor_of[move.to] })
       }
     }
@@ -100,11 +145,20 @@ fn can_match<Label: Key + Copy + Owned>(
   top: Size,
   exit: Exit<Label>,
 ) -> Bool {
+  proved require are_in_range(anchors, color_of.size), top < color_of.size, exit.to < color_of.size
+
+  claim never panics
+  claim are_in_range(anchors, color_of.size)
+  claim every at, anchor in anchors { anchor.height == (old anchors)[at].height }
+
   if exit.label is :wait and exit.to == top { return true }
   is_cautious = anchors[top].height < caution
   wanted = (exit.label, if is_cautious { Target.node(exit.to) } else { :color(color_of[exit.to]) })
   var at = top
   for _ in 0..=anchors[top].height {
+    invariant at < color_of.size and are_in_range(anchors, color_of.size)
+    invariant every other, anchor in anchors { anchor.height == (old anchors)[other].height }
+
     edit anchor = anchors[at]
     if anchor.offers.is_empty() {
       anchor.exits.push(Move { label: :wait, to: at })
@@ -123,4 +177,36 @@ fn can_match<Label: Key + Copy + Owned>(
   }
 
   false
+}
+
+// Each node silently reaches its anchor, and the anchor silently reaches those that are kept.
+pub spec fn Anchors.are_reached<Tag: Key + Copy + Owned, Label: Key + Copy + Owned>(
+  self,
+  graph: Graph<Tag, Label>,
+  hidden: [Label],
+) -> Bool {
+  @anchor_of.size == graph.nodes.size
+    and @is_kept.size == graph.nodes.size
+    and every node, anchor in @anchor_of {
+      anchor < graph.nodes.size
+        and waits(graph, hidden, node, anchor)
+        and (not @is_kept[node] or waits(graph, hidden, anchor, node))
+    }
+}
+
+spec fn is_exit<Tag: Key + Copy + Owned, Label: Key + Copy + Owned>(
+  exit: Exit<Label>,
+  graph: Graph<Tag, Label>,
+  hidden: [Label],
+  members: [Size],
+) -> Bool {
+  exit.to < graph.nodes.size
+    and (exit.label is not :wait
+      or every member in members { waits(graph, hidden, member, exit.to) })
+}
+
+spec fn are_in_range<Label: Key + Copy + Owned>(anchors: [Anchor<Label>], node_count: Int) -> Bool {
+  anchors.size == node_count and every anchor in anchors {
+    anchor.below < node_count and every exit in anchor.exits { exit.to < node_count }
+  }
 }

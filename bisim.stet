@@ -4,15 +4,19 @@
 pub module
 
 import ./explaining { Pair }
-import ./folding
+import ./folding { mirror_keeps_actions, mirrors_hiding }
 import ./graphs
 import ./history { History }
 import ./likeness { are_alike_hiding, are_bisimilar, behave_alike }
 import ./logic
-import ./observing
+import ./observing {
+  folding_mirrors, groups_behave_alike, hiding_nothing_is_bisimulation,
+  hiding_nothing_keeps_likeness, saturation_keeps_likeness,
+}
 import ./quotient
 import ./refinement
-import ./steps { Action, Hiding }
+import ./saturation { is_saturation }
+import ./steps { Action, Hiding, are_listed_once }
 
 pub type Graph<Tag: Key + Copy + Owned, Label: Key + Copy + Owned> = graphs.Graph<Tag, Label>
 pub type Node<Tag: Key + Copy + Owned, Label: Key + Copy + Owned> = graphs.Node<Tag, Label>
@@ -37,7 +41,7 @@ pub type Minimized<Tag: Key + Copy + Owned, Label: Key + Copy + Owned> {
   claim every group in @group_of { group < @graph.nodes.size }
   claim @history.block_of.all_distinct(block => block)
   claim if @actions is some(actions) {
-    @history.describes(actions)
+    @history.describes(actions) and is_saturation(actions, @graph, @hidden)
   } else {
     @history.describes(@graph) and @hidden.is_empty()
   }
@@ -51,6 +55,8 @@ pub fn minimize<Tag: Key + Copy + Owned, Label: Key + Copy + Owned>(
 ) -> Minimized<Tag, Label> {
   claim terminates
   claim never panics
+  claim are_listed_once(result.hidden, hiding)
+  claim mirrors_hiding(result.graph, graph, result.hidden, result.group_of)
   claim every group in 0..result.graph.nodes.size { result.group_of.has(group) }
   claim every group in result.graph.nodes { group.moves.all_distinct(move => move) }
   claim quotient.is_numbered_in_order(result.group_of)
@@ -58,6 +64,10 @@ pub fn minimize<Tag: Key + Copy + Owned, Label: Key + Copy + Owned>(
     every b, second in result.group_of {
       (first == second) == behave_alike(graph, result.hidden, a, b)
     }
+  }
+
+  claim if not hiding.is_empty() {
+    folding.is_folded(result.graph, graph, result.hidden, result.group_of)
   }
 
   claim if hiding.is_empty() {
@@ -70,10 +80,13 @@ pub fn minimize<Tag: Key + Copy + Owned, Label: Key + Copy + Owned>(
 
   if hiding.is_empty() {
     merged = quotient.merge(graph, refinement.refine(graph))
+    hidden = List<Label>()
+    proof mirror_keeps_actions(merged.graph, graph, hidden, merged.group_of)
+    proof hiding_nothing_is_bisimulation(graph, hidden)
     return Minimized {
       graph: merged.graph,
       group_of: merged.group_of,
-      hidden: [],
+      hidden,
       actions: none,
       history: merged.history,
     }
@@ -82,8 +95,12 @@ pub fn minimize<Tag: Key + Copy + Owned, Label: Key + Copy + Owned>(
   hidden = Hiding.of(hiding)
   seen = observing.observe(graph, hidden)
   tags = seen.graph.nodes.map(group => group.tag)
+  is_kept = List.filled(graph.nodes.size, true)
+  small = folding.fold(graph, hidden, seen.group_of, tags, is_kept)
+  proof folding_mirrors(small, seen, graph, hidden.labels, is_kept)
+  proof groups_behave_alike(small, seen, graph, hidden.labels)
   Minimized {
-    graph: folding.fold(graph, hidden, seen.group_of, tags, List.filled(graph.nodes.size, true)),
+    graph: small,
     group_of: seen.group_of,
     hidden: hidden.labels,
     actions: seen.graph,
@@ -118,6 +135,7 @@ pub fn Minimized.distinguish(self, passer: Int, failer: Int) -> Test<Tag, Label>
   claim never panics
   claim succeeds == (0 <= passer < @group_of.size and 0 <= failer < @group_of.size)
   claim if succeeds { (result is none) == (@group_of[passer] == @group_of[failer]) }
+  claim if succeeds and result is some(test) { are_listed_once(test.hidden(), @hidden) }
   claim if succeeds and result is some(test) {
     test.is_true_of(@graph, @group_of[passer]) and not test.is_true_of(@graph, @group_of[failer])
   }
@@ -140,6 +158,17 @@ pub fn Minimized.distinguish(self, passer: Int, failer: Int) -> Test<Tag, Label>
   }
 
   if pair.passer == pair.failer { return none }
-  if @actions is some(actions) { return observing.explain(actions, @history, @hidden, pair) }
-  explaining.explain(@graph, @history, pair)
+  prove every depth: Size {
+    @history.are_together(depth, pair.passer, pair.failer)
+      == are_alike_hiding(@graph, @hidden, depth, pair.passer, pair.failer)
+  } by {
+    if @actions is some(actions) {
+      saturation_keeps_likeness(actions, @graph, @hidden, depth)
+    } else {
+      hiding_nothing_keeps_likeness(@graph, @hidden, depth)
+    }
+  }
+
+  actions = @actions else return explaining.explain(@graph, @history, pair)
+  observing.explain<Tag, Label>(actions, @history, @hidden, pair, proof_only(@graph))
 }

@@ -11,7 +11,7 @@ import ./graphs { Graph }
 import ./history { History }
 import ./interning { intern }
 import ./likeness { are_alike }
-import ./logic { Check, Test, holds, looks_within }
+import ./logic { Check, Test, holds, looks_within, plain_checks_hold }
 import ./options {
   OptionCache, Options, are_covered, are_options, best_challenge, is_sound, options_of, replies,
 }
@@ -38,6 +38,7 @@ pub fn explain<Tag: Key + Copy + Owned, Label: Key + Copy + Owned>(
 
   claim terminates
   claim never panics
+  claim result.hidden().is_empty() and every check in result.checks { check.is_plain() }
   claim result.checks.size <= pair_count(graph.nodes.size)
   claim result.is_true_of(graph, outermost.passer)
     and not result.is_true_of(graph, outermost.failer)
@@ -51,6 +52,7 @@ pub fn explain<Tag: Key + Copy + Owned, Label: Key + Copy + Owned>(
   spec var opened = List<Pair>()
   while tasks.pop() is some(task) {
     invariant draft.is_right(graph, history) and draft.is_shallow()
+    invariant every check in draft.checks.keys() { check.is_plain() }
     invariant is_sound(cache, graph, history)
     invariant every queued in tasks {
       if queued is :finish(parting, plan) { plan.suits(parting, graph, history) }
@@ -114,7 +116,9 @@ pub fn explain<Tag: Key + Copy + Owned, Label: Key + Copy + Owned>(
   checks.truncate(last + 1)
   proof later_checks_are_ignored(checks, draft.checks.keys(), last, graph)
   proof later_checks_keep_depths(checks, draft.checks.keys(), last)
-  Test.of(checks) else panic("each check is made after its parts")
+  test = Test.of(checks) else panic("each check is made after its parts")
+  proof plain_checks_hold(test.checks, graph, test.hidden(), last)
+  test
 }
 
 // The tasks are a stack, so the plan is finished after its pairs, which are started in order.
@@ -155,6 +159,7 @@ fn Draft.carry_out(
 
   claim terminates
   claim never panics
+  claim result.is_plain()
   claim can_add(@checks.keys(), result, parting, graph, history)
   claim stays_within(@checks.keys(), result, parting.round)
 

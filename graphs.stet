@@ -124,3 +124,8 @@ pub spec fn Graph.is_made_of(self, tags: [Tag], edges: [(Int, Label, Int)]) -> B
 pub spec fn Graph.has_same_tag(self, a: Int, b: Int) -> Bool {
   @nodes.get(a) is some(first) and @nodes.get(b) is some(second) and first.tag == second.tag
 }
+
+pub spec fn Graph.has_move(self, from: Int, label: Label, to: Int) -> Bool {
+  @nodes.get(from) is some(node)
+    and any move in node.moves { move.label == label and move.to == to }
+}

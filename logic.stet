@@ -1,12 +1,15 @@
 // Tests that a node passes or fails, which are the formulas of Hennessy-Milner logic.
 
-part searching
+part searching, proofs/searching
 
 import ./answers { Answers }
 import ./graphs { Graph, UnknownNode }
 import ./pairs { pairs_are_few }
-import ./steps { Action, Hiding, leads }
-import ./walking { Place, Walk, start_of }
+import ./steps { Action, Hiding, are_listed_once, leads, steps_are_moves }
+import ./walking {
+  Place, Walk, connections_join, connections_stay_in, connects, connects_to_itself, lead_only_to,
+  moves_connect, next_place, new_walk_is_valid, start_of,
+}
 import ./wording
 
 // One question about a node. The numbers are its parts: the positions of earlier checks in the same
@@ -35,7 +38,7 @@ pub fn Check.parts(self) -> [Size] {
 }
 
 // What a node does before the parts are asked, or none for a tag.
-fn Check.action(self) -> Action<Label>? {
+internal fn Check.action(self) -> Action<Label>? {
   match self {
     :has_tag(_) => none
     :some_move(label, _) | :every_move(label, _) => :labeled(label)
@@ -44,10 +47,14 @@ fn Check.action(self) -> Action<Label>? {
   }
 }
 
-fn Check.is_some(self) -> Bool { self is :some_move(_, _) | :some_wait(_) | :some_hidden(_) }
+internal fn Check.is_some(self) -> Bool {
+  self is :some_move(_, _) | :some_wait(_) | :some_hidden(_)
+}
 
 // It asks about neither waits nor hidden steps.
-pub fn Check.is_plain(self) -> Bool { self is :has_tag(_) | :some_move(_, _) | :every_move(_, _) }
+internal fn Check.is_plain(self) -> Bool {
+  self is :has_tag(_) | :some_move(_, _) | :every_move(_, _)
+}
 
 // A nested test, whose outermost check is the last. It's a list and not a tree so that checks can
 // share their parts, without which a test could be exponentially larger than its graph.
@@ -95,7 +102,9 @@ pub fn Test.of(take checks: List<Check<Tag, Label>>, hiding: [Label] = []) -> Te
       every part in check.parts() { part < at }
     })
 
-  claim if result is some(test) { test.checks == old checks }
+  claim if result is some(test) {
+    test.checks == old checks and are_listed_once(test.hidden(), hiding)
+  }
 
   if checks.is_empty() { return none }
   var choices = Map<Size, Choice<Tag>>()
@@ -225,6 +234,8 @@ pub fn Test.is_passed_by(self, graph: Graph<Tag, Label>, node: Int) -> Bool fail
 
   if not graph.has(node) { fail UnknownNode { node } }
   if not @is_plain { return @search(graph, node) }
+
+  proof plain_checks_hold(@checks, graph, @hidden(), @checks.size - 1)
 
   // A test can be as deep as its graph is large, which is too deep for recursion.
   outermost = @checks.size - 1

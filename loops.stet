@@ -1,22 +1,35 @@
 // Finds the sets of nodes that can all silently reach each other, and so behave alike.
 
 import ./graphs { Graph }
-import ./steps { Hiding }
-import ./walking { Place, Walk }
+import ./steps { Hiding, waits }
+import ./walking { Place, Walk, new_walk_is_valid }
 
 // Each node is in one loop, if only by itself. A loop comes after those that it silently leads to.
 pub fn silent_loops<Tag: Key + Copy + Owned, Label: Key + Copy + Owned>(
   graph: Graph<Tag, Label>,
   hiding: Hiding<Label>,
 ) -> List<List<Size>> {
+  claim terminates
+  claim never panics
+  claim every members in result { is_silent_loop(graph, hiding.labels, members) }
+
   var loops = List<List<Size>>(), walk = Walk<Label>.new(:wait)
   var is_entered = List.filled(graph.nodes.size, false)
+  proof new_walk_is_valid(walk, graph, hiding.labels)
   for start in 0..graph.nodes.size {
+    invariant walk.is_valid(graph, hiding.labels) and walk.open.is_empty()
+    invariant every members in loops { is_silent_loop(graph, hiding.labels, members) }
+
     var arrival: Place? = Place { node: start, can_end: true }
     loop {
+      invariant walk.is_valid(graph, hiding.labels) and is_entered.size == graph.nodes.size
+      invariant if arrival is some(place) { walk.can_enter(graph, hiding.labels, place) }
+      invariant every members in loops { is_silent_loop(graph, hiding.labels, members) }
+      decreases (is_entered.count(entered => not entered), walk.depth(), walk.moves_left(graph))
+
       if arrival.take() is some(place) and not is_entered[place.node] {
         is_entered[place.node] = true
-        walk.enter(place)
+        walk.enter<Tag>(place, proof_only(graph), proof_only(hiding))
       }
 
       if walk.open.is_empty() { break }
@@ -29,4 +42,14 @@ pub fn silent_loops<Tag: Key + Copy + Owned, Label: Key + Copy + Owned>(
   }
 
   loops
+}
+
+pub spec fn is_silent_loop<Tag: Key + Copy + Owned, Label: Key + Copy + Owned>(
+  graph: Graph<Tag, Label>,
+  hidden: [Label],
+  members: [Size],
+) -> Bool {
+  members.size > 0 and every from in members {
+    from < graph.nodes.size and every to in members { waits(graph, hidden, from, to) }
+  }
 }

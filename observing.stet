@@ -4,24 +4,38 @@
 // is merged and explained like any other. That graph can be quadratic in the length of a silent
 // run, so the nodes of a run that behave alike are folded together first.
 
+part proofs/observing
+
 import ./anchoring { Anchors }
-import ./explaining { Pair }
-import ./folding
+import ./explaining { Pair, pair_count }
+import ./folding {
+  can_match_kept, invents_no_action, invents_no_move, keeps_moves, keeps_tags, kept_moves_lead,
+  leads_into, mirror_keeps_actions, mirrors_hiding, moves_invent_no_action, moves_keep_actions,
+}
 import ./graphs { Graph, Move }
 import ./history { History }
 import ./interning { intern }
-import ./logic { Check, Test }
+import ./likeness { are_alike, are_alike_hiding, are_bisimilar, behave_alike }
+import ./logic { Check, Test, holds, holds_hiding, looks_within, plain_checks_hold }
 import ./loops { silent_loops }
-import ./quotient { Quotient }
+import ./quotient { Quotient, blocks_are_bisimilar, is_numbered_in_order, mirrors, numbers_blocks }
 import ./refinement
-import ./saturation { saturate }
-import ./steps { Action, Hiding }
+import ./saturation { are_actions_of, is_saturation, saturate }
+import ./steps {
+  Action, Hiding, actions_take_in_waits, are_listed_once, are_same_labels, leads, moves_lead,
+  same_labels_lead_alike, seen_as, steps_are_moves, waits, waits_can_be_empty, waits_join,
+  waits_keep_tags, waits_stay_in,
+}
 
 // Groups the nodes that behave alike. The graph that's returned has each group's waits and steps.
 pub fn observe<Tag: Key + Copy + Owned, Label: Key + Copy + Owned>(
   graph: Graph<Tag, Label>,
   hiding: Hiding<Label>,
 ) -> Quotient<Tag, Action<Label>> {
+  claim terminates
+  claim never panics
+  claim is_settled(result) and lists_actions(result.graph, graph, hiding.labels, result.group_of)
+
   loops = silent_loops(graph, hiding)
 
   // The first guess goes by tags, and each later one by the groups that the one before it gave. One
@@ -29,6 +43,9 @@ pub fn observe<Tag: Key + Copy + Owned, Label: Key + Copy + Owned>(
   var tags = Set<Tag>()
   var color_of = graph.nodes.map(node => intern(edit tags, node.tag)), caution = 0
   while caution < graph.nodes.size {
+    invariant caution >= 0 and color_of.size == graph.nodes.size
+    decreases graph.nodes.size - caution
+
     anchors = anchoring.choose(graph, hiding, loops, color_of, caution)
     seen = observe_anchors(graph, hiding, anchors)
     if has_dropped_moves(seen, graph, hiding, anchors.is_kept) { return seen }
@@ -36,6 +53,7 @@ pub fn observe<Tag: Key + Copy + Owned, Label: Key + Copy + Owned>(
     caution = 2 * caution + 1
   }
 
+  proof waits_can_be_empty(graph, hiding.labels)
   observe_anchors(graph, hiding, Anchors.all(graph.nodes.size))
 }
 
@@ -46,8 +64,23 @@ fn has_dropped_moves<Tag: Key + Copy + Owned, Label: Key + Copy + Owned>(
   hiding: Hiding<Label>,
   is_kept: [Bool],
 ) -> Bool {
+  proved require keeps_tags(seen.graph, graph, seen.group_of), is_kept.size == graph.nodes.size
+
+  claim never panics
+  claim if result {
+    lists_dropped_moves(seen.graph, graph, hiding.labels, seen.group_of, is_kept)
+  }
+
   var offers = Map<Size, Set<Move<Action<Label>>>>()
   for from, node in graph.nodes {
+    invariant every group, moves in offers {
+      every move in moves { seen.graph.has_move(group, move.label, move.to) }
+    }
+
+    invariant every done in 0..from {
+      is_kept[done] or lists_moves_of(seen.graph, graph, hiding.labels, seen.group_of, done)
+    }
+
     if is_kept[from] { continue }
     group = seen.group_of[from]
     if not offers.has(group) { offers[group] = Set.of(seen.graph.nodes[group].moves) }
@@ -66,15 +99,48 @@ fn observe_anchors<Tag: Key + Copy + Owned, Label: Key + Copy + Owned>(
   hiding: Hiding<Label>,
   anchors: Anchors,
 ) -> Quotient<Tag, Action<Label>> {
+  proved require anchors.are_reached(graph, hiding.labels)
+
+  claim terminates
+  claim never panics
+  claim is_settled(result) and keeps_tags(result.graph, graph, result.group_of)
+  claim if lists_dropped_moves(
+    result.graph, graph, hiding.labels, result.group_of, anchors.is_kept,
+  ) {
+    lists_actions(result.graph, graph, hiding.labels, result.group_of)
+  }
+
   (home_of, first_members) = quotient.group_blocks(anchors.anchor_of, graph.nodes.size)
+  proof anchors_stand_in(graph, hiding.labels, anchors, home_of)
   tags = first_members.map(member => graph.nodes[member].tag)
   folded = folding.fold(graph, hiding, home_of, tags, anchors.is_kept)
+  proof moves_invent_no_action(folded, graph, hiding.labels, home_of, anchors.is_kept)
+  seen = observe_all(folded, hiding)
+  group_of = home_of.map(home => seen.group_of[home])
+  proof numberings_join(home_of, seen.group_of, group_of, seen.graph.nodes.size)
+  proof if lists_dropped_moves(seen.graph, graph, hiding.labels, group_of, anchors.is_kept) {
+    dropping_is_safe(seen, folded, graph, hiding.labels, home_of, group_of, anchors.is_kept)
+  }
+
+  Quotient { graph: seen.graph, group_of, history: seen.history }
+}
+
+fn observe_all<Tag: Key + Copy + Owned, Label: Key + Copy + Owned>(
+  graph: Graph<Tag, Label>,
+  hiding: Hiding<Label>,
+) -> Quotient<Tag, Action<Label>> {
+  claim terminates
+  claim never panics
+  claim is_settled(result) and lists_actions(result.graph, graph, hiding.labels, result.group_of)
 
   // Copies of a node would each get a copy of its steps, so they're merged first.
-  small = quotient.merge(folded, refinement.refine(folded))
+  small = quotient.merge(graph, refinement.refine(graph))
   actions = saturate(small.graph, hiding)
   seen = quotient.merge(actions, refinement.refine(actions))
-  group_of = home_of.map(home => seen.group_of[small.group_of[home]])
+  group_of = small.group_of.map(group => seen.group_of[group])
+  proof numberings_join(small.group_of, seen.group_of, group_of, seen.graph.nodes.size)
+  proof mirror_keeps_actions(small.graph, graph, hiding.labels, small.group_of)
+  proof mirrors_keep_lists(seen, actions, small, graph, hiding.labels, group_of)
   Quotient { graph: seen.graph, group_of, history: seen.history }
 }
 
@@ -84,14 +150,45 @@ pub fn explain<Tag: Key + Copy + Owned, Label: Key + Copy + Owned>(
   history: History,
   hidden: [Label],
   pair: Pair,
+  graph: ProofOnly<Graph<Tag, Label>>,
 ) -> Test<Tag, Label> {
-  test = explaining.explain(actions, history, pair)
-  Test.of(test.checks.map(check => reworded(check)), hidden) else panic("the parts are the same")
+  proved require history.describes(actions),
+    pair.is_apart(history),
+    is_saturation(actions, graph, hidden)
+
+  claim terminates
+  claim never panics
+  claim are_listed_once(result.hidden(), hidden)
+  claim result.checks.size <= pair_count(actions.nodes.size)
+  claim result.is_true_of(graph, pair.passer) and not result.is_true_of(graph, pair.failer)
+  claim every depth: Size {
+    history.are_together(depth, pair.passer, pair.failer) or result.is_within(depth)
+  }
+
+  plain = explaining.explain(actions, history, pair)
+  test =
+    Test.of(plain.checks.map(check => reworded(check)), hidden) else panic("the parts are the same")
+  proof plain_checks_hold(plain.checks, actions, plain.hidden(), plain.checks.size - 1)
+  proof same_labels_lead_alike(graph, hidden, test.hidden())
+  proof rewording_keeps_meaning(
+    plain.checks,
+    test.checks,
+    actions,
+    graph,
+    test.hidden(),
+    plain.checks.size - 1,
+  )
+  test
 }
 
 fn reworded<Tag: Key + Copy + Owned, Label: Key + Copy + Owned>(
   check: Check<Tag, Action<Label>>,
 ) -> Check<Tag, Label> {
+  proved require check.is_plain()
+
+  claim never panics
+  claim is_rewording(result, check)
+
   match check {
     :has_tag(tag) => :has_tag(tag)
     :some_move(action, parts) => match action {
@@ -106,4 +203,35 @@ fn reworded<Tag: Key + Copy + Owned, Label: Key + Copy + Owned>(
     }
     else => panic("an explanation has only plain checks")
   }
+}
+
+// The groups are numbered in order, and the history tells each from all the others.
+pub spec fn is_settled<Tag: Key + Copy + Owned, Label: Key + Copy + Owned>(
+  seen: Quotient<Tag, Action<Label>>,
+) -> Bool {
+  is_numbering(seen.group_of, seen.graph.nodes.size)
+    and seen.history.describes(seen.graph)
+    and seen.history.block_of.all_distinct(block => block)
+}
+
+// Each node's group has its tag, and has a move just where the node has an action into a group.
+pub spec fn lists_actions<Tag: Key + Copy + Owned, Label: Key + Copy + Owned>(
+  actions: Graph<Tag, Action<Label>>,
+  graph: Graph<Tag, Label>,
+  hidden: [Label],
+  group_of: [Size],
+) -> Bool {
+  keeps_tags(actions, graph, group_of)
+    and (every from, group in group_of {
+      every move in actions.nodes[group].moves {
+        leads_into(graph, hidden, group_of, from, move.label, move.to)
+      }
+    })
+    and every action: Action<Label> {
+      every from, group in group_of {
+        every to, target in group_of {
+          if leads(graph, hidden, from, action, to) { actions.has_move(group, action, target) }
+        }
+      }
+    }
 }

@@ -2,30 +2,34 @@
 // and the package's users can't import it.
 
 import ./bisim { minimize }
+import ./folding { mirror_keeps_actions, mirrors_hiding }
 import ./graphs { Graph, Move }
-import ./likeness { are_alike, are_bisimilar }
-import ./logic { Check, Test, holds, looks_within }
+import ./likeness { are_alike, are_alike_hiding, are_bisimilar }
+import ./logic { Check, Test, holds_hiding, looks_within }
+import ./observing { hiding_mirror_keeps_likeness }
 import ./quotient { images_in_order, is_numbered_in_order, mirror_keeps_likeness, mirrors }
+import ./steps { are_same_labels, same_labels_lead_alike }
 
-// Merging loses nothing that could be observed: any test at all gives a node and its group the same
-// answer. So no test tells two merged nodes apart.
+// Merging loses nothing that could be observed: a test that hides the same labels gives a node and
+// its group the same answer. If the merging hides nothing, any test at all does.
 pub fn group_answers_as_node<Tag: Key + Copy + Owned, Label: Key + Copy + Owned>(
   graph: Graph<Tag, Label>,
+  hiding: [Label],
   test: Test<Tag, Label>,
   node: Size,
 ) -> Bool {
   require graph.has(node)
 
-  claim succeeds and result
+  claim succeeds and if hiding.is_empty() or are_same_labels(hiding, test.hidden()) { result }
 
-  minimized = minimize(graph)
-  proof mirror_keeps_answers(
-    minimized.graph,
-    graph,
-    minimized.group_of,
-    test.checks,
-    test.checks.size - 1,
-  )
+  minimized = minimize(graph, hiding)
+  proof if hiding.is_empty() {
+    mirror_keeps_actions(minimized.graph, graph, test.hidden(), minimized.group_of)
+    mirror_keeps_answers(minimized.graph, graph, test.hidden(), minimized.group_of, test)
+  } else if are_same_labels(hiding, test.hidden()) {
+    mirror_keeps_answers(minimized.graph, graph, minimized.hidden, minimized.group_of, test)
+  }
+
   test.is_passed_by(graph, node) == test.is_passed_by(minimized.graph, minimized.group_of[node])
 }
 
@@ -33,6 +37,7 @@ pub fn group_answers_as_node<Tag: Key + Copy + Owned, Label: Key + Copy + Owned>
 // run on the original graph.
 pub fn are_merged_or_explained<Tag: Key + Copy + Owned, Label: Key + Copy + Owned>(
   graph: Graph<Tag, Label>,
+  hiding: [Label],
   a: Size,
   b: Size,
 ) -> Bool {
@@ -40,22 +45,17 @@ pub fn are_merged_or_explained<Tag: Key + Copy + Owned, Label: Key + Copy + Owne
 
   claim succeeds and result
 
-  minimized = minimize(graph)
+  minimized = minimize(graph, hiding)
   test = minimized.distinguish(a, b) else return minimized.group_of[a] == minimized.group_of[b]
-  proof mirror_keeps_answers(
-    minimized.graph,
-    graph,
-    minimized.group_of,
-    test.checks,
-    test.checks.size - 1,
-  )
+  proof mirror_keeps_answers(minimized.graph, graph, minimized.hidden, minimized.group_of, test)
   test.is_passed_by(graph, a) and not test.is_passed_by(graph, b)
 }
 
-// An explanation looks as few moves ahead as any test could: if a rival tells the two nodes apart
-// within some depth, the explanation is within that depth too.
+// An explanation looks as few moves ahead as any test could: if a rival that hides the same labels
+// tells the two nodes apart within some depth, the explanation is within that depth too.
 pub fn is_as_shallow_as_rival<Tag: Key + Copy + Owned, Label: Key + Copy + Owned>(
   graph: Graph<Tag, Label>,
+  hiding: [Label],
   a: Size,
   b: Size,
   rival: Test<Tag, Label>,
@@ -64,13 +64,20 @@ pub fn is_as_shallow_as_rival<Tag: Key + Copy + Owned, Label: Key + Copy + Owned
   require graph.has(a), graph.has(b)
 
   claim succeeds
-    and if rival.is_within(depth) and rival.is_true_of(graph, a) != rival.is_true_of(graph, b) {
-      result
-    }
+    and if are_same_labels(hiding, rival.hidden())
+        and rival.is_within(depth)
+        and rival.is_true_of(graph, a) != rival.is_true_of(graph, b) {
+          result
+        }
 
-  minimized = minimize(graph)
-  proof mirror_keeps_likeness(minimized.graph, graph, minimized.group_of, depth)
-  proof alike_nodes_answer_alike(graph, rival.checks, depth)
+  minimized = minimize(graph, hiding)
+  proof hiding_mirror_keeps_likeness(
+    minimized.graph, graph, minimized.hidden, minimized.group_of, depth,
+  )
+  proof if are_same_labels(hiding, rival.hidden()) {
+    alike_nodes_answer_alike(graph, minimized.hidden, rival, depth)
+  }
+
   test = minimized.distinguish(a, b) else return proof_only(false)
   proof_only(test.is_within(depth))
 }
@@ -151,9 +158,9 @@ fn use_everything<Tag: Key + Copy + Owned + Shown, Label: Key + Copy + Owned + S
   _ = "{test}"
   _ = comes_back_unchanged(graph)
   for node in 0..graph.nodes.size {
-    _ = group_answers_as_node(graph, test, node)
-    _ = are_merged_or_explained(graph, 0, node)
-    _ = is_as_shallow_as_rival(graph, 0, node, test, 0)
+    _ = group_answers_as_node(graph, test.hidden(), test, node)
+    _ = are_merged_or_explained(graph, test.hidden(), 0, node)
+    _ = is_as_shallow_as_rival(graph, test.hidden(), 0, node, test, 0)
     _ = merges_as_much_as(graph, graph, [], 0, node)
   }
 }
@@ -198,41 +205,65 @@ proof fn is_alike_to_itself<Tag: Key + Copy + Owned, Label: Key + Copy + Owned>(
 
 proof fn alike_nodes_answer_alike<Tag: Key + Copy + Owned, Label: Key + Copy + Owned>(
   graph: Graph<Tag, Label>,
-  checks: [Check<Tag, Label>],
+  hidden: [Label],
+  test: Test<Tag, Label>,
   depth: Size,
 ) {
+  require are_same_labels(hidden, test.hidden())
   decreases depth
 
-  claim every at in 0..checks.size {
+  claim every at in 0..test.checks.size {
     every a in 0..graph.nodes.size {
       every b in 0..graph.nodes.size {
-        if looks_within(checks, at, depth) and are_alike(graph, depth, a, b) {
-          holds(checks, at, graph, a) == holds(checks, at, graph, b)
+        if looks_within(test.checks, at, depth) and are_alike_hiding(graph, hidden, depth, a, b) {
+          holds_hiding(test.checks, at, graph, test.hidden(), a)
+            == holds_hiding(test.checks, at, graph, test.hidden(), b)
         }
       }
     }
   }
 
-  if depth > 0 { alike_nodes_answer_alike(graph, checks, depth - 1) }
+  same_labels_lead_alike(graph, hidden, test.hidden())
+  if depth > 0 { alike_nodes_answer_alike(graph, hidden, test, depth - 1) }
 }
 
 proof fn mirror_keeps_answers<Tag: Key + Copy + Owned, Label: Key + Copy + Owned>(
   small: Graph<Tag, Label>,
   graph: Graph<Tag, Label>,
+  hidden: [Label],
+  group_of: [Size],
+  test: Test<Tag, Label>,
+) {
+  require mirrors_hiding(small, graph, hidden, group_of), are_same_labels(hidden, test.hidden())
+
+  claim every node, group in group_of {
+    test.is_true_of(small, group) == test.is_true_of(graph, node)
+  }
+
+  same_labels_lead_alike(graph, hidden, test.hidden())
+  same_labels_lead_alike(small, hidden, test.hidden())
+  mirror_keeps_checks(small, graph, test.hidden(), group_of, test.checks, test.checks.size - 1)
+}
+
+proof fn mirror_keeps_checks<Tag: Key + Copy + Owned, Label: Key + Copy + Owned>(
+  small: Graph<Tag, Label>,
+  graph: Graph<Tag, Label>,
+  hidden: [Label],
   group_of: [Size],
   checks: [Check<Tag, Label>],
   last: Int,
 ) {
-  require mirrors(small, graph, group_of), last < checks.size
+  require mirrors_hiding(small, graph, hidden, group_of), last < checks.size
   decreases last + 1
 
   claim every at in 0..=last {
     every node, group in group_of {
-      holds(checks, at, small, group) == holds(checks, at, graph, node)
+      holds_hiding(checks, at, small, hidden, group)
+        == holds_hiding(checks, at, graph, hidden, node)
     }
   }
 
   if last >= 0 {
-    mirror_keeps_answers(small, graph, group_of, checks, last - 1)
+    mirror_keeps_checks(small, graph, hidden, group_of, checks, last - 1)
   }
 }

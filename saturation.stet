@@ -1,12 +1,18 @@
 // Lists each node's waits and steps, as the moves of a new graph.
 
 import ./graphs { Graph, Move, Node }
-import ./steps { Action, Hiding }
+import ./steps {
+  Action, Hiding, leads, moves_lead, seen_as, waits, waits_can_be_empty, waits_join, waits_stay_in,
+}
 
 pub fn saturate<Tag: Key + Copy + Owned, Label: Key + Copy + Owned>(
   graph: Graph<Tag, Label>,
   hiding: Hiding<Label>,
 ) -> Graph<Tag, Action<Label>> {
+  claim terminates
+  claim never panics
+  claim is_saturation(result, graph, hiding.labels)
+
   // Many steps can end at one wide node, so its silent moves are only picked out once.
   silent = List.filled_by(graph.nodes.size, from => silent_targets(graph, hiding, from))
   nodes = List.filled_by(graph.nodes.size, from => Node {
@@ -22,6 +28,11 @@ fn silent_targets<Tag: Key + Copy + Owned, Label: Key + Copy + Owned>(
   hiding: Hiding<Label>,
   from: Size,
 ) -> List<Size> {
+  proved require from < graph.nodes.size
+
+  claim never panics
+  claim are_silent_targets(result, graph, hiding.labels, from)
+
   graph.nodes[from].moves.filter(move => hiding.is_silent(graph, from, move)).map(move => move.to)
 }
 
@@ -31,32 +42,221 @@ fn actions_from<Tag: Key + Copy + Owned, Label: Key + Copy + Owned>(
   silent: [List<Size>],
   from: Size,
 ) -> List<Move<Action<Label>>> {
-  // Where each action is just before its last wait.
+  proved require from < graph.nodes.size, lists_silent_moves(silent, graph, hiding.labels)
+
+  claim terminates
+  claim never panics
+  claim are_actions_of(result, graph, hiding.labels, from)
+
+  starts = last_waits(graph, hiding, silent, from)
+  var moves = List<Move<Action<Label>>>()
+  for action, nodes in starts {
+    invariant every move in moves {
+      move.to < graph.nodes.size and leads(graph, hiding.labels, from, move.label, move.to)
+    }
+
+    invariant every done, _ in starts {
+      _rest.has(done) or every to in 0..graph.nodes.size {
+        if leads(graph, hiding.labels, from, done, to) {
+          any move in moves { move.label == done and move.to == to }
+        }
+      }
+    }
+
+    ends = after_waiting<Tag, Label>(silent, nodes, proof_only(graph), proof_only(hiding))
+    prove every to in 0..graph.nodes.size {
+      ends.has(to) == leads(graph, hiding.labels, from, action, to)
+    }
+
+    moves.append(ends.map(to => Move { label: action, to }))
+  }
+
+  moves
+}
+
+// Where each of a node's actions can be just before its last wait.
+fn last_waits<Tag: Key + Copy + Owned, Label: Key + Copy + Owned>(
+  graph: Graph<Tag, Label>,
+  hiding: Hiding<Label>,
+  silent: [List<Size>],
+  from: Size,
+) -> Map<Action<Label>, List<Size>> {
+  proved require from < graph.nodes.size, lists_silent_moves(silent, graph, hiding.labels)
+
+  claim terminates
+  claim never panics
+  claim every _, nodes in result {
+    every node in nodes { node < graph.nodes.size }
+  }
+
+  claim every action: Action<Label> {
+    every to in 0..graph.nodes.size {
+      leads(graph, hiding.labels, from, action, to)
+        == (result.get(action) is some(nodes)
+          and any node in nodes { waits(graph, hiding.labels, node, to) })
+    }
+  }
+
   var starts = Map<Action<Label>, List<Size>>()
-  for middle in after_waiting(silent, [from]) {
-    for move in graph.nodes[middle].moves {
+  middles = after_waiting<Tag, Label>(silent, [from], proof_only(graph), proof_only(hiding))
+  for done, middle in middles {
+    invariant are_after_moves(starts, graph, hiding.labels, from)
+    invariant every earlier in middles[..done] {
+      has_moves(starts, graph, hiding.labels, earlier, graph.nodes[earlier].moves)
+    }
+
+    moves = graph.nodes[middle].moves
+    for at, move in moves {
+      invariant are_after_moves(starts, graph, hiding.labels, from)
+      invariant every earlier in middles[..done] {
+        has_moves(starts, graph, hiding.labels, earlier, graph.nodes[earlier].moves)
+      }
+
+      invariant has_moves(starts, graph, hiding.labels, middle, moves[..at])
+
       action = hiding.action_of(graph, middle, move)
       if action is not :wait { starts.get_or_insert(action, []).push(move.to) }
     }
   }
 
   starts[:wait] = [from]
-  var moves = List<Move<Action<Label>>>()
-  for action, nodes in starts {
-    for to in after_waiting(silent, nodes) { moves.push(Move { label: action, to }) }
-  }
-
-  moves
+  starts
 }
 
 // The nodes that a wait can lead to from any of these.
-fn after_waiting(silent: [List<Size>], starts: [Size]) -> List<Size> {
+fn after_waiting<Tag: Key + Copy + Owned, Label: Key + Copy + Owned>(
+  silent: [List<Size>],
+  starts: [Size],
+  graph: ProofOnly<Graph<Tag, Label>>,
+  hiding: ProofOnly<Hiding<Label>>,
+) -> List<Size> {
+  proved require lists_silent_moves(silent, graph, hiding.labels)
+  proved require every start in starts { start < graph.nodes.size }
+
+  claim terminates
+  claim never panics
+  claim every node in result { node < graph.nodes.size }
+  claim every to in 0..graph.nodes.size {
+    result.has(to) == any start in starts { waits(graph, hiding.labels, start, to) }
+  }
+
   var found = Set.of(starts), done = 0
+  proof waits_can_be_empty(graph, hiding.labels)
   while done < found.size {
+    invariant 0 <= done <= found.size and every start in starts { found.has(start) }
+    invariant every node in found {
+      node < graph.nodes.size and any start in starts { waits(graph, hiding.labels, start, node) }
+    }
+
+    invariant every at in 0..done {
+      every to in silent[found.keys()[at]] { found.has(to) }
+    }
+
+    decreases silent.size - done
+
+    proof pigeonhole_in_range(found.keys(), node => node, 0, silent.size)
     node = found.key_at(done)
+    prove every to in silent[node] { waits(graph, hiding.labels, node, to) } by {
+      moves_lead(graph, hiding.labels)
+    }
+
+    prove every to in silent[node] {
+      any start in starts { waits(graph, hiding.labels, start, to) }
+    } by {
+      waits_join(graph, hiding.labels)
+    }
+
     found.extend(silent[node])
     done += 1
   }
 
+  proof waits_stay_in(graph, hiding.labels, node => found.keys().any(other => other == node))
   found.into_list()
+}
+
+// The first graph has the second one's nodes, and a move for each of their waits and steps.
+pub spec fn is_saturation<Tag: Key + Copy + Owned, Label: Key + Copy + Owned>(
+  actions: Graph<Tag, Action<Label>>,
+  graph: Graph<Tag, Label>,
+  hidden: [Label],
+) -> Bool {
+  actions.nodes.size == graph.nodes.size and every from, node in actions.nodes {
+    node.tag == graph.nodes[from].tag and are_actions_of(node.moves, graph, hidden, from)
+  }
+}
+
+pub spec fn are_actions_of<Tag: Key + Copy + Owned, Label: Key + Copy + Owned>(
+  moves: [Move<Action<Label>>],
+  graph: Graph<Tag, Label>,
+  hidden: [Label],
+  from: Int,
+) -> Bool {
+  (every move in moves {
+    move.to < graph.nodes.size and leads(graph, hidden, from, move.label, move.to)
+  })
+    and every action: Action<Label> {
+      every to in 0..graph.nodes.size {
+        if leads(graph, hidden, from, action, to) {
+          any move in moves { move.label == action and move.to == to }
+        }
+      }
+    }
+}
+
+spec fn lists_silent_moves<Tag: Key + Copy + Owned, Label: Key + Copy + Owned>(
+  silent: [List<Size>],
+  graph: Graph<Tag, Label>,
+  hidden: [Label],
+) -> Bool {
+  silent.size == graph.nodes.size
+    and every from, targets in silent { are_silent_targets(targets, graph, hidden, from) }
+}
+
+spec fn are_silent_targets<Tag: Key + Copy + Owned, Label: Key + Copy + Owned>(
+  targets: [Size],
+  graph: Graph<Tag, Label>,
+  hidden: [Label],
+  from: Int,
+) -> Bool {
+  node = graph.nodes.get(from) else return false
+  (every to in targets {
+    any move in node.moves {
+      move.to == to and seen_as(graph, hidden, from, move) is :wait
+    }
+  })
+    and every move in node.moves {
+      seen_as(graph, hidden, from, move) is not :wait or targets.has(move.to)
+    }
+}
+
+// Each of these is where a wait and then one move of that action lead.
+spec fn are_after_moves<Tag: Key + Copy + Owned, Label: Key + Copy + Owned>(
+  starts: Map<Action<Label>, List<Size>>,
+  graph: Graph<Tag, Label>,
+  hidden: [Label],
+  from: Int,
+) -> Bool {
+  every action, targets in starts {
+    every to in targets {
+      any middle, node in graph.nodes {
+        waits(graph, hidden, from, middle) and any move in node.moves {
+          move.to == to and seen_as(graph, hidden, middle, move) == action
+        }
+      }
+    }
+  }
+}
+
+spec fn has_moves<Tag: Key + Copy + Owned, Label: Key + Copy + Owned>(
+  starts: Map<Action<Label>, List<Size>>,
+  graph: Graph<Tag, Label>,
+  hidden: [Label],
+  middle: Int,
+  moves: [Move<Label>],
+) -> Bool {
+  every move in moves {
+    seen_as(graph, hidden, middle, move) is :wait
+      or (starts.get(seen_as(graph, hidden, middle, move)) is some(targets)
+        and targets.has(move.to))
+  }
 }

@@ -1,5 +1,7 @@
 // What can be seen of a graph's moves when some of its labels are hidden.
 
+part proofs/steps
+
 import ./graphs { Graph, Move }
 
 // What someone outside sees a node do: a wait, or a step whose label is hidden or is this one.
@@ -12,6 +14,8 @@ pub type Hiding<Label: Key + Copy + Owned> { pub readonly labels: List<Label>, l
 pub Hiding is Equal
 
 pub fn Hiding.of(labels: [Label]) -> Hiding<Label> {
+  claim are_listed_once(result.labels, labels)
+
   lookup = Set.of(labels)
   Hiding { labels: lookup.keys(), lookup }
 }
@@ -22,6 +26,10 @@ pub fn Hiding.is_silent<Label: Key + Copy + Owned, Tag: Key + Copy + Owned>(
   from: Size,
   move: Move<Label>,
 ) -> Bool {
+  proved require graph.has(from), graph.has(move.to)
+
+  claim result == (seen_as(graph, @labels, from, move) is :wait)
+
   @lookup.has(move.label) and graph.nodes[from].tag == graph.nodes[move.to].tag
 }
 
@@ -31,8 +39,20 @@ pub fn Hiding.action_of<Label: Key + Copy + Owned, Tag: Key + Copy + Owned>(
   from: Size,
   move: Move<Label>,
 ) -> Action<Label> {
+  proved require graph.has(from), graph.has(move.to)
+
+  claim result == seen_as(graph, @labels, from, move)
+
   if not @lookup.has(move.label) { return :labeled(move.label) }
   if @is_silent(graph, from, move) { :wait } else { :hidden }
+}
+
+pub spec fn are_same_labels<Label: Key + Copy + Owned>(first: [Label], second: [Label]) -> Bool {
+  (every label in first { second.has(label) }) and every label in second { first.has(label) }
+}
+
+pub spec fn are_listed_once<Label: Key + Copy + Owned>(listed: [Label], given: [Label]) -> Bool {
+  are_same_labels(listed, given) and listed.all_distinct(label => label)
 }
 
 // A move is silent, and so a part of a wait, if its label is hidden and it keeps the tag.
@@ -74,6 +94,8 @@ pub spec fn waits<Tag: Key + Copy + Owned, Label: Key + Copy + Owned>(
   from: Int,
   to: Int,
 ) -> Bool {
+  opaque
+
   any length: Length { waits_within(graph, hidden, length.count, from, to) }
 }
 
@@ -86,6 +108,8 @@ pub spec fn leads<Tag: Key + Copy + Owned, Label: Key + Copy + Owned>(
   action: Action<Label>,
   to: Int,
 ) -> Bool {
+  opaque
+
   if action is :wait { return waits(graph, hidden, from, to) }
   any middle, node in graph.nodes {
     waits(graph, hidden, from, middle) and any move in node.moves {

@@ -4,8 +4,13 @@
 // them have been walked. So this is Gabow's algorithm for strongly connected components, which
 // keeps a loop's places open and leaves them together.
 
+part proofs/walking
+
 import ./graphs { Graph, Move }
-import ./steps { Action, Hiding }
+import ./steps {
+  Action, Hiding, actions_take_in_waits, leads, moves_lead, seen_as, waits, waits_can_be_empty,
+  waits_join, waits_stay_in,
+}
 
 // A node that the action passes through. The action can end there once it has made its one move
 // that isn't silent, and a wait has no such move to make.
@@ -27,6 +32,8 @@ pub type Walk<Label: Key + Copy + Owned> {
   // Where each loop that's been found so far starts in `open`. One place can be a loop by itself.
   loop_starts: List<Size>,
   path: List<Frame>,
+  // The places that have been left, or reached and not entered.
+  passed: ProofOnly<List<Place>> = proof_only([]),
 }
 
 pub type Turn =
@@ -37,14 +44,30 @@ pub type Turn =
   | carried_on
 
 pub fn Walk.new(take action: Action<Label>) -> Walk<Label> {
+  claim result.action == old action and result.is_new()
+
   Walk { action, open: [], positions: Map(), loop_starts: [], path: [] }
 }
 
-pub fn Walk.enter(edit self, place: Place) {
+pub fn Walk.enter<Label: Key + Copy + Owned, Tag: Key + Copy + Owned>(
+  edit self,
+  place: Place,
+  graph: ProofOnly<Graph<Tag, Label>>,
+  hiding: ProofOnly<Hiding<Label>>,
+) {
+  proved require @is_valid(graph, hiding.labels), @can_enter(graph, hiding.labels, place)
+
+  claim never panics
+  claim @is_valid(graph, hiding.labels)
+  claim @action == old @action and @open == old @open + [place]
+  claim every other in @passed_places() { other != place and (old self).passed_places().has(other) }
+
   @positions[place] = @open.size
   @loop_starts.push(@open.size)
   @path.push(Frame { at: @open.size })
   @open.push(place)
+  @passed = proof_only(@passed.filter(other => other != place))
+  proof entering_is_valid(old self, self, graph, hiding.labels, place)
 }
 
 // Takes the next move of the place that the walk is at, or else goes back. A place has to be open.
@@ -53,22 +76,57 @@ pub fn Walk.turn<Label: Key + Copy + Owned, Tag: Key + Copy + Owned>(
   graph: Graph<Tag, Label>,
   hiding: Hiding<Label>,
 ) -> Turn {
+  proved require @is_valid(graph, hiding.labels), not @open.is_empty()
+
+  claim terminates
+  claim never panics
+  claim @is_valid(graph, hiding.labels) and @action == old @action
+  claim @depth() < (old self).depth()
+    or (@depth() == (old self).depth() and @moves_left(graph) < (old self).moves_left(graph))
+  claim match result {
+    :reached(place) => @open == old @open
+      and @passed_places() == (old self).passed_places() + [place]
+      and @can_enter(graph, hiding.labels, place)
+    :left(places) => old @open == @open + places
+      and @passed_places() == (old self).passed_places() + places
+      and is_loop(graph, hiding.labels, @action, places)
+      and lead_only_to(graph, hiding.labels, @action, places, @passed_places())
+    :carried_on => @open == old @open and @passed_places() == (old self).passed_places()
+  }
+
   Frame { at, done } = @path[@path.size - 1]
   place = @open[at]
   if graph.nodes[place.node].moves.get(done) is some(move) {
     @path[@path.size - 1].done += 1
-    target = place_after(graph, hiding, @action, place, move) else return :carried_on
-    earlier = @position_of(target) else return :reached(target)
+    target = place_after(graph, hiding, @action, place, move) else {
+      proof moving_is_valid(old self, self, graph, hiding.labels, none)
+      return :carried_on
+    }
+
+    earlier = @position_of(target) else {
+      @passed = proof_only(@passed + [target])
+      proof moving_is_valid(old self, self, graph, hiding.labels, target)
+      proof target_is_connected(old self, self, graph, hiding.labels, target)
+      return :reached(target)
+    }
 
     // All that's been opened since the target is in a loop with it.
     @loop_starts.truncate(@loop_starts.partition_point(start => start <= earlier))
+    proof looping_is_valid(old self, self, graph, hiding.labels, earlier)
     return :carried_on
   }
 
   _ = @path.pop()
-  if @loop_starts.last() != at { return :carried_on }
+  if @loop_starts.last() != at {
+    proof returning_is_valid(old self, self, graph, hiding.labels)
+    return :carried_on
+  }
+
   _ = @loop_starts.pop()
-  :left(@open.split_off(at))
+  places = @open.split_off(at)
+  @passed = proof_only(@passed + places)
+  proof leaving_is_valid(old self, self, graph, hiding.labels, places)
+  :left(places)
 }
 
 fn Walk.position_of(self, place: Place) -> Size? {
@@ -84,6 +142,10 @@ fn place_after<Tag: Key + Copy + Owned, Label: Key + Copy + Owned>(
   place: Place,
   move: Move<Label>,
 ) -> Place? {
+  proved require graph.has(place.node), graph.has(move.to)
+
+  claim result == next_place(graph, hiding.labels, action, place, move)
+
   if hiding.is_silent(graph, place.node, move) { return Place { ..place, node: move.to } }
   if place.can_end or hiding.action_of(graph, place.node, move) != action { return none }
   Place { node: move.to, can_end: true }

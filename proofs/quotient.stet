@@ -1,6 +1,6 @@
 part of quotient
 
-spec fn numbers_blocks(group_of: [Size], block_of: [Size]) -> Bool {
+pub spec fn numbers_blocks(group_of: [Size], block_of: [Size]) -> Bool {
   group_of.size == block_of.size and every a, first in group_of {
     every b, second in group_of { (first == second) == (block_of[a] == block_of[b]) }
   }
@@ -8,7 +8,7 @@ spec fn numbers_blocks(group_of: [Size], block_of: [Size]) -> Bool {
 
 spec fn last_round(history: History) -> Int { history.origins.last()?.round else 0 }
 
-proof fn blocks_are_bisimilar<Tag: Key + Copy + Owned, Label: Key + Copy + Owned>(
+pub proof fn blocks_are_bisimilar<Tag: Key + Copy + Owned, Label: Key + Copy + Owned>(
   graph: Graph<Tag, Label>,
   history: History,
 ) {
