@@ -8,7 +8,7 @@
 
 import ./graphs { Graph, Move }
 import ./loops { is_silent_loop }
-import ./steps { Action, Hiding, moves_lead, waits, waits_can_be_empty, waits_join }
+import ./steps { Action, Hiding, waits, waits_can_be_empty, waits_join }
 
 // Each node is taken to behave like its anchor, which it can silently reach.
 pub data Anchors {
@@ -114,19 +114,14 @@ fn exits_of<Tag: Key + Copy + Owned, Label: Key + Copy + Owned>(
   anchor_of = chosen.anchor_of
   var exits = List<Exit<Label>>()
   for member in members {
-    invariant every exit in exits { is_exit(exit, graph, hiding.labels, members) }
-
     for move in graph.nodes[member].moves {
-      invariant every exit in exits { is_exit(exit, graph, hiding.labels, members) }
-
       action = hiding.action_of(graph, member, move)
       if action is not :wait {
         exits.push(Move { label: action, to: move.to })
       } else if anchor_of[move.to] != anchor_of[member] {
-        prove waits(graph, hiding.labels, member, move.to) by { moves_lead(graph, hiding.labels) }
+        prove waits(graph, hiding.labels, member, move.to)
         prove every other in members { waits(graph, hiding.labels, other, anchor_of[move.to]) } by {
           waits_join(graph, hiding.labels)
-          prove waits(graph, hiding.labels, other, move.to)
         }
 
         exits.push(Move { label: :wait, to: anchor_of[move.to] })
@@ -157,7 +152,6 @@ fn can_match<Label: Key + Copy + Owned>(
   var at = top
   for _ in 0..=anchors[top].height {
     invariant at < color_of.size and are_in_range(anchors, color_of.size)
-    invariant every other, anchor in anchors { anchor.height == (old anchors)[other].height }
 
     edit anchor = anchors[at]
     if anchor.offers.is_empty() {

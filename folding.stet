@@ -6,8 +6,7 @@ part proofs/folding
 import ./graphs { Graph, Move, Node }
 import ./quotient { is_image, mirrors }
 import ./steps {
-  Action, Hiding, actions_take_in_waits, leads, moves_lead, seen_as, waits, waits_can_be_empty,
-  waits_stay_in,
+  Action, Hiding, actions_take_in_waits, leads, moves_lead, seen_as, waits, waits_stay_in,
 }
 
 // Makes a group for each tag, with the moves of the members that are kept. A move is left out if

@@ -2,7 +2,7 @@
 
 import ./graphs { Graph }
 import ./steps { Hiding, waits }
-import ./walking { Place, Walk, new_walk_is_valid }
+import ./walking { Place, Walk }
 
 // Each node is in one loop, if only by itself. A loop comes after those that it silently leads to.
 pub fn silent_loops<Tag: Key + Copy + Owned, Label: Key + Copy + Owned>(
@@ -15,14 +15,12 @@ pub fn silent_loops<Tag: Key + Copy + Owned, Label: Key + Copy + Owned>(
 
   var loops = List<List<Size>>(), walk = Walk<Label>.new(:wait)
   var is_entered = List.filled(graph.nodes.size, false)
-  proof new_walk_is_valid(walk, graph, hiding.labels)
   for start in 0..graph.nodes.size {
     invariant walk.is_valid(graph, hiding.labels) and walk.open.is_empty()
     invariant every members in loops { is_silent_loop(graph, hiding.labels, members) }
 
     var arrival: Place? = Place { node: start, can_end: true }
     loop {
-      invariant walk.is_valid(graph, hiding.labels) and is_entered.size == graph.nodes.size
       invariant if arrival is some(place) { walk.can_enter(graph, hiding.labels, place) }
       invariant every members in loops { is_silent_loop(graph, hiding.labels, members) }
       decreases (is_entered.count(entered => not entered), walk.depth(), walk.moves_left(graph))

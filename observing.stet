@@ -20,11 +20,10 @@ import ./logic { Check, Test, holds, holds_hiding, looks_within, plain_checks_ho
 import ./loops { silent_loops }
 import ./quotient { Quotient, blocks_are_bisimilar, is_numbered_in_order, mirrors, numbers_blocks }
 import ./refinement
-import ./saturation { are_actions_of, is_saturation, saturate }
+import ./saturation { is_saturation, saturate }
 import ./steps {
-  Action, Hiding, actions_take_in_waits, are_listed_once, are_same_labels, leads, moves_lead,
-  same_labels_lead_alike, seen_as, steps_are_moves, waits, waits_can_be_empty, waits_join,
-  waits_keep_tags, waits_stay_in,
+  Action, Hiding, actions_take_in_waits, are_listed_once, leads, moves_lead, same_labels_lead_alike,
+  seen_as, steps_are_moves, waits, waits_can_be_empty, waits_keep_tags, waits_stay_in,
 }
 
 // Groups the nodes that behave alike. The graph that's returned has each group's waits and steps.
@@ -43,7 +42,6 @@ pub fn observe<Tag: Key + Copy + Owned, Label: Key + Copy + Owned>(
   var tags = Set<Tag>()
   var color_of = graph.nodes.map(node => intern(edit tags, node.tag)), caution = 0
   while caution < graph.nodes.size {
-    invariant caution >= 0 and color_of.size == graph.nodes.size
     decreases graph.nodes.size - caution
 
     anchors = anchoring.choose(graph, hiding, loops, color_of, caution)
@@ -53,7 +51,6 @@ pub fn observe<Tag: Key + Copy + Owned, Label: Key + Copy + Owned>(
     caution = 2 * caution + 1
   }
 
-  proof waits_can_be_empty(graph, hiding.labels)
   observe_anchors(graph, hiding, Anchors.all(graph.nodes.size))
 }
 

@@ -64,10 +64,6 @@ fn actions_from<Tag: Key + Copy + Owned, Label: Key + Copy + Owned>(
     }
 
     ends = after_waiting<Tag, Label>(silent, nodes, proof_only(graph), proof_only(hiding))
-    prove every to in 0..graph.nodes.size {
-      ends.has(to) == leads(graph, hiding.labels, from, action, to)
-    }
-
     moves.append(ends.map(to => Move { label: action, to }))
   }
 

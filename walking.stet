@@ -7,10 +7,7 @@
 part proofs/walking
 
 import ./graphs { Graph, Move }
-import ./steps {
-  Action, Hiding, actions_take_in_waits, leads, moves_lead, seen_as, waits, waits_can_be_empty,
-  waits_join, waits_stay_in,
-}
+import ./steps { Action, Hiding, leads, moves_lead, seen_as, waits, waits_join, waits_stay_in }
 
 // A node that the action passes through. The action can end there once it has made its one move
 // that isn't silent, and a wait has no such move to make.
@@ -105,7 +102,6 @@ pub fn Walk.turn<Label: Key + Copy + Owned, Tag: Key + Copy + Owned>(
 
     earlier = @position_of(target) else {
       @passed = proof_only(@passed + [target])
-      proof moving_is_valid(old self, self, graph, hiding.labels, target)
       proof target_is_connected(old self, self, graph, hiding.labels, target)
       return :reached(target)
     }
@@ -117,10 +113,7 @@ pub fn Walk.turn<Label: Key + Copy + Owned, Tag: Key + Copy + Owned>(
   }
 
   _ = @path.pop()
-  if @loop_starts.last() != at {
-    proof returning_is_valid(old self, self, graph, hiding.labels)
-    return :carried_on
-  }
+  if @loop_starts.last() != at { return :carried_on }
 
   _ = @loop_starts.pop()
   places = @open.split_off(at)

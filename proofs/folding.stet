@@ -109,8 +109,6 @@ proof fn follows_action<Tag: Key + Copy + Owned, Label: Key + Copy + Owned>(
       can_reply(follower, hidden, are_linked, b, :wait, middle)
     }
   } by {
-    waits_can_be_empty(follower, hidden)
-    prove leads(follower, hidden, b, :wait, b)
     follows_waits(leader, follower, hidden, are_linked, b, :wait)
   }
 
@@ -141,7 +139,6 @@ pub proof fn kept_moves_lead<Tag: Key + Copy + Owned, Label: Key + Copy + Owned>
     leads(small, hidden, group_of[from], seen_as(graph, hidden, from, move), group_of[move.to])
   }
 
-  waits_can_be_empty(small, hidden)
   moves_lead(small, hidden)
 }
 
@@ -214,12 +211,6 @@ pub proof fn moves_invent_no_action<Tag: Key + Copy + Owned, Label: Key + Copy +
 
   claim invents_no_action(small, graph, hidden, group_of)
 
-  prove every from, group in group_of {
-    every image in small.nodes[group].moves {
-      leads_into(graph, hidden, group_of, from, seen_as(small, hidden, group, image), image.to)
-    }
-  }
-
   images_invent_no_action(small, graph, hidden, group_of)
 }
 
@@ -261,8 +252,6 @@ pub proof fn mirror_keeps_actions<Tag: Key + Copy + Owned, Label: Key + Copy + O
   require mirrors(small, graph, group_of)
 
   claim mirrors_hiding(small, graph, hidden, group_of)
-
-  prove keeps_tags(small, graph, group_of)
 
   moves_keep_actions(small, graph, hidden, group_of)
   prove every from, group in group_of {

@@ -67,7 +67,6 @@ proof fn anchors_stand_in<Tag: Key + Copy + Owned, Label: Key + Copy + Owned>(
       }
     }
   } by {
-    prove waits(graph, hidden, from, kept) by { waits_join(graph, hidden) }
     prove every move in node.moves {
       leads(graph, hidden, from, seen_as(graph, hidden, kept, move), move.to)
     } by {
@@ -182,17 +181,6 @@ proof fn closed_lists_have_actions<Tag: Key + Copy + Owned, Label: Key + Copy + 
   }
 
   closed_lists_have_waits(actions, graph, hidden, group_of, group_of[from], :wait)
-  prove every middle, group in group_of {
-    if waits(graph, hidden, from, middle) { actions.has_move(group_of[from], :wait, group) }
-  }
-
-  prove every middle, node in graph.nodes {
-    every move in node.moves {
-      if waits(graph, hidden, from, middle) and seen_as(graph, hidden, middle, move) == action {
-        actions.has_move(group_of[from], action, group_of[move.to])
-      }
-    }
-  }
 
   closed_lists_have_waits(actions, graph, hidden, group_of, group_of[from], action)
 }
@@ -221,7 +209,6 @@ proof fn dropping_is_safe<Tag: Key + Copy + Owned, Label: Key + Copy + Owned>(
 
   claim lists_actions(seen.graph, graph, hidden, group_of)
 
-  prove keeps_tags(seen.graph, graph, group_of)
   prove every from in 0..graph.nodes.size {
     lists_moves_of(seen.graph, graph, hidden, group_of, from)
   } by {
@@ -263,9 +250,6 @@ pub proof fn folding_mirrors<Tag: Key + Copy + Owned, Label: Key + Copy + Owned>
 
   moves_keep_actions(small, graph, hidden, seen.group_of)
   moves_invent_no_action(small, graph, hidden, seen.group_of, is_kept)
-  prove every group in seen.group_of {
-    are_actions_of(seen.graph.nodes[group].moves, small, hidden, group)
-  }
 }
 
 pub proof fn saturation_keeps_likeness<Tag: Key + Copy + Owned, Label: Key + Copy + Owned>(
@@ -322,8 +306,6 @@ pub proof fn hiding_mirror_keeps_likeness<Tag: Key + Copy + Owned, Label: Key + 
               }
             }
           }
-        } by {
-          prove leads(small, hidden, first, action, target)
         }
 
         prove every action: Action<Label> {
@@ -335,8 +317,6 @@ pub proof fn hiding_mirror_keeps_likeness<Tag: Key + Copy + Owned, Label: Key + 
               }
             }
           }
-        } by {
-          prove leads(small, hidden, second, action, target)
         }
       }
     }
@@ -390,7 +370,6 @@ pub proof fn hiding_nothing_keeps_likeness<Tag: Key + Copy + Owned, Label: Key +
   }
 
   steps_are_moves(graph, hidden)
-  moves_lead(graph, hidden)
   if depth > 0 {
     hiding_nothing_keeps_likeness(graph, hidden, depth - 1)
     prove every from, node in graph.nodes {

@@ -123,16 +123,6 @@ proof fn finding_is_answer<Tag: Key + Copy + Owned, Label: Key + Copy + Owned>(
     holds_hiding(test.checks, at, graph, test.hidden(), node)
       == (test.finds(graph, at, start_of(action, node)) == test.checks[at].is_some())
   }
-
-  if test.checks[at].action() is some(action) {
-    prove every to in 0..graph.nodes.size {
-      leads(graph, test.hidden(), node, action, to)
-        == connects(graph, test.hidden(), action, start_of(action, node), Place {
-          node: to,
-          can_end: true,
-        })
-    }
-  }
 }
 
 proof fn open_places_find<Tag: Key + Copy + Owned, Label: Key + Copy + Owned>(
@@ -149,8 +139,6 @@ proof fn open_places_find<Tag: Key + Copy + Owned, Label: Key + Copy + Owned>(
 
   claim test.finds(graph, at, place) and every other in walk.open { test.finds(graph, at, other) }
 
-  connects_to_itself(graph, test.hidden(), walk.action, place)
-  prove test.finds(graph, at, place)
   prove every other in walk.open { test.finds(graph, at, other) } by {
     finding_spreads_back(test, graph, at, walk.action, other, place)
   }

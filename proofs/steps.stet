@@ -59,10 +59,6 @@ pub proof fn waits_can_be_empty<Tag: Key + Copy + Owned, Label: Key + Copy + Own
   hidden: [Label],
 ) {
   claim every node in 0..graph.nodes.size { waits(graph, hidden, node, node) }
-
-  prove every node in 0..graph.nodes.size { waits(graph, hidden, node, node) } by {
-    is_wait(graph, hidden, Length { count: 0 }, node, node)
-  }
 }
 
 proof fn is_wait<Tag: Key + Copy + Owned, Label: Key + Copy + Owned>(
@@ -148,7 +144,6 @@ pub proof fn moves_lead<Tag: Key + Copy + Owned, Label: Key + Copy + Owned>(
     }
   }
 
-  waits_can_be_empty(graph, hidden)
   prove every from, node in graph.nodes {
     every move in node.moves {
       leads(graph, hidden, from, seen_as(graph, hidden, from, move), move.to)
@@ -205,11 +200,6 @@ pub proof fn steps_are_moves<Tag: Key + Copy + Owned, Label: Key + Copy + Owned>
       }
     }
   }
-
-  waits_can_be_empty(graph, hidden)
-  prove every from in 0..graph.nodes.size {
-    every to in 0..graph.nodes.size { waits(graph, hidden, from, to) == (from == to) }
-  }
 }
 
 // The order and the repeats of the hidden labels make no difference.
@@ -235,33 +225,7 @@ pub proof fn same_labels_lead_alike<Tag: Key + Copy + Owned, Label: Key + Copy +
           == waits_within(graph, others, length.count, from, to)
       }
     }
-  } by {
-    same_labels_wait_alike(graph, hidden, others, length.count)
   }
-
-  prove every from in 0..graph.nodes.size {
-    every to in 0..graph.nodes.size {
-      waits(graph, hidden, from, to) == waits(graph, others, from, to)
-    }
-  }
-}
-
-proof fn same_labels_wait_alike<Tag: Key + Copy + Owned, Label: Key + Copy + Owned>(
-  graph: Graph<Tag, Label>,
-  hidden: [Label],
-  others: [Label],
-  count: Int,
-) {
-  require are_same_labels(hidden, others)
-  decreases count
-
-  claim every from in 0..graph.nodes.size {
-    every to in 0..graph.nodes.size {
-      waits_within(graph, hidden, count, from, to) == waits_within(graph, others, count, from, to)
-    }
-  }
-
-  if count > 0 { same_labels_wait_alike(graph, hidden, others, count - 1) }
 }
 
 pub proof fn waits_keep_tags<Tag: Key + Copy + Owned, Label: Key + Copy + Owned>(

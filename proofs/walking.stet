@@ -172,7 +172,6 @@ pub proof fn connections_join<Tag: Key + Copy + Owned, Label: Key + Copy + Owned
   }
 
   waits_join(graph, hidden)
-  actions_take_in_waits(graph, hidden, action)
 }
 
 pub proof fn connects_to_itself<Tag: Key + Copy + Owned, Label: Key + Copy + Owned>(
@@ -184,8 +183,6 @@ pub proof fn connects_to_itself<Tag: Key + Copy + Owned, Label: Key + Copy + Own
   require place.node < graph.nodes.size
 
   claim connects(graph, hidden, action, place, place)
-
-  waits_can_be_empty(graph, hidden)
 }
 
 pub proof fn moves_connect<Tag: Key + Copy + Owned, Label: Key + Copy + Owned>(
@@ -357,20 +354,6 @@ spec fn has_returned<Tag: Key + Copy + Owned, Label: Key + Copy + Owned>(
     and before.moves_left(graph) == 0
     and after.action == before.action
     and after.path == before.path[..before.path.size - 1]
-}
-
-proof fn returning_is_valid<Tag: Key + Copy + Owned, Label: Key + Copy + Owned>(
-  before: Walk<Label>,
-  after: Walk<Label>,
-  graph: Graph<Tag, Label>,
-  hidden: [Label],
-) {
-  require before.is_valid(graph, hidden), has_returned(before, after, graph)
-  require after.open == before.open,
-    after.loop_starts == before.loop_starts,
-    after.passed == before.passed
-
-  claim after.is_connected(graph, hidden) and after.misses_nothing(graph, hidden)
 }
 
 proof fn leaving_is_valid<Tag: Key + Copy + Owned, Label: Key + Copy + Owned>(
