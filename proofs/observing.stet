@@ -289,68 +289,92 @@ pub proof fn hiding_mirror_keeps_likeness<Tag: Key + Copy + Owned, Label: Key + 
 
   if depth > 0 {
     hiding_mirror_keeps_likeness(small, graph, hidden, group_of, depth - 1)
-    prove every a, first in group_of {
-      every b, second in group_of {
-        if are_alike_hiding(small, hidden, depth, first, second) {
-          are_alike_hiding(graph, hidden, depth, a, b)
-        }
-      }
-    } by {
-      if are_alike_hiding(small, hidden, depth, first, second) {
-        prove every action: Action<Label> {
-          every to, target in group_of {
-            if leads(graph, hidden, a, action, to) {
-              any reply in 0..graph.nodes.size {
-                leads(graph, hidden, b, action, reply)
-                  and are_alike_hiding(graph, hidden, depth - 1, to, reply)
-              }
-            }
-          }
-        }
+    likeness_is_matching(small, hidden, depth)
+    likeness_is_matching(graph, hidden, depth)
+    mirror_keeps_matches(
+      small,
+      graph,
+      hidden,
+      group_of,
+      (to, reply) => are_alike_hiding(small, hidden, depth - 1, to, reply),
+      (to, reply) => are_alike_hiding(graph, hidden, depth - 1, to, reply),
+    )
+    mirror_keeps_matches(
+      small,
+      graph,
+      hidden,
+      group_of,
+      (to, reply) => are_alike_hiding(small, hidden, depth - 1, reply, to),
+      (to, reply) => are_alike_hiding(graph, hidden, depth - 1, reply, to),
+    )
+  }
+}
 
-        prove every action: Action<Label> {
-          every to, target in group_of {
-            if leads(graph, hidden, b, action, to) {
-              any reply in 0..graph.nodes.size {
-                leads(graph, hidden, a, action, reply)
-                  and are_alike_hiding(graph, hidden, depth - 1, reply, to)
-              }
-            }
-          }
+// The follower has a good reply to each of the leader's waits and steps.
+spec fn can_match<Tag: Key + Copy + Owned, Label: Key + Copy + Owned>(
+  graph: Graph<Tag, Label>,
+  hidden: [Label],
+  leader: Int,
+  follower: Int,
+  is_good: fn(Int, Int) -> Bool,
+) -> Bool {
+  every action: Action<Label> {
+    every to in 0..graph.nodes.size {
+      if leads(graph, hidden, leader, action, to) {
+        any reply in 0..graph.nodes.size {
+          leads(graph, hidden, follower, action, reply) and is_good(to, reply)
         }
       }
     }
+  }
+}
 
-    prove every a, first in group_of {
-      every b, second in group_of {
-        if are_alike_hiding(graph, hidden, depth, a, b) {
-          are_alike_hiding(small, hidden, depth, first, second)
-        }
-      }
-    } by {
-      if are_alike_hiding(graph, hidden, depth, a, b) {
-        prove every action: Action<Label> {
-          every to, target in group_of {
-            if leads(graph, hidden, a, action, to) {
-              any reply in 0..small.nodes.size {
-                leads(small, hidden, second, action, reply)
-                  and are_alike_hiding(small, hidden, depth - 1, target, reply)
-              }
-            }
-          }
-        }
+proof fn likeness_is_matching<Tag: Key + Copy + Owned, Label: Key + Copy + Owned>(
+  graph: Graph<Tag, Label>,
+  hidden: [Label],
+  depth: Int,
+) {
+  require depth > 0
 
-        prove every action: Action<Label> {
-          every to, target in group_of {
-            if leads(graph, hidden, b, action, to) {
-              any reply in 0..small.nodes.size {
-                leads(small, hidden, first, action, reply)
-                  and are_alike_hiding(small, hidden, depth - 1, reply, target)
-              }
-            }
-          }
-        }
-      }
+  claim every a in 0..graph.nodes.size {
+    every b in 0..graph.nodes.size {
+      are_alike_hiding(graph, hidden, depth, a, b)
+        == (are_alike_hiding(graph, hidden, depth - 1, a, b)
+          and can_match(
+            graph,
+            hidden,
+            a,
+            b,
+            (to, reply) => are_alike_hiding(graph, hidden, depth - 1, to, reply),
+          )
+          and can_match(
+            graph,
+            hidden,
+            b,
+            a,
+            (to, reply) => are_alike_hiding(graph, hidden, depth - 1, reply, to),
+          ))
+    }
+  }
+}
+
+proof fn mirror_keeps_matches<Tag: Key + Copy + Owned, Label: Key + Copy + Owned>(
+  small: Graph<Tag, Label>,
+  graph: Graph<Tag, Label>,
+  hidden: [Label],
+  group_of: [Size],
+  is_good_group: fn(Int, Int) -> Bool,
+  is_good_node: fn(Int, Int) -> Bool,
+) {
+  require mirrors_hiding(small, graph, hidden, group_of)
+  require every a, first in group_of {
+    every b, second in group_of { is_good_group(first, second) == is_good_node(a, b) }
+  }
+
+  claim every a, first in group_of {
+    every b, second in group_of {
+      can_match(small, hidden, first, second, is_good_group)
+        == can_match(graph, hidden, a, b, is_good_node)
     }
   }
 }
