@@ -81,10 +81,22 @@ fn has_dropped_moves<Tag: Key + Copy + Owned, Label: Key + Copy + Owned>(
     if is_kept[from] { continue }
     group = seen.group_of[from]
     if not offers.has(group) { offers[group] = Set.of(seen.graph.nodes[group].moves) }
-    for move in node.moves {
+    offered = offers[group]
+    prove every move in offered { seen.graph.has_move(group, move.label, move.to) }
+    for at, move in node.moves {
+      invariant every done in node.moves[..at] {
+        seen.graph.has_move(
+          group,
+          seen_as(graph, hiding.labels, from, done),
+          seen.group_of[done.to],
+        )
+      }
+
       image = Move { label: hiding.action_of(graph, from, move), to: seen.group_of[move.to] }
-      if not offers[group].has(image) { return false }
+      if not offered.has(image) { return false }
     }
+
+    prove lists_moves_of(seen.graph, graph, hiding.labels, seen.group_of, from)
   }
 
   true

@@ -1,5 +1,7 @@
 // Lists each node's waits and steps, as the moves of a new graph.
 
+part proofs/saturation
+
 import ./graphs { Graph, Move, Node }
 import ./steps {
   Action, Hiding, leads, moves_lead, seen_as, waits, waits_can_be_empty, waits_join, waits_stay_in,
@@ -13,12 +15,27 @@ pub fn saturate<Tag: Key + Copy + Owned, Label: Key + Copy + Owned>(
   claim never panics
   claim is_saturation(result, graph, hiding.labels)
 
+  // With `List.filled_by` in place of these loops, an importer's proofs fail (slow/importer.sh).
+
   // Many steps can end at one wide node, so its silent moves are only picked out once.
-  silent = List.filled_by(graph.nodes.size, from => silent_targets(graph, hiding, from))
-  nodes = List.filled_by(graph.nodes.size, from => Node {
-    tag: graph.nodes[from].tag,
-    moves: actions_from(graph, hiding, silent, from),
-  })
+  var silent = List<List<Size>>()
+  for from in 0..graph.nodes.size {
+    invariant silent.size == from
+    invariant every done, targets in silent {
+      are_silent_targets(targets, graph, hiding.labels, done)
+    }
+
+    silent.push(silent_targets(graph, hiding, from))
+  }
+
+  var nodes = List<Node<Tag, Action<Label>>>()
+  for from, node in graph.nodes {
+    invariant nodes.size == from and every done, made in nodes {
+      made.tag == graph.nodes[done].tag and are_actions_of(made.moves, graph, hiding.labels, done)
+    }
+
+    nodes.push(Node { tag: node.tag, moves: actions_from(graph, hiding, silent, from) })
+  }
 
   Graph.of_nodes(nodes) catch _ { panic("every action ends at a node") }
 }
@@ -140,10 +157,7 @@ fn after_waiting<Tag: Key + Copy + Owned, Label: Key + Copy + Owned>(
   proof waits_can_be_empty(graph, hiding.labels)
   while done < found.size {
     invariant 0 <= done <= found.size and every start in starts { found.has(start) }
-    invariant every node in found {
-      node < graph.nodes.size and any start in starts { waits(graph, hiding.labels, start, node) }
-    }
-
+    invariant are_after_waits(found.keys(), graph, hiding.labels, starts)
     invariant every at in 0..done {
       every to in silent[found.keys()[at]] { found.has(to) }
     }
@@ -152,22 +166,14 @@ fn after_waiting<Tag: Key + Copy + Owned, Label: Key + Copy + Owned>(
 
     proof pigeonhole_in_range(found.keys(), node => node, 0, silent.size)
     node = found.key_at(done)
-    prove every to in silent[node] { waits(graph, hiding.labels, node, to) } by {
-      moves_lead(graph, hiding.labels)
-    }
-
-    prove every to in silent[node] {
-      any start in starts { waits(graph, hiding.labels, start, to) }
-    } by {
-      waits_join(graph, hiding.labels)
-    }
-
+    proof silent_moves_extend_waits(silent[node], graph, hiding.labels, starts, node)
     found.extend(silent[node])
     done += 1
   }
 
-  proof waits_stay_in(graph, hiding.labels, node => found.keys().any(other => other == node))
-  found.into_list()
+  ends = found.into_list()
+  proof closed_sets_have_waits(ends, silent, graph, hiding.labels)
+  ends
 }
 
 // The first graph has the second one's nodes, and a move for each of their waits and steps.
@@ -197,62 +203,4 @@ pub spec fn are_actions_of<Tag: Key + Copy + Owned, Label: Key + Copy + Owned>(
         }
       }
     }
-}
-
-spec fn lists_silent_moves<Tag: Key + Copy + Owned, Label: Key + Copy + Owned>(
-  silent: [List<Size>],
-  graph: Graph<Tag, Label>,
-  hidden: [Label],
-) -> Bool {
-  silent.size == graph.nodes.size
-    and every from, targets in silent { are_silent_targets(targets, graph, hidden, from) }
-}
-
-spec fn are_silent_targets<Tag: Key + Copy + Owned, Label: Key + Copy + Owned>(
-  targets: [Size],
-  graph: Graph<Tag, Label>,
-  hidden: [Label],
-  from: Int,
-) -> Bool {
-  node = graph.nodes.get(from) else return false
-  (every to in targets {
-    any move in node.moves {
-      move.to == to and seen_as(graph, hidden, from, move) is :wait
-    }
-  })
-    and every move in node.moves {
-      seen_as(graph, hidden, from, move) is not :wait or targets.has(move.to)
-    }
-}
-
-// Each of these is where a wait and then one move of that action lead.
-spec fn are_after_moves<Tag: Key + Copy + Owned, Label: Key + Copy + Owned>(
-  starts: Map<Action<Label>, List<Size>>,
-  graph: Graph<Tag, Label>,
-  hidden: [Label],
-  from: Int,
-) -> Bool {
-  every action, targets in starts {
-    every to in targets {
-      any middle, node in graph.nodes {
-        waits(graph, hidden, from, middle) and any move in node.moves {
-          move.to == to and seen_as(graph, hidden, middle, move) == action
-        }
-      }
-    }
-  }
-}
-
-spec fn has_moves<Tag: Key + Copy + Owned, Label: Key + Copy + Owned>(
-  starts: Map<Action<Label>, List<Size>>,
-  graph: Graph<Tag, Label>,
-  hidden: [Label],
-  middle: Int,
-  moves: [Move<Label>],
-) -> Bool {
-  every move in moves {
-    seen_as(graph, hidden, middle, move) is :wait
-      or (starts.get(seen_as(graph, hidden, middle, move)) is some(targets)
-        and targets.has(move.to))
-  }
 }

@@ -1,0 +1,41 @@
+#!/bin/sh
+# A program that imports the package proves its inner preconditions again, and that can fail even
+# when the package's own proofs pass. This runs and proves README.md's example of hiding as one.
+set -eu
+
+package=$(cd "$(dirname "$0")/.." && pwd)
+program=$(mktemp -d)
+trap 'rm -rf "$program"' EXIT
+
+stet new "$program/app" tool empty
+cd "$program/app"
+stet add "$package" local/bisim
+cat > src/main.stet <<'END'
+import local/bisim { Graph, minimize }
+
+fn main() {
+  orders = Graph<Text, Text>.of(List.filled(8, Text("open")), [
+    (0, "pay", 1), (1, "ship", 2),
+    (3, "pay", 4), (4, "log", 5), (5, "ship", 2),
+    (6, "pay", 7), (7, "ship", 2), (7, "timeout", 2),
+  ])
+
+  minimized = minimize(orders, hiding: ["log", "timeout"])
+  Console.print("{minimized.group_of}")
+
+  if minimized.distinguish(6, 0) is some(test) {
+    Console.print("{test}")
+    Console.print("{test.is_passed_by(orders, 6)}")
+  }
+}
+END
+
+stet run src/main.stet > "$program/printed"
+diff - "$program/printed" <<'END'
+[0, 1, 2, 0, 1, 1, 3, 4]
+after some "pay" (cannot "ship")
+hiding: "log", "timeout"
+true
+END
+
+stet prove
