@@ -34,6 +34,30 @@ fn two_chains() -> Workflow {
   graph
 }
 
+// Each step of an old version can silently move to the new, which lacks the old one's last move.
+fn two_versions() -> Workflow {
+  var graph = blank(2 * size)
+  for done in 0..size {
+    graph.add_edge(2 * done, "log", 2 * done + 1)
+    if done == 0 { continue }
+    for to in [2 * done, 2 * done + 1] { graph.add_edge(to - 2, "do", to) }
+  }
+
+  graph.add_edge(2 * size - 2, "undo", 2 * size - 1)
+  graph
+}
+
+// Each node of a silent chain has a job of its own, so none is merged and the work is quadratic.
+fn fading_choices(length: Int) -> Workflow {
+  var graph = blank(length + 1)
+  for node in 0..length {
+    graph.add_edge(node, "log", node + 1)
+    graph.add_edge(node, "job {node}", length)
+  }
+
+  graph
+}
+
 // Minimizes the graph, and tells two of its nodes apart both ways.
 fn measure(name: Str, graph: Workflow, group_count: Int, a: Int, b: Int) -> Minimized<Text, Text> {
   start = Clock.monotonic()
@@ -63,4 +87,6 @@ fn main() {
 
   minimized = measure("two chains", two_chains(), size + 1, size + 1, size + 2)
   if minimized.group_of[0] != minimized.group_of[size + 1] { panic("the chains behave alike") }
+  _ = measure("two versions", two_versions(), 2 * size, 0, 1)
+  _ = measure("fading choices", fading_choices(2000), 2001, 0, 1)
 }
