@@ -150,19 +150,34 @@ pub spec fn holds_hiding<Tag: Key + Copy + Owned, Label: Key + Copy + Owned>(
   decreases at
 
   if not (0 <= at < checks.size and 0 <= node < graph.nodes.size) { return false }
-  check = checks[at]
-  action = check.action() else return check is :has_tag(tag) and graph.nodes[node].tag == tag
-  if check.is_some() {
+  (is_some, action, parts) =
+    question_of(checks[at]) else return checks[at] is :has_tag(tag) and graph.nodes[node].tag == tag
+  if is_some {
     any to in 0..graph.nodes.size {
-      leads(graph, hidden, node, action, to) and every part in check.parts() {
-        part < at and holds_hiding(checks, part, graph, hidden, to)
-      }
+      leads(graph, hidden, node, action, to)
+        and every part in parts { part < at and holds_hiding(checks, part, graph, hidden, to) }
     }
   } else {
     every to in 0..graph.nodes.size {
       not leads(graph, hidden, node, action, to)
-        or any part in check.parts() { part < at and holds_hiding(checks, part, graph, hidden, to) }
+        or any part in parts { part < at and holds_hiding(checks, part, graph, hidden, to) }
     }
+  }
+}
+
+// Whether a check asks about some or every way of doing an action, that action, and the parts. It
+// doesn't call Check's methods, so that a slip in one of those can't change what a check means.
+pub spec fn question_of<Tag: Key + Copy + Owned, Label: Key + Copy + Owned>(
+  check: Check<Tag, Label>,
+) -> (Bool, Action<Label>, [Size])? {
+  match check {
+    :has_tag(_) => none
+    :some_move(label, parts) => (true, :labeled(label), parts)
+    :every_move(label, parts) => (false, :labeled(label), parts)
+    :some_wait(parts) => (true, :wait, parts)
+    :every_wait(parts) => (false, :wait, parts)
+    :some_hidden(parts) => (true, :hidden, parts)
+    :every_hidden(parts) => (false, :hidden, parts)
   }
 }
 
@@ -203,9 +218,8 @@ pub spec fn looks_within<Tag: Key + Copy + Owned, Label: Key + Copy + Owned>(
   decreases at
 
   if not (0 <= at < checks.size) { return false }
-  if checks[at] is :has_tag(_) { return depth >= 0 }
-  depth >= 1
-    and every part in checks[at].parts() { part < at and looks_within(checks, part, depth - 1) }
+  (_, _, parts) = question_of(checks[at]) else return depth >= 0
+  depth >= 1 and every part in parts { part < at and looks_within(checks, part, depth - 1) }
 }
 
 pub spec fn Test.is_within(self, depth: Int) -> Bool {
