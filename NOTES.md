@@ -1,7 +1,13 @@
 # Notes
 
 ## Open questions
-None.
+- With labels hidden, some shapes cost more than rule 6 says, since every step of the groups is
+  listed (README.md, Speed, has the figures). Do real workflows have them at this size? Mending them
+  would take groups that share their sets of targets, in both the merging and the explaining.
+  - The quadratic limit holds for each label, and not for all together. So a row of optional steps
+    that each have their own label is cubic, and takes over a gigabyte at 400 steps.
+  - A wide node beside a silent move is quadratic though the runs are short, as with a dispatcher
+    that silently picks among thousands of different jobs.
 
 ## Rules that must always hold
 1. Nodes that are merged have the same tag, and can make the same labeled moves into the same groups.

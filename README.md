@@ -40,10 +40,12 @@ demo/main.stet is a longer example, which builds a workflow step by step and kee
 | `Graph.of(tags, edges)`, `Graph.of_nodes(nodes)` | Make a whole graph at once. |
 | `graph.nodes`, `graph.edge_count()` | Each node's `tag` and `moves`, and the number of edges. A move has a `label` and a `to`. |
 | `minimize(graph)` | Returns the smaller `graph`, and `group_of`, which maps each original node into it. |
+| `minimize(graph, hiding: labels)` | Does the same with those labels hidden (see Hiding moves). `minimized.hidden` lists each once. |
 | `minimized.groups()` | Lists the original nodes in each group. |
 | `minimized.distinguish(a, b)` | Returns a test that original node `a` passes and `b` fails, or none if they were merged. |
 | `test.is_passed_by(graph, node)` | Runs a test on a node of any graph. |
-| `test.checks`, `Test.of(checks)` | Take a test apart, and make one of your own. |
+| `test.checks`, `test.hidden()` | Take a test apart. |
+| `Test.of(checks)`, `Test.of(checks, hiding: labels)` | Make one of your own. |
 
 A call that's given a number which isn't a node fails with `UnknownNode`. To compare two graphs, put
 both in one, as the example does.
@@ -63,21 +65,79 @@ A nested part that's needed twice is written as `#1`, and spelled out on a later
 To print a test, its tags and labels have to be `Shown`. Give different values different texts, or a
 test such as `can "build"` may seem to be true of both nodes.
 
+## Hiding moves
+Workflows are full of moves that nobody outside sees, such as logging and retries. Hide their labels,
+and "pay, log, ship" is merged with "pay, ship".
+
+```stet
+// Node 0 pays and ships. Node 3 logs in between. Node 6 can time out, and then never ships.
+orders = Graph<Text, Text>.of(List.filled(8, Text("open")), [
+  (0, "pay", 1), (1, "ship", 2),
+  (3, "pay", 4), (4, "log", 5), (5, "ship", 2),
+  (6, "pay", 7), (7, "ship", 2), (7, "timeout", 2),
+])
+
+minimized = minimize(orders, hiding: ["log", "timeout"])
+Console.print("{minimized.group_of}")  // [0, 1, 2, 0, 1, 1, 3, 4]
+
+if minimized.distinguish(6, 0) is some(test) {
+  // after some "pay" (cannot "ship")
+  // hiding: "log", "timeout"
+  Console.print("{test}")
+  Console.print("{test.is_passed_by(orders, 6)}")  // true
+}
+```
+- A move is *silent* if its label is hidden and both its ends have the same tag. A hidden move that
+  changes the tag is seen, but not which hidden label it had.
+- A *wait* is zero or more silent moves. A *step* is a wait, one move that isn't silent, and another
+  wait. Steps match if their labels are the same, or both hidden.
+- Two nodes behave alike if they have the same tag, and each can match every wait and every step of
+  the other, into nodes that behave alike in turn. That's called weak bisimulation. A silent loop is
+  never seen, but silently losing a choice is.
+
+A group has the moves of all its members, by member and then in that member's order, without repeats
+or silent moves inside the group. Hidden moves into the same group are repeats, and the first keeps
+its label. The list may have repeats, or labels that no edge has, and an empty one hides nothing.
+
+A test remembers what it hides, and its text ends with a line that lists those labels. Its `can`,
+`cannot`, `after some` and `after every` then speak of steps, and find none for a hidden label. A
+step or a wait counts as one move ahead. There are more forms, whose words have no quotes:
+
+| Text | Check | A node passes if |
+|-|-|-|
+| `after some wait (A and B)` | `:some_wait(parts)` | one of its waits leads to a node that passes both A and B |
+| `after every wait (A or B)` | `:every_wait(parts)` | each of its waits leads to a node that passes A or B |
+| `can hidden`, `after some hidden (A and B)` | `:some_hidden(parts)` | as above, for the steps with any hidden label |
+| `cannot hidden`, `after every hidden (A or B)` | `:every_hidden(parts)` | likewise |
+
+A `match` on a `Check` has to cover these four cases.
+
 ## What's proved
+With nothing hidden:
 - Each node's group has the node's tag, and has a move just where the node has one into a group. So
   merged nodes have the same tag and the same moves into the same groups. Every group has a member,
   and none has an edge twice.
 - Two nodes are merged exactly when no sequence of moves tells them apart. No other way of merging
   that keeps tags and moves can join two nodes that this one keeps separate.
-- Any two nodes that are kept separate get a test, which the first passes and the second fails when
-  it's run on the original graph.
-- That test looks as few moves ahead as any other test that tells the two nodes apart, and it has at
-  most two checks for each pair of groups.
-- Every test gives a node and its group the same answer.
-- `is_passed_by` answers as the table above says, for the test's `checks`.
+- Every test gives a node and its group the same answer, whatever the test hides.
+- A group's moves are in the order of its first member's. A graph with nothing to merge and no
+  repeated edges comes back unchanged.
+
+With labels hidden:
+- Two nodes are merged exactly when no sequence of waits and steps tells them apart.
+- Each node's group has the node's tag, and has a wait or a step just where the node has one into a
+  group. So a test that hides the same labels gives both the same answer.
+- Every group has a member. It has its members' moves and no others, without repeats or silent moves
+  inside the group.
+
+Either way:
+- Any two nodes that are kept separate get a test, which hides the same labels. The first passes it
+  and the second fails it when it's run on the original graph.
+- That test looks as few moves ahead as any other that hides the same labels and tells the two nodes
+  apart, and it has at most two checks for each pair of groups.
+- `is_passed_by` answers as the tables above say, for the test's `checks` and hidden labels.
 - Groups are numbered in the order of their first members, and `groups()` lists each group's members
-  in order. A group's moves are in the order of its first member's. A graph with nothing to merge
-  and no repeated edges comes back unchanged.
+  in order.
 - A graph holds just the nodes and edges that it was given, and no edge dangles.
 - Building a graph, minimizing it, listing its groups, explaining a difference, and making, running
   and printing a test all come to an end without a panic, unless memory runs out.
@@ -85,24 +145,30 @@ test such as `can "build"` may seem to be true of both nodes.
 The prover checks a generic function for one pair of types at a time. Here all of the above is
 checked for three: texts, integers, and a variant for the tags with a record for the labels. The
 code is the same for your own types, but these proofs don't cover them, or a `Shown` that you write.
-Your own `stet prove` checks the package's inner preconditions again, which can add ten seconds for
-each pair of types that you use.
+Your own `stet prove` checks the package's inner preconditions again. That took under a minute
+for one pair of types, whether or not it hid anything, and each other pair adds to it.
 
 ## What's only tested
 - That a test's text says what its checks do, and spells out no nested check twice. A separate
   reader parses the text of generated tests and explanations, including those whose tags and labels
   look like the text's own words.
+- With labels hidden, the order of a group's moves and which hidden label a move keeps, and that
+  hidden labels are listed in the order that you gave them.
 - That `Graph.of` keeps the order of its edges and any repeats, and what `edge_count` returns.
 - Time and memory. costs.tests sets limits on building and running tests, for generated graphs of
   the shapes that strain them. test/scale.stet runs graphs of half a million nodes, including some
-  where one node has an edge to each.
+  where one node has an edge to each. With labels hidden, costs.tests also limits merging, and
+  test/hiding.stet runs silent chains, rings and workflows of 200,000 nodes or more.
+- That a program which imports the package passes its own `stet prove`. slow/importer.sh tries one.
 
 The tests also compare the package with a slow, plain model, on every graph of three nodes with one
-label and two tags, and on generated graphs with each of the three pairs of types.
+label and two tags, and on generated graphs with each of the three pairs of types. With labels
+hidden, they use the same graphs of three nodes, and generated ones of integers and of texts.
 
 ## Speed
-`minimize` takes O(m log n) time for n nodes and m edges. On one core, a chain of a million nodes
-took 0.4 s, and a million nodes with four million random edges took about 4 s and under 1 GB.
+With nothing hidden, `minimize` takes O(m log n) time for n nodes and m edges. On one core, a chain
+of a million nodes took 0.4 s, and a million nodes with four million random edges took about 4 s and
+under 1 GB.
 
 `distinguish` took under a millisecond when the difference was near, and 0.9 s when it was a million
 moves away. It took under half a second to tell apart two nodes with 200,000 edges each, or to tell
@@ -125,3 +191,28 @@ to confirm it, since `distinguish` is proved right.
 | A timer that can be set to any of 16,000 counts, and one that lacks a count | 48,000 | up to 21 s | 140 MB |
 | Two versions of a branching workflow of 20,000 steps, which differ only at the end | 120,000 | 6 s | 60 MB |
 | The thousand layers above | 200,000 | 9 s | 280 MB |
+
+### With labels hidden
+`minimize` first folds together the nodes of each silent run that behave alike, and then lists every
+wait and step of those that are left. Its time and memory go by the length of that list.
+
+| The graph | Nodes | `minimize` took |
+|-|-|-|
+| A silent chain or ring, whose nodes can each cancel | 200,000 | 0.1 s |
+| A chain of moves, and another that logs after each | 600,000 | 1 s |
+| Two versions of a workflow, with a silent move from each old step to the new | 400,000 | 2 s |
+| Three random edges from each node, a tenth of them silent | 1,000,000 | 25 s and 1.7 GB |
+
+**Where many nodes that stay apart can silently reach each other, the work is quadratic.** A silent
+chain of 2,000 different nodes took 1.3 s and 400 MB, and one of 6,000 took 12 s and 3.7 GB. It can
+be slow in three more ways:
+- That limit is for each label that leads into such nodes. In a row of optional steps, each with its
+  own label and a silent move that skips it, the work is cubic: 400 steps took 3 s and 1.2 GB.
+- A wide node beside a silent move is quadratic, even if the runs are short. A dispatcher that
+  silently picks one of 2,000 different jobs, which all return to it, took 2 s and 900 MB. For 2,000
+  different nodes that each silently reach one with 2,000 moves, it was 1.2 s and 400 MB.
+- The folding is a guess, which is checked, and made again more cautiously if it was wrong. If many
+  long silent runs each lose a choice only because the next one does, it ends up folding little.
+
+Running a test that hides labels lists no steps. It takes at most the test's size times the graph's,
+and took under a second on the long chains above.
