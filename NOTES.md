@@ -10,8 +10,8 @@
     that silently picks among thousands of different jobs.
 
 ## Rules that must always hold
-1. Nodes that are merged have the same tag, and can make the same labeled moves into the same groups.
-   If I hide labels, they can match each other's waits and steps instead (README.md, Hiding moves).
+1. Nodes that are merged have the same tag, and can make the same labeled moves into the same
+   groups. If I hide labels, they can match each other's waits and steps instead.
 2. The smaller graph does what mine did: every node maps to a node with its tag and just its moves,
    and nothing else is there. If I hide labels, a group has its members' moves and no others, and a
    test that hides the same labels gives a node and its group the same answer.

@@ -66,8 +66,8 @@ To print a test, its tags and labels have to be `Shown`. Give different values d
 test such as `can "build"` may seem to be true of both nodes.
 
 ## Hiding moves
-Workflows are full of moves that nobody outside sees, such as logging and retries. Hide their labels,
-and "pay, log, ship" is merged with "pay, ship".
+Workflows are full of moves that nobody outside sees, such as logging and retries. Hide their
+labels, and "pay, log, ship" is merged with "pay, ship".
 
 ```stet
 // Node 0 pays and ships. Node 3 logs in between. Node 6 can time out, and then never ships.
