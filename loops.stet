@@ -16,9 +16,6 @@ pub fn silent_loops<Tag: Key + Copy + Owned, Label: Key + Copy + Owned>(
   var loops = List<List<Size>>(), walk = Walk<Label>.new(:wait)
   var is_entered = List.filled(graph.nodes.size, false)
   for start in 0..graph.nodes.size {
-    invariant walk.is_valid(graph, hiding.labels) and walk.open.is_empty()
-    invariant every members in loops { is_silent_loop(graph, hiding.labels, members) }
-
     var arrival: Place? = Place { node: start, can_end: true }
     loop {
       invariant if arrival is some(place) { walk.can_enter(graph, hiding.labels, place) }

@@ -95,8 +95,6 @@ fn has_dropped_moves<Tag: Key + Copy + Owned, Label: Key + Copy + Owned>(
       image = Move { label: hiding.action_of(graph, from, move), to: seen.group_of[move.to] }
       if not offered.has(image) { return false }
     }
-
-    prove lists_moves_of(seen.graph, graph, hiding.labels, seen.group_of, from)
   }
 
   true

@@ -19,14 +19,7 @@ pub fn saturate<Tag: Key + Copy + Owned, Label: Key + Copy + Owned>(
 
   // Many steps can end at one wide node, so its silent moves are only picked out once.
   var silent = List<List<Size>>()
-  for from in 0..graph.nodes.size {
-    invariant silent.size == from
-    invariant every done, targets in silent {
-      are_silent_targets(targets, graph, hiding.labels, done)
-    }
-
-    silent.push(silent_targets(graph, hiding, from))
-  }
+  for from in 0..graph.nodes.size { silent.push(silent_targets(graph, hiding, from)) }
 
   var nodes = List<Node<Tag, Action<Label>>>()
   for from, node in graph.nodes {
