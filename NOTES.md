@@ -1,13 +1,11 @@
 # Notes
 
 ## Open questions
-- With labels hidden, some shapes cost more than rule 6 says, since every step of the groups is
-  listed (README.md, Speed, has the figures). Do real workflows have them at this size? Mending them
-  would take groups that share their sets of targets, in both the merging and the explaining.
-  - The quadratic limit holds for each label, and not for all together. So a row of optional steps
-    that each have their own label is cubic, and takes over a gigabyte at 400 steps.
-  - A wide node beside a silent move is quadratic though the runs are short, as with a dispatcher
-    that silently picks among thousands of different jobs.
+- What should renaming do if two of a result's labels end up with the same name? The ticket says that
+  the groups carry over, but some may then behave alike, and keeping them would break rules 3 and 4.
+  For now just those groups are merged, and all are numbered again. The call could fail instead.
+- If one of those two labels was hidden, both now are, since the renamed graph can't tell them apart.
+  That can be as slow as minimizing with both hidden. Should it be refused?
 
 ## Rules that must always hold
 1. Nodes that are merged have the same tag, and can make the same labeled moves into the same
@@ -20,12 +18,21 @@
 5. When I run a test on a node, the answer is what the test says. It remembers what it hides.
 6. A long chain or a node with very many edges doesn't overflow the stack or stall the merging, and
    a test doesn't grow exponentially: it has at most two checks for each pair of groups. Long silent
-   chains and rings, and large workflows with short silent runs, take seconds. Where many nodes that
-   stay apart can silently reach each other, the work may be quadratic.
+   chains and rings, and large workflows with short silent runs, take seconds. The slow shapes with
+   hidden labels may cost what README.md's Speed section says as of 2027-01-07:
+   - Where many nodes that stay apart can silently reach each other, the work may be quadratic for
+     each label, and so cubic in a row of optional steps that each have their own.
+   - A wide node beside a silent move may be quadratic, even if the runs are short.
+   - Many long silent runs that each lose a choice only because the next does may be folded little.
 7. A test's text says what its checks do, and no test that hides the same labels and looks fewer
    moves ahead would serve. A step or a wait counts as one move.
 8. Every call comes to an end, and none panics.
 9. A silent loop is never seen, but silently losing a choice is, and so is a change of tag.
+10. When I rename a result's labels, each has its new name everywhere in the new result: in its
+    graph, its hidden labels and its tests. The rules above then hold of my graph with its labels
+    renamed in the same way.
+11. The result that I renamed is left as it was, and so are the tests that it gave.
+12. Renaming with an empty table changes no answer or text.
 
 ## Other rules
 - There's no limit on a graph's size, and nodes that nothing leads to are kept like any others.
@@ -46,3 +53,10 @@
   alike aren't numbered.
 - There's no "not", "and" or "tag isn't" check.
 - `Test.of` returns none if there are no checks, or if a check has a part that isn't before it.
+- Renaming changes all labels at once, and no tags. A label that isn't in the table keeps its name,
+  and an entry for a label that's neither on an edge nor in the hidden list does nothing.
+- Renaming keeps the groups, their numbers and the order of their moves and of the hidden labels,
+  and doesn't take much longer than minimizing did. The open questions give the exceptions.
+- If labels end up sharing a name, a move or a hidden label that repeats an earlier one is dropped,
+  and so is a move that's now silent and stays in its group. Where groups are merged, the rules on
+  the order of moves take the old groups as the members.
