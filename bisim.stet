@@ -15,6 +15,7 @@ import ./observing {
 }
 import ./quotient
 import ./refinement
+import ./renaming { new_name, relabel }
 import ./saturation { is_saturation }
 import ./steps { Action, Hiding, are_listed_once }
 
@@ -171,4 +172,15 @@ pub fn Minimized.distinguish(self, passer: Int, failer: Int) -> Test<Tag, Label>
 
   actions = @actions else return explaining.explain(@graph, @history, pair)
   observing.explain<Tag, Label>(actions, @history, @hidden, pair, proof_only(@graph))
+}
+
+// Returns the result for the original graph with its labels renamed, all at once. The table gives
+// old names new ones, and other labels keep theirs. Labels that end up with the same name become
+// one label, which is hidden if any of them was, and groups that then behave alike are merged.
+pub fn Minimized.renamed(self, names: Map<Label, Label>) -> Minimized<Tag, Label> {
+  graph = relabel(@graph, label => new_name(names, label))
+  hidden = @hidden.map(label => new_name(names, label))
+  again = minimize(graph, hidden)
+  group_of = @group_of.map(group => again.group_of[group])
+  Minimized { ..again, group_of }
 }

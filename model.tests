@@ -151,3 +151,25 @@ pub fn folded<Tag: Key + Copy + Owned, Label: Key + Copy + Owned>(
     Node { tag: graph.nodes[members[0]].tag, moves }
   }))
 }
+
+// The new name of a label, from a list of old names and new ones.
+pub fn name_after<Label: Key + Copy + Owned>(names: [(Label, Label)], label: Label) -> Label {
+  for (before, after) in names {
+    if before == label { return after }
+  }
+
+  label
+}
+
+// The graph with each of its labels renamed.
+pub fn relabeled<Tag: Key + Copy + Owned, Label: Key + Copy + Owned>(
+  graph: Graph<Tag, Label>,
+  names: [(Label, Label)],
+) -> Graph<Tag, Label> {
+  var made = Graph<Tag, Label>.of(graph.nodes.map(node => node.tag), [])
+  for from, node in graph.nodes {
+    for move in node.moves { made.add_edge(from, name_after(names, move.label), move.to) }
+  }
+
+  made
+}

@@ -1,0 +1,153 @@
+import ./bisim { Minimized, minimize }
+import ./model
+import ./samples { Sketch }
+
+type Edge = (Int, Text, Int)
+type Result = Minimized<Text, Text>
+
+fn untagged(size: Size, edges: [Edge]) -> Graph<Text, Text> {
+  Graph<Text, Text>.of(List.filled(size, Text("s")), edges)
+}
+
+fn generated() -> Graph<Text, Text> {
+  untagged(7, [(0, "e1", 1), (1, "e2", 2), (3, "e1", 4), (4, "e3", 5), (5, "e2", 6)])
+}
+
+fn rename(minimized: Result, names: [(Text, Text)]) -> Result {
+  minimized.renamed(Map.of(names, entry => entry))
+}
+
+fn explanation(minimized: Result, passer: Int, failer: Int) -> Text {
+  test = minimized.distinguish(passer, failer) else return "merged"
+  "{test}"
+}
+
+test "the new result has the new names, and the old one and its tests keep theirs" {
+  first = minimize(generated())
+  earlier = first.distinguish(0, 3) else panic("node 3 has another move to make")
+  renamed = rename(first, [("e1", "pay"), ("e2", "ship")])
+  expect renamed.group_of == [0, 1, 2, 3, 4, 1, 2]
+  expect renamed.graph == untagged(5, [(0, "pay", 1), (1, "ship", 2), (3, "pay", 4), (4, "e3", 1)])
+  expect explanation(renamed, 0, 3) == `after some "pay" (can "ship")`
+  expect explanation(first, 0, 3) == `after some "e1" (can "e2")`
+  expect "{earlier}" == `after some "e1" (can "e2")`
+  expect first.graph == minimize(generated()).graph
+  expect renamed.distinguish(1, 5) is none
+  expect renamed.distinguish(0, 7) fails graphs.UnknownNode { node: 7 }
+}
+
+test "a hidden label stays hidden under its new name" {
+  first = minimize(generated(), hiding: ["e3"])
+  renamed = rename(first, [("e1", "pay"), ("e2", "ship"), ("e3", "log")])
+  expect renamed.group_of == [0, 1, 2, 0, 1, 1, 2]
+  expect renamed.graph == untagged(3, [(0, "pay", 1), (1, "ship", 2)])
+  expect renamed.hidden == ["log"] and first.hidden == ["e3"]
+}
+
+test "two labels can swap names, and swap back" {
+  first = minimize(untagged(3, [(0, "left", 1), (0, "right", 2), (1, "left", 2)]))
+  swapped = rename(first, [("left", "right"), ("right", "left")])
+  expect swapped.graph == untagged(3, [(0, "right", 1), (0, "left", 2), (1, "right", 2)])
+  expect explanation(swapped, 0, 1) == `can "left"`
+  back = rename(swapped, [("left", "right"), ("right", "left")])
+  expect back.graph == first.graph and explanation(back, 0, 1) == `can "right"`
+}
+
+test "a new name isn't renamed again, and tags aren't renamed" {
+  first = minimize(Graph<Text, Text>.of(["a", "b", "c"], [(0, "a", 1), (1, "b", 2)]))
+  renamed = rename(first, [("a", "b"), ("b", "c")])
+  expect renamed.graph == Graph<Text, Text>.of(["a", "b", "c"], [(0, "b", 1), (1, "c", 2)])
+  expect explanation(renamed, 0, 1) == `tag is "a"`
+}
+
+test "a test lists the hidden labels by their new names, and runs on the renamed graph" {
+  graph = untagged(4, [(0, "ship", 1), (0, "e4", 1), (2, "e4", 1), (2, "e9", 3), (3, "ship", 1)])
+  first = minimize(graph, hiding: ["e9", "log"])
+  renamed = rename(first, [("log", "audit"), ("e4", "cancel"), ("e9", "timeout")])
+  test = renamed.distinguish(2, 0) else panic("node 2 can time out")
+  expect "{test}" == "after some wait (cannot \"cancel\")\nhiding: \"timeout\", \"audit\""
+  expect test.is_passed_by(samples.timeouts(), 2) and not test.is_passed_by(samples.timeouts(), 0)
+}
+
+test "groups that differed only by labels that now share a name are merged" {
+  graph = untagged(5, [(0, "go", 1), (1, "e1", 2), (3, "go", 4), (4, "e2", 2)])
+  renamed = rename(minimize(graph), each([("e1", "pay"), ("e2", "pay")], [("e1", "e2")]))
+  expect renamed.group_of == [0, 1, 2, 0, 1] and renamed.graph.edge_count() == 2
+  expect renamed.distinguish(0, 3) is none
+}
+
+test "labels can share a name and leave the groups apart, with a test that looks further" {
+  graph = untagged(4, [(0, "e1", 2), (0, "e3", 2), (1, "e2", 3), (2, "ship", 3)])
+  renamed = rename(minimize(graph), [("e1", "pay"), ("e2", "pay"), ("e3", "pay")])
+  expect renamed.group_of == [0, 1, 2, 3]
+  expect renamed.graph == untagged(4, [(0, "pay", 2), (1, "pay", 3), (2, "ship", 3)])
+  expect explanation(renamed, 0, 1) == `after some "pay" (can "ship")`
+}
+
+test "hidden labels that share a name are listed once, in the first one's place" {
+  first = minimize(generated(), hiding: ["e3", "retry", "e4"])
+  renamed = rename(first, [("e3", "log"), ("e4", "log")])
+  expect renamed.hidden == ["log", "retry"]
+  expect renamed.graph == first.graph and renamed.group_of == first.group_of
+}
+
+test "a label that shares a hidden one's name is hidden too" {
+  first = minimize(generated(), hiding: ["log"])
+  renamed = rename(first, [("e3", "log")])
+  expect renamed.hidden == ["log"] and renamed.group_of == [0, 1, 2, 0, 1, 1, 2]
+  expect renamed.graph == untagged(3, [(0, "e1", 1), (1, "e2", 2)])
+}
+
+test "an empty result can be renamed" {
+  renamed = rename(minimize(untagged(0, []), hiding: ["e1"]), [("e1", "log")])
+  expect renamed.graph.nodes.is_empty() and renamed.group_of.is_empty()
+  expect renamed.hidden == ["log"]
+}
+
+// The samples' labels are below 4, so some of these are new and some are taken.
+type Name = Int where 0 <= it < 6
+
+// Renames a result by each table in turn, and compares it with the graph that's renamed likewise.
+fn expect_right(original: Graph<Int, Int>, hiding: [Int], tables: [Map<Int, Int>]) {
+  var minimized = minimize(original, hiding), graph = copy original, hidden = copy hiding
+  for names in tables {
+    entries = names.map((before, after) => (before, after))
+    graph = model.relabeled(graph, entries)
+    hidden = hidden.map(label => model.name_after(entries, label))
+    earlier = minimized
+    minimized = earlier.renamed(names)
+    expect minimized.hidden == Set.of(hidden).keys()
+    expect minimized.groups().map(members => members[0]).is_sorted()
+
+    members =
+      minimized.groups().map(nodes => Set.of(nodes.map(node => earlier.group_of[node])).keys())
+    expect minimized.graph == model.folded(model.relabeled(earlier.graph, entries), hidden, members)
+  }
+
+  for a, depths in model.parting_depths(model.as_seen(graph, hidden)) {
+    for b, depth in depths {
+      expect (minimized.group_of[a] == minimized.group_of[b]) == (depth is none)
+      found = minimized.distinguish(a, b)
+      expect found.map(test => model.depth_of(test)) == depth
+      test = found else continue
+      expect test.hidden() == minimized.hidden
+      expect test.is_passed_by(graph, a) and not test.is_passed_by(graph, b)
+    }
+  }
+}
+
+fn table_of(entries: [(Name, Name)]) -> Map<Int, Int> {
+  Map<Int, Int>.of(entries, entry => (entry.0, entry.1))
+}
+
+test "a renamed result agrees with the model" (sketch: Sketch, entries: List<(Name, Name)>) {
+  expect_right(sketch.graph(), each([], [0], [4, 1]), [table_of(entries)])
+}
+
+test "a workflow that's renamed twice agrees with the model" (
+  seed: u16,
+  first: List<(Name, Name)>,
+  second: List<(Name, Name)>,
+) {
+  expect_right(samples.silent_runs(seed, 14), each([], [1, 0]), [table_of(first), table_of(second)])
+}
