@@ -15,7 +15,7 @@ import ./observing {
 }
 import ./quotient
 import ./refinement
-import ./renaming { new_name, relabel }
+import ./renaming { keeps_labels_apart, new_action, new_name, relabel }
 import ./saturation { is_saturation }
 import ./steps { Action, Hiding, are_listed_once }
 
@@ -180,6 +180,13 @@ pub fn Minimized.distinguish(self, passer: Int, failer: Int) -> Test<Tag, Label>
 pub fn Minimized.renamed(self, names: Map<Label, Label>) -> Minimized<Tag, Label> {
   graph = relabel(@graph, label => new_name(names, label))
   hidden = @hidden.map(label => new_name(names, label))
+
+  // Minimizing again would find the same groups here, but could explain them with other tests.
+  if keeps_labels_apart(names, @graph, @hidden) {
+    actions = @actions.map(actions => relabel(actions, action => new_action(names, action)))
+    return Minimized { ..self, graph, hidden, actions }
+  }
+
   again = minimize(graph, hidden)
   group_of = @group_of.map(group => again.group_of[group])
   Minimized { ..again, group_of }

@@ -151,3 +151,50 @@ test "a workflow that's renamed twice agrees with the model" (
 ) {
   expect_right(samples.silent_runs(seed, 14), each([], [1, 0]), [table_of(first), table_of(second)])
 }
+
+// The test's text for each pair of nodes.
+fn explanations<Tag: Key + Copy + Owned + Shown, Label: Key + Copy + Owned + Shown>(
+  minimized: Minimized<Tag, Label>,
+) -> List<Text?> {
+  var texts = List<Text?>()
+  for a in 0..minimized.group_of.size {
+    for b in 0..minimized.group_of.size {
+      texts.push(minimized.distinguish(a, b).map(test => "{test}"))
+    }
+  }
+
+  texts
+}
+
+// Minimizes the graph with these names for its labels, hiding those that have these numbers.
+fn minimize_as(graph: Graph<Int, Int>, labels: [Text], hiding: [Size]) -> Result {
+  minimize(samples.renamed<Text, Text>(graph, ["a", "b"], labels), hiding.map(at => labels[at]))
+}
+
+fn expect_same(found: Result, expected: Result) {
+  expect found.group_of == expected.group_of and found.graph == expected.graph
+  expect found.hidden == expected.hidden and explanations(found) == explanations(expected)
+}
+
+test "an empty table changes nothing, and nor does an entry for a label that isn't there" {
+  first = minimize(generated())
+  expect_same(rename(first, each([], [("x", "y")], [("x", "e1")])), first)
+}
+
+test "an empty table keeps the tests, where minimizing the smaller graph would choose others" {
+  first = minimize_as(samples.silent_runs(59, 14), ["w", "x", "y", "z"], [1, 0])
+  expect_same(rename(first, []), first)
+}
+
+test "a generated result's tests change only in their labels" (seed: u16) {
+  graph = each(samples.silent_runs(seed, 14), samples.near_copies(seed))
+  hiding: List<Size> = each([], [1, 0])
+  first = minimize_as(graph, ["w", "x", "y", "z"], hiding)
+  expect_same(rename(first, each([], [("unused", "y")])), first)
+
+  // Minimizing only compares labels for equality, so it makes the same choices under other names.
+  expect_same(
+    rename(first, [("w", "x"), ("x", "w"), ("z", "do")]),
+    minimize_as(graph, ["x", "w", "y", "do"], hiding),
+  )
+}
