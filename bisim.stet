@@ -10,12 +10,16 @@ import ./history { History }
 import ./likeness { are_alike_hiding, are_bisimilar, behave_alike }
 import ./logic
 import ./observing {
-  folding_mirrors, groups_behave_alike, hiding_nothing_is_bisimulation,
-  hiding_nothing_keeps_likeness, saturation_keeps_likeness,
+  folding_mirrors, groups_behave_alike, hiding_mirror_keeps_likeness,
+  hiding_nothing_is_bisimulation, hiding_nothing_keeps_likeness, is_numbering, numberings_join,
+  saturation_keeps_likeness,
 }
 import ./quotient
 import ./refinement
-import ./renaming { keeps_labels_apart, new_action, new_name, relabel }
+import ./renaming {
+  are_new_names, is_one_to_one, is_renaming, keeps_labels_apart, name_after, new_action, new_name,
+  relabel, renaming_keeps_history, renaming_keeps_mirror, mirrors_join, renaming_keeps_saturation,
+}
 import ./saturation { is_saturation }
 import ./steps { Action, Hiding, are_listed_once }
 
@@ -178,16 +182,108 @@ pub fn Minimized.distinguish(self, passer: Int, failer: Int) -> Test<Tag, Label>
 // old names new ones, and other labels keep theirs. Labels that end up with the same name become
 // one label, which is hidden if any of them was, and groups that then behave alike are merged.
 pub fn Minimized.renamed(self, names: Map<Label, Label>) -> Minimized<Tag, Label> {
+  claim terminates
+  claim never panics
+  claim are_new_names(result.hidden, @hidden, names)
+  claim if is_one_to_one(names, @graph, @hidden) {
+    is_renaming(result.graph, @graph, names)
+      and result.group_of == @group_of
+      and result.hidden == @hidden.map(label => name_after(names, label))
+  }
+
+  claim if is_numbering(@group_of, @graph.nodes.size) {
+    is_numbering(result.group_of, result.graph.nodes.size)
+  }
+
+  claim every original: Graph<Tag, Label> {
+    every renamed: Graph<Tag, Label> {
+      if mirrors_hiding(@graph, original, @hidden, @group_of)
+          and is_renaming(renamed, original, names) {
+        mirrors_hiding(result.graph, renamed, result.hidden, result.group_of)
+      }
+    }
+  }
+
+  claim if names.is_empty() { identical(result, self) }
+
   graph = relabel(@graph, label => new_name(names, label))
   hidden = @hidden.map(label => new_name(names, label))
+  prove every original: Graph<Tag, Label> {
+    every renamed: Graph<Tag, Label> {
+      if mirrors_hiding(@graph, original, @hidden, @group_of)
+          and is_renaming(renamed, original, names) {
+        mirrors_hiding(graph, renamed, hidden, @group_of)
+      }
+    }
+  } by {
+    renaming_keeps_mirror(graph, renamed, hidden, @graph, original, @hidden, @group_of, names)
+  }
 
   // Minimizing again would find the same groups here, but could explain them with other tests.
   if keeps_labels_apart(names, @graph, @hidden) {
     actions = @actions.map(actions => relabel(actions, action => new_action(names, action)))
+    proof if @actions is some(before) and actions is some(after) {
+      renaming_keeps_saturation(after, graph, hidden, before, @graph, @hidden, names, @history)
+    } else {
+      renaming_keeps_history(graph, @graph, @hidden, names, @history)
+    }
+
     return Minimized { ..self, graph, hidden, actions }
   }
 
   again = minimize(graph, hidden)
   group_of = @group_of.map(group => again.group_of[group])
+  proof if is_numbering(@group_of, @graph.nodes.size) {
+    numberings_join(@group_of, again.group_of, group_of, again.graph.nodes.size)
+  }
+
+  prove every original: Graph<Tag, Label> {
+    every renamed: Graph<Tag, Label> {
+      if mirrors_hiding(@graph, original, @hidden, @group_of)
+          and is_renaming(renamed, original, names) {
+        mirrors_hiding(again.graph, renamed, again.hidden, group_of)
+      }
+    }
+  } by {
+    renaming_keeps_mirror(graph, renamed, again.hidden, @graph, original, @hidden, @group_of, names)
+    mirrors_join(again.graph, graph, renamed, again.hidden, @group_of, again.group_of, group_of)
+  }
+
   Minimized { ..again, group_of }
+}
+
+// A result's groups all differ, so it merges just the alike nodes of any graph that it mirrors.
+internal proof fn merges_just_the_alike<Tag: Key + Copy + Owned, Label: Key + Copy + Owned>(
+  minimized: Minimized<Tag, Label>,
+  graph: Graph<Tag, Label>,
+) {
+  require mirrors_hiding(minimized.graph, graph, minimized.hidden, minimized.group_of)
+
+  claim every a, first in minimized.group_of {
+    every b, second in minimized.group_of {
+      (first == second) == behave_alike(graph, minimized.hidden, a, b)
+    }
+  }
+
+  (small, hidden, history) = (minimized.graph, minimized.hidden, minimized.history)
+  prove every depth in 0..Int.max_value() {
+    every a, first in minimized.group_of {
+      every b, second in minimized.group_of {
+        history.are_together(depth, first, second) == are_alike_hiding(graph, hidden, depth, a, b)
+      }
+    }
+  } by {
+    hiding_mirror_keeps_likeness(small, graph, hidden, minimized.group_of, depth)
+    if minimized.actions is some(actions) {
+      saturation_keeps_likeness(actions, small, hidden, depth)
+    } else {
+      hiding_nothing_keeps_likeness(small, hidden, depth)
+    }
+  }
+
+  if minimized.actions is some(actions) {
+    quotient.blocks_are_bisimilar(actions, history)
+  } else {
+    quotient.blocks_are_bisimilar(small, history)
+  }
 }

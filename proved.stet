@@ -1,13 +1,14 @@
 // The package's promises that take several calls to state. This file is only here for its proofs,
 // and the package's users can't import it.
 
-import ./bisim { minimize }
+import ./bisim { Minimized, merges_just_the_alike, minimize }
 import ./folding { mirror_keeps_actions, mirrors_hiding }
 import ./graphs { Graph, Move }
-import ./likeness { are_alike, are_alike_hiding, are_bisimilar }
+import ./likeness { are_alike, are_alike_hiding, are_bisimilar, behave_alike }
 import ./logic { Check, Test, holds_hiding, looks_within }
 import ./observing { hiding_mirror_keeps_likeness }
 import ./quotient { images_in_order, is_numbered_in_order, mirror_keeps_likeness, mirrors }
+import ./renaming { is_renaming }
 import ./steps { are_same_labels, same_labels_lead_alike }
 
 // Merging loses nothing that could be observed: a test that hides the same labels gives a node and
@@ -136,6 +137,52 @@ pub fn comes_back_unchanged<Tag: Key + Copy + Owned, Label: Key + Copy + Owned>(
   minimized.graph == graph
 }
 
+// A renamed result is for the renamed graph. It merges just the nodes that behave alike there, and
+// gives any others a test that tells them apart there, and looks as few moves ahead as it could.
+// `minimize` and `renamed` both return results that mirror their graphs, so this covers any number
+// of renamings.
+pub fn renaming_merges_or_explains<Tag: Key + Copy + Owned, Label: Key + Copy + Owned>(
+  graph: Graph<Tag, Label>,
+  earlier: Minimized<Tag, Label>,
+  names: Map<Label, Label>,
+  renamed: Graph<Tag, Label>,
+  a: Size,
+  b: Size,
+  rival: Test<Tag, Label>,
+  depth: Size,
+) -> ProofOnly<Bool> {
+  require graph.has(a), graph.has(b)
+
+  claim if mirrors_hiding(earlier.graph, graph, earlier.hidden, earlier.group_of)
+      and is_renaming(renamed, graph, names) {
+    succeeds and result
+  }
+
+  minimized = earlier.renamed(names)
+  (small, hidden, group_of) = (minimized.graph, minimized.hidden, minimized.group_of)
+  spec is_mirror = mirrors_hiding(small, renamed, hidden, group_of)
+  proof if is_mirror { merges_just_the_alike(minimized, renamed) }
+  test = minimized.distinguish(a, b) else return proof_only(behave_alike(renamed, hidden, a, b))
+  proof if is_mirror {
+    mirror_keeps_answers(small, renamed, hidden, group_of, test)
+    hiding_mirror_keeps_likeness(small, renamed, hidden, group_of, depth)
+  }
+
+  proof if are_same_labels(hidden, rival.hidden()) {
+    alike_nodes_answer_alike(renamed, hidden, rival, depth)
+  }
+
+  tells_apart = test.is_passed_by(renamed, a) and not test.is_passed_by(renamed, b)
+  spec would_rival_serve = are_same_labels(hidden, rival.hidden())
+    and rival.is_within(depth)
+    and rival.is_true_of(renamed, a) != rival.is_true_of(renamed, b)
+  proof_only(
+    tells_apart
+      and not behave_alike(renamed, hidden, a, b)
+      and (not would_rival_serve or test.is_within(depth))
+  )
+}
+
 // A generic function is only proved for the types that it's given, so each of the next three gives
 // one kind to every promise and to every call that a user can make.
 pub fn with_texts(graph: Graph<Text, Text>, test: Test<Text, Text>) { use_everything(graph, test) }
@@ -162,6 +209,7 @@ fn use_everything<Tag: Key + Copy + Owned + Shown, Label: Key + Copy + Owned + S
     _ = are_merged_or_explained(graph, test.hidden(), 0, node)
     _ = is_as_shallow_as_rival(graph, test.hidden(), 0, node, test, 0)
     _ = merges_as_much_as(graph, graph, [], 0, node)
+    _ = renaming_merges_or_explains(graph, minimize(graph), Map(), graph, 0, node, test, 0)
   }
 }
 

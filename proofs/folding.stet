@@ -163,6 +163,24 @@ pub proof fn moves_keep_actions<Tag: Key + Copy + Owned, Label: Key + Copy + Own
     kept_moves_lead(small, graph, hidden, group_of, from)
   }
 
+  leading_moves_keep_actions(small, graph, hidden, group_of)
+}
+
+pub proof fn leading_moves_keep_actions<Tag: Key + Copy + Owned, Label: Key + Copy + Owned>(
+  small: Graph<Tag, Label>,
+  graph: Graph<Tag, Label>,
+  hidden: [Label],
+  group_of: [Size],
+) {
+  require keeps_tags(small, graph, group_of)
+  require every from, node in graph.nodes {
+    every move in node.moves {
+      leads(small, hidden, group_of[from], seen_as(graph, hidden, from, move), group_of[move.to])
+    }
+  }
+
+  claim keeps_actions(small, graph, hidden, group_of)
+
   prove every action: Action<Label> {
     every from, group in group_of {
       every to, target in group_of {
@@ -214,7 +232,7 @@ pub proof fn moves_invent_no_action<Tag: Key + Copy + Owned, Label: Key + Copy +
   images_invent_no_action(small, graph, hidden, group_of)
 }
 
-proof fn images_invent_no_action<Tag: Key + Copy + Owned, Label: Key + Copy + Owned>(
+pub proof fn images_invent_no_action<Tag: Key + Copy + Owned, Label: Key + Copy + Owned>(
   small: Graph<Tag, Label>,
   graph: Graph<Tag, Label>,
   hidden: [Label],

@@ -8,7 +8,7 @@ pub spec fn is_numbering(group_of: [Size], count: Int) -> Bool {
     and every group in 0..count { group_of.has(group) }
 }
 
-proof fn numberings_join(first: [Size], second: [Size], both: [Size], count: Int) {
+pub proof fn numberings_join(first: [Size], second: [Size], both: [Size], count: Int) {
   require is_numbering(first, second.size), is_numbering(second, count)
   require both.size == first.size, every node, middle in first { both[node] == second[middle] }
 
