@@ -1,6 +1,7 @@
 #!/bin/sh
 # A program that imports the package proves its inner preconditions again, and that can fail even
-# when the package's own proofs pass. This runs and proves README.md's example of hiding as one.
+# when the package's own proofs pass. This runs and proves README.md's examples of hiding and
+# renaming as one.
 set -eu
 
 package=$(cd "$(dirname "$0")/.." && pwd)
@@ -27,6 +28,16 @@ fn main() {
     Console.print("{test}")
     Console.print("{test.is_passed_by(orders, 6)}")
   }
+
+  generated = Graph<Text, Text>.of(List.filled(7, Text("s")), [
+    (0, "e1", 1), (1, "e2", 2),
+    (3, "e1", 4), (4, "e3", 5), (5, "e2", 6),
+  ])
+
+  readable = minimize(generated).renamed(Map.of_pairs([("e1", "pay"), ("e2", "ship")]))
+  if readable.distinguish(0, 3) is some(test) {
+    Console.print("{test}")
+  }
 }
 END
 
@@ -36,6 +47,7 @@ diff - "$program/printed" <<'END'
 after some "pay" (cannot "ship")
 hiding: "log", "timeout"
 true
+after some "pay" (can "ship")
 END
 
 stet prove
