@@ -1,11 +1,11 @@
 # Notes
 
 ## Open questions
-- What should renaming do if two of a result's labels end up with the same name? The ticket says that
-  the groups carry over, but some may then behave alike, and keeping them would break rules 3 and 4.
-  For now just those groups are merged, and all are numbered again. The call could fail instead.
-- If one of those two labels was hidden, both now are, since the renamed graph can't tell them apart.
-  That can be as slow as minimizing with both hidden. Should it be refused?
+- What should renaming do if two of a result's labels end up with the same name? The ticket says
+  that the groups carry over, but some may then behave alike, and keeping them would break rules 3
+  and 4. For now just those groups are merged, and all are numbered again. It could fail instead.
+- If one of those two labels was hidden, both now are, since the renamed graph can't tell them
+  apart. That can be as slow as minimizing with both hidden. Should it be refused?
 
 ## Rules that must always hold
 1. Nodes that are merged have the same tag, and can make the same labeled moves into the same

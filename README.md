@@ -43,6 +43,7 @@ demo/main.stet is a longer example, which builds a workflow step by step and kee
 | `minimize(graph, hiding: labels)` | Does the same with those labels hidden (see Hiding moves). `minimized.hidden` lists each once. |
 | `minimized.groups()` | Lists the original nodes in each group. |
 | `minimized.distinguish(a, b)` | Returns a test that original node `a` passes and `b` fails, or none if they were merged. |
+| `minimized.renamed(names)` | Returns a new result whose labels have the new names in this Map (see Renaming labels). |
 | `test.is_passed_by(graph, node)` | Runs a test on a node of any graph. |
 | `test.checks`, `test.hidden()` | Take a test apart. |
 | `Test.of(checks)`, `Test.of(checks, hiding: labels)` | Make one of your own. |
@@ -112,6 +113,31 @@ step or a wait counts as one move ahead. There are more forms, whose words have 
 
 A `match` on a `Check` has to cover these four cases.
 
+## Renaming labels
+Generated labels are hard to read. You can rename those of a result, without the original graph.
+
+```stet
+generated = Graph<Text, Text>.of(List.filled(7, Text("s")), [
+  (0, "e1", 1), (1, "e2", 2),
+  (3, "e1", 4), (4, "e3", 5), (5, "e2", 6),
+])
+
+readable = minimize(generated).renamed(Map.of_pairs([("e1", "pay"), ("e2", "ship")]))
+if readable.distinguish(0, 3) is some(test) {
+  Console.print("{test}")  // after some "pay" (can "ship")
+}
+```
+All labels are renamed at once, so two can swap names. A label that isn't in the table keeps its
+name, and an entry for a label that the result doesn't have does nothing. The tags, the groups and
+the order of their moves carry over, and a hidden label stays hidden and keeps its place. The new
+result's tests are for the original graph with its labels renamed in the same way. The old result
+and its tests keep the old names.
+
+**Labels that end up with the same name become one label,** which is hidden if any of them was. That
+includes a label that's given the name of one which isn't renamed. Repeated moves are then dropped,
+and so are silent ones inside a group. Groups that now behave alike are merged and all are numbered
+again, so use the new result's `group_of`.
+
 ## What's proved
 With nothing hidden:
 - Each node's group has the node's tag, and has a move just where the node has one into a group. So
@@ -139,8 +165,18 @@ Either way:
 - Groups are numbered in the order of their first members, and `groups()` lists each group's members
   in order.
 - A graph holds just the nodes and edges that it was given, and no edge dangles.
-- Building a graph, minimizing it, listing its groups, explaining a difference, and making, running
-  and printing a test all come to an end without a panic, unless memory runs out.
+- Building a graph, minimizing it, listing its groups, renaming its labels, explaining a difference,
+  and making, running and printing a test all come to an end without a panic, unless memory runs
+  out.
+
+After any number of renamings:
+- The hidden labels are just the new names of those that were hidden.
+- If no two labels end up with the same name, the graph and the hidden list differ only in their
+  labels' names, and the mapping is the same. An empty table gives back an identical result.
+- Even if some do, the result is right for the original graph with its labels renamed. Each node's
+  group has its tag, its waits and its steps, and two nodes are merged exactly when they behave
+  alike. Any others get a test that the first passes and the second fails there, and that looks as
+  few moves ahead as any could. Groups are numbered in the order of their first members.
 
 The prover checks a generic function for one pair of types at a time. Here all of the above is
 checked for three: texts, integers, and a variant for the tags with a record for the labels. The
@@ -154,11 +190,14 @@ for one pair of types, whether or not it hid anything, and each other pair adds 
   look like the text's own words.
 - With labels hidden, the order of a group's moves and which hidden label a move keeps, and that
   hidden labels are listed in the order that you gave them.
+- That renaming changes a test's text only in its labels, if they all stay apart. If some come to
+  share a name, which moves each group is left with, and the order of the moves and hidden labels.
 - That `Graph.of` keeps the order of its edges and any repeats, and what `edge_count` returns.
 - Time and memory. costs.tests sets limits on building and running tests, for generated graphs of
   the shapes that strain them. test/scale.stet runs graphs of half a million nodes, including some
   where one node has an edge to each. With labels hidden, costs.tests also limits merging, and
   test/hiding.stet runs silent chains, rings and workflows of 200,000 nodes or more.
+  test/names.stet times renaming against minimizing.
 - That a program which imports the package passes its own `stet prove`. slow/importer.sh tries one.
 
 The tests also compare the package with a slow, plain model, on every graph of three nodes with one
@@ -191,6 +230,10 @@ to confirm it, since `distinguish` is proved right.
 | A timer that can be set to any of 16,000 counts, and one that lacks a count | 48,000 | up to 21 s | 140 MB |
 | Two versions of a branching workflow of 20,000 steps, which differ only at the end | 120,000 | 6 s | 60 MB |
 | The thousand layers above | 200,000 | 9 s | 280 MB |
+
+`renamed` makes a copy of the result, in linear time. For a chain of 200,000 moves, that took under
+0.1 s. If labels end up sharing a name it also minimizes the smaller graph again, which took 0.15 s
+in all. If that hides a label which wasn't hidden before, the costs below apply to it too.
 
 ### With labels hidden
 `minimize` first folds together the nodes of each silent run that behave alike, and then lists every
