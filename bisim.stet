@@ -17,8 +17,9 @@ import ./observing {
 import ./quotient
 import ./refinement
 import ./renaming {
-  are_new_names, is_one_to_one, is_renaming, keeps_labels_apart, name_after, new_action, new_name,
-  relabel, renaming_keeps_history, renaming_keeps_mirror, mirrors_join, renaming_keeps_saturation,
+  are_new_names, is_one_to_one, is_renaming, keeps_labels_apart, mirrors_join, name_after,
+  new_action, new_name, relabel, renaming_keeps_history, renaming_keeps_mirror,
+  renaming_keeps_saturation,
 }
 import ./saturation { is_saturation }
 import ./steps { Action, Hiding, are_listed_once }
@@ -279,11 +280,5 @@ internal proof fn merges_just_the_alike<Tag: Key + Copy + Owned, Label: Key + Co
     } else {
       hiding_nothing_keeps_likeness(small, hidden, depth)
     }
-  }
-
-  if minimized.actions is some(actions) {
-    quotient.blocks_are_bisimilar(actions, history)
-  } else {
-    quotient.blocks_are_bisimilar(small, history)
   }
 }

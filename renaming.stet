@@ -2,17 +2,13 @@
 
 part proofs/renaming
 
-import ./folding {
-  images_invent_no_action, keeps_tags, leading_moves_keep_actions, leads_into, mirrors_hiding,
-}
+import ./folding { images_invent_no_action, leading_moves_keep_actions, leads_into, mirrors_hiding }
 import ./graphs { Graph, Move, Node }
 import ./history { History }
-import ./likeness { are_alike, are_alike_hiding, behave_alike }
-import ./observing { hiding_mirror_keeps_likeness }
+import ./likeness { are_alike }
 import ./saturation { is_saturation }
 import ./steps {
-  Action, actions_take_in_waits, are_same_labels, same_labels_lead_alike, leads, moves_lead,
-  seen_as, waits, waits_can_be_empty, waits_keep_tags, waits_stay_in,
+  Action, actions_take_in_waits, leads, moves_lead, seen_as, waits, waits_keep_tags, waits_stay_in,
 }
 
 // A label that isn't in the table keeps its name.

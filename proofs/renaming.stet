@@ -99,7 +99,6 @@ proof fn silence_keeps_waits<Tag: Key + Copy + Owned, Label: Key + Copy + Owned>
     }
   }
 
-  waits_can_be_empty(other, other_hidden)
   actions_take_in_waits(other, other_hidden, :wait)
   prove every from in 0..graph.nodes.size {
     every to in 0..graph.nodes.size {
@@ -145,12 +144,6 @@ proof fn renamed_moves_lead<Tag: Key + Copy + Owned, Label: Key + Copy + Owned>(
   }
 
   moves_lead(renamed, new_hidden)
-  prove every from, node in graph.nodes {
-    every at, move in node.moves {
-      seen_as(renamed, new_hidden, from, renamed.nodes[from].moves[at])
-        == seen_after(renamed, new_hidden, names, from, seen_as(graph, hidden, from, move), move.to)
-    }
-  }
 }
 
 proof fn renaming_keeps_actions<Tag: Key + Copy + Owned, Label: Key + Copy + Owned>(
@@ -184,7 +177,6 @@ proof fn renaming_keeps_actions<Tag: Key + Copy + Owned, Label: Key + Copy + Own
   } by {
     waits_keep_tags(graph, hidden, from)
     waits_keep_tags(graph, hidden, move.to)
-    prove seen_after(renamed, new_hidden, names, middle, action, move.to) == seen
     actions_take_in_waits(renamed, new_hidden, seen)
   }
 }
@@ -236,7 +228,6 @@ proof fn actions_are_renamed<Tag: Key + Copy + Owned, Label: Key + Copy + Owned>
     }
   }
 
-  moves_lead(renamed, new_hidden)
   moves_lead(graph, hidden)
   silence_keeps_waits(graph, hidden, renamed, new_hidden)
   silence_keeps_waits(renamed, new_hidden, graph, hidden)
@@ -261,10 +252,10 @@ pub proof fn renaming_keeps_saturation<Tag: Key + Copy + Owned, Label: Key + Cop
   claim is_saturation(new_actions, renamed, new_hidden) and history.describes(new_actions)
 
   prove is_saturation(new_actions, renamed, new_hidden) by {
-    prove is_seen_alike(renamed, new_hidden, graph, hidden, names)
     actions_are_renamed(renamed, new_hidden, graph, hidden, names)
   }
 
+  // Each step's label is on some edge, so the steps' labels stay apart too.
   prove every node in actions.nodes {
     every move in node.moves {
       if move.label is :labeled(label) { is_in_use(label, graph, hidden) }
@@ -290,7 +281,6 @@ pub proof fn renaming_keeps_mirror<Tag: Key + Copy + Owned, Label: Key + Copy + 
 
   claim mirrors_hiding(new_small, renamed, new_hidden, group_of)
 
-  prove keeps_tags(new_small, renamed, group_of)
   prove every from, node in renamed.nodes {
     every at, move in node.moves {
       leads(
@@ -304,9 +294,6 @@ pub proof fn renaming_keeps_mirror<Tag: Key + Copy + Owned, Label: Key + Copy + 
   } by {
     moves_lead(graph, hidden)
     action = seen_as(graph, hidden, from, graph.nodes[from].moves[at])
-    prove leads(small, hidden, group_of[from], action, group_of[move.to])
-    prove seen_after(new_small, new_hidden, names, group_of[from], action, group_of[move.to])
-      == seen_as(renamed, new_hidden, from, move)
     renaming_keeps_actions(
       new_small,
       new_hidden,
@@ -333,14 +320,11 @@ pub proof fn renaming_keeps_mirror<Tag: Key + Copy + Owned, Label: Key + Copy + 
   } by {
     moves_lead(small, hidden)
     action = seen_as(small, hidden, group, small.nodes[group].moves[at])
-    prove leads_into(graph, hidden, group_of, from, action, image.to)
     prove every to, target in group_of {
       if target == image.to and leads(graph, hidden, from, action, to) {
         leads(renamed, new_hidden, from, seen_as(new_small, new_hidden, group, image), to)
       }
     } by {
-      prove seen_after(renamed, new_hidden, names, from, action, to)
-        == seen_as(new_small, new_hidden, group, image)
       renaming_keeps_actions(renamed, new_hidden, graph, hidden, names, from, action, to)
     }
   }
