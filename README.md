@@ -140,9 +140,8 @@ again, so use the new result's `group_of`.
 
 ## What's proved
 With nothing hidden:
-- Each node's group has the node's tag, and has a move just where the node has one into a group. So
-  merged nodes have the same tag and the same moves into the same groups. Every group has a member,
-  and none has an edge twice.
+- A node's group has the node's tag, and the same moves into the same groups. So merged nodes match
+  each other in both. Every group has a member, and none has an edge twice.
 - Two nodes are merged exactly when no sequence of moves tells them apart. No other way of merging
   that keeps tags and moves can join two nodes that this one keeps separate.
 - Every test gives a node and its group the same answer, whatever the test hides.
@@ -151,32 +150,37 @@ With nothing hidden:
 
 With labels hidden:
 - Two nodes are merged exactly when no sequence of waits and steps tells them apart.
-- Each node's group has the node's tag, and has a wait or a step just where the node has one into a
-  group. So a test that hides the same labels gives both the same answer.
+- A node's group has the node's tag, and the same waits and steps into the same groups. So a test
+  that hides the same labels gives both the same answer.
 - Every group has a member. It has its members' moves and no others, without repeats or silent moves
-  inside the group.
+  inside the group. Hidden moves into the same group count as repeats, whatever their labels.
 
 Either way:
 - Any two nodes that are kept separate get a test, which hides the same labels. The first passes it
   and the second fails it when it's run on the original graph.
 - That test looks as few moves ahead as any other that hides the same labels and tells the two nodes
   apart, and it has at most two checks for each pair of groups.
-- `is_passed_by` answers as the tables above say, for the test's `checks` and hidden labels.
+- `is_passed_by` gives each of a test's `checks` the meaning in the tables above. That the printed
+  text matches those checks is only tested.
 - Groups are numbered in the order of their first members, and `groups()` lists each group's members
   in order.
 - A graph holds just the nodes and edges that it was given, and no edge dangles.
 - Building a graph, minimizing it, listing its groups, renaming its labels, explaining a difference,
   and making, running and printing a test all come to an end without a panic, unless memory runs
-  out.
+  out. No limit on time or memory is proved, and with labels hidden a few thousand nodes can need
+  gigabytes (see Speed).
 
 After any number of renamings:
 - The hidden labels are just the new names of those that were hidden.
 - If no two labels end up with the same name, the graph and the hidden list differ only in their
   labels' names, and the mapping is the same. An empty table gives back an identical result.
-- Even if some do, the result is right for the original graph with its labels renamed. Each node's
-  group has its tag, its waits and its steps, and two nodes are merged exactly when they behave
-  alike. Any others get a test that the first passes and the second fails there, and that looks as
-  few moves ahead as any could. Groups are numbered in the order of their first members.
+- Even if labels do share a name, these hold of the original graph with its labels renamed. A label
+  that now has a hidden one's name counts as hidden.
+  - A node's group has the node's tag, and the same waits and steps into the same groups.
+  - Two nodes are merged exactly when they behave alike.
+  - Any two others get a test that the first passes and the second fails, and that looks as few
+    moves ahead as any could.
+  - Groups are numbered in the order of their first members.
 
 The prover checks a generic function for one pair of types at a time. Here all of the above is
 checked for three: texts, integers, and a variant for the tags with a record for the labels. The
