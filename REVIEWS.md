@@ -1,5 +1,76 @@
 # Reviews
 
+## 2027-01-07, of 162c5e7
+I found no wrong answer and no panic. There's one bug, in time and memory with labels hidden. The
+code hasn't changed since the review below, so its bugs and gaps still stand.
+
+I looked where that review didn't, from programs that import the package:
+- The state graphs of processes that run side by side, of up to 262,144 nodes: pipelines, lossy
+  channels, queues, parallel jobs, a ring of schedulers and dining philosophers.
+- The time to minimize and explain about 12,000 graphs that repeat a small random pattern, half of
+  them with a label hidden.
+- 12,000 random tests made with `Test.of`, each run on every node of a graph of up to 135 nodes.
+  Every answer matched a separate model.
+- Chars, durations, moments, decimals, extreme integers and look-alike texts as tags and labels, and
+  an importer's `stet release`.
+
+Below, every tag is "s", an edge is written as from, label, to, and "log" is hidden.
+
+### Bug 1: a pipeline that can silently drop a job takes many gigabytes, for a dozen groups
+**Input:** a pipeline of k slots, each empty or holding a job. It has the nodes 0 to 2^k - 1, and
+bit i of a node's number says that slot i is full. Node s has these edges:
+- s in s + 1, if slot 0 is empty
+- s log s + 2^i, for each i below k - 1 where slot i is full and slot i + 1 is empty
+- s out s - 2^(k-1), if the last slot is full
+- s log s - 2^(k-1), if the last slot is full, which is the job timing out
+
+Call `minimize(graph, hiding: ["log"])`.
+
+**Right answer:** k + 1 groups, one for each number of jobs, in seconds at most. Rule 6 of NOTES.md
+says that large workflows with short silent runs take seconds. With 12 slots the longest silent run
+is 78 moves, no node has more than 8 edges, and only 13 nodes stay apart. So neither of the rule's
+first two exceptions applies. The third is for *long* runs, and if the owner meant it to cover
+these, rule 6 and README.md need to say so.
+
+**What it did:** where it finished, the number of groups was right.
+
+| k | Nodes | Groups | `minimize` | Without the timeout edges |
+|-|-|-|-|-|
+| 10 | 1,024 | 11 | 0.4 s and 130 MB | under 1 ms |
+| 12 | 4,096 | 13 | 9 s and 1.9 GB | 2 ms |
+| 13 | 8,192 | 14 | 31 s and 7.4 GB | 9 ms |
+| 14 | 16,384 | 15 | I stopped it at 14 GB, after 22 s | 14 ms |
+
+Two more inputs, with longer runs, did the same. A fix should be tried on them too, and on Bug 1 of
+the review below, which may or may not be the same fault.
+- **Two queues in a row,** which each hold up to c jobs. Node (a, b) has "in" to (a + 1, b), "log"
+  to (a - 1, b + 1), and both "out" and "log" to (a, b - 1), wherever those are nodes. With c = 75,
+  its 5,776 nodes gave 151 groups in 9 s and 3.7 GB, and I stopped c = 100 at 8 GB. Without the
+  second "log", c = 400 took 0.2 s.
+- **Two silent chains with three groups.** The edges are i log i-2 for every i, i log i-1 for even
+  i, and i a i+1 for odd i, wherever both ends are nodes. The groups are node 0, the odd nodes and
+  the other even ones. 8,000 nodes took 12 s and 5.1 GB, and I stopped 16,000 at 8 GB.
+
+### Known gaps, for the owner to decide
+README.md or NOTES.md names the first three, and each could hurt a user.
+- **An explanation can be hundreds of times longer than it needs to be.** Take a chain whose steps
+  can be skipped, with i a i+1 and i log i+1. With 2,000 nodes, the test for 0 and 1 is 19.5 MB of
+  text, and running it on both took 34 s. Just nesting `after some "a"` tells them apart at the same
+  depth, in 34 KB. With 6 nodes it's already
+  `after some "a" (can "a" and #2 and #1 and after some "a" (can "a" and #2 and #1))` and two
+  `where` lines. README.md only says that a test "may not be the shortest".
+- **A small textbook model fills memory.** Put n philosophers in a ring, who each silently take
+  their left fork and then their right, eat with a label of their own, and silently put both down.
+  Nine (8,480 nodes, 2,786 groups) took 10 s and 2.7 GB, and I stopped ten at 6 GB. Many nodes stay
+  apart here, so rule 6 allows it. It's another reason for `minimize` to take a limit.
+- **Labels that look alike aren't told apart in a test's text.** JSON quoting leaves invisible
+  characters as they are. So "pay" and "pay" followed by U+200B both show as `can "pay"`, which
+  then seems true of both nodes. U+202E, which reverses the text after it, is also left in.
+- **A program with `must not panic` can't be released with this package,** though README.md says
+  that its calls are proved not to panic. With texts as tags and labels, `stet release` refused
+  `minimize`, `renamed`, `groups` and `edge_count`, among others. It passed with
+  `must only panic explicitly`. README.md gives other limits of an importer's proofs, but not this.
+
 ## 2027-01-07, of b8321df
 I found no wrong answer and no panic. There are two bugs, both in speed with labels hidden.
 
