@@ -217,6 +217,45 @@ test "a workflow is quickly merged when each of its nodes is drawn out into a si
   expect_hides_quickly(graph, minimize(original, hiding: [0, 1]).graph.nodes.size)
 }
 
+test "a pipeline that can silently drop a job is quickly merged" {
+  slot_count = each(3, 10)
+  (last_slot, size) = (1 << (slot_count - 1), 1 << slot_count)
+  var graph = blank(size)
+  for node in 0..size {
+    if node % 2 == 0 { graph.add_edge(node, 2, node + 1) }
+    for slot in 0..slot_count - 1 {
+      if (node >> slot) % 4 == 1 { graph.add_edge(node, 0, node + (1 << slot)) }
+    }
+
+    if node >= last_slot {
+      for label in [3, 0] { graph.add_edge(node, label, node - last_slot) }
+    }
+  }
+
+  expect_hides_quickly(graph, slot_count + 1)
+  expect minimize(graph, hiding: [0]).group_of[..8] == [0, 1, 1, 2, 1, 2, 2, 3]
+}
+
+test "a timer that ticks silently and can skip ahead is quickly merged" {
+  var graph = samples.chain(run_size)
+  skip = run_size / 20
+  for node in skip..run_size { graph.add_edge(node - skip, 2, node) }
+  expect_hides_quickly(graph, 20)
+}
+
+test "two silent chains are quickly merged, whichever of a node's edges comes first" {
+  is_long_move_first = each(true, false)
+  var graph = blank(run_size)
+  for node in 1..run_size {
+    if is_long_move_first and node >= 2 { graph.add_edge(node, 0, node - 2) }
+    if node % 2 == 0 { graph.add_edge(node, 0, node - 1) }
+    if node % 2 == 1 and node + 1 < run_size { graph.add_edge(node, 2, node + 1) }
+    if not is_long_move_first and node >= 2 { graph.add_edge(node, 0, node - 2) }
+  }
+
+  expect_hides_quickly(graph, 3)
+}
+
 // Each tick can be silently skipped, so a check has a part for each count that's left.
 test "a test about a silent chain whose nodes all differ is quick to run" {
   size = 150

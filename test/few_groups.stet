@@ -1,0 +1,88 @@
+// Minimizes large graphs that come down to few groups when "log" is hidden, and prints how long
+// each takes. It panics on a wrong answer, and fails if one takes over 30 s or a gigabyte.
+
+import tasks { Limits }
+
+import bisim { Graph, minimize }
+
+type Workflow = Graph<Text, Text>
+
+const gigabyte = 1_000_000_000
+
+fn blank(node_count: Int) -> Workflow { Workflow.of(List.filled(node_count, Text("s")), []) }
+
+// Adds an edge, unless it would lead outside the graph.
+fn link(edit graph: Workflow, from: Int, label: Str, to: Int) {
+  if graph.has(to) { graph.add_edge(from, label, to) }
+}
+
+// Each bit of a node's number says that a slot is full. The last slot can silently drop its job.
+fn pipeline(slot_count: Int) -> Workflow {
+  last_slot = 1 << (slot_count - 1)
+  var graph = blank(2 * last_slot)
+  for node in 0..2 * last_slot {
+    if node % 2 == 0 { link(edit graph, node, "in", node + 1) }
+    for slot in 0..slot_count - 1 {
+      if (node >> slot) % 4 == 1 { link(edit graph, node, "log", node + (1 << slot)) }
+    }
+
+    for label in ["out", "log"] { link(edit graph, node, label, node - last_slot) }
+  }
+
+  graph
+}
+
+// Node 101a + b has a jobs in the first queue, and b in the second.
+fn two_queues() -> Workflow {
+  var graph = blank(101 * 101)
+  for node in 0..101 * 101 {
+    link(edit graph, node, "in", node + 101)
+    if node % 101 < 100 { link(edit graph, node, "log", node - 100) }
+    if node % 101 > 0 {
+      for label in ["out", "log"] { link(edit graph, node, label, node - 1) }
+    }
+  }
+
+  graph
+}
+
+fn timer(size: Int, skip: Int) -> Workflow {
+  var graph = blank(size)
+  for node in 0..size {
+    link(edit graph, node, "log", node + 1)
+    link(edit graph, node, "skip", node + skip)
+  }
+
+  graph
+}
+
+fn two_chains(is_long_move_first: Bool) -> Workflow {
+  var graph = blank(200_000)
+  for node in 0..graph.nodes.size {
+    if is_long_move_first { link(edit graph, node, "log", node - 2) }
+    if node % 2 == 0 { link(edit graph, node, "log", node - 1) }
+    if node % 2 == 1 { link(edit graph, node, "a", node + 1) }
+    if not is_long_move_first { link(edit graph, node, "log", node - 2) }
+  }
+
+  graph
+}
+
+fn measure(name: Str, graph: Workflow, group_of: fn(Int) -> Int) {
+  start = Clock.monotonic()
+  limits = Limits { cpu: :total(30s), memory: gigabyte }
+  found = tasks.isolated(limits: limits, () => minimize(graph, hiding: ["log"]).group_of)
+  Console.print("{name}: {graph.nodes.size} nodes, {(Clock.monotonic() - start).ms()} ms")
+  for node in 0..graph.nodes.size {
+    if found[node] != group_of(node) { panic("{name} has node {node} in the wrong group") }
+  }
+}
+
+fn main() {
+  measure("pipeline", pipeline(16), node => u32(node).count_ones())
+  measure("two queues", two_queues(), node => node / 101 + node % 101)
+  measure("timer", timer(86_400, 3600), node => node / 3600)
+  for is_long_move_first in [true, false] {
+    measure("two chains", two_chains(is_long_move_first), node => min(node, 2 - node % 2))
+  }
+}
