@@ -256,6 +256,22 @@ test "two silent chains are quickly merged, whichever of a node's edges comes fi
   expect_hides_quickly(graph, 3)
 }
 
+// The graph is minimized within limits that go by its size, and each copy joins its original.
+fn expect_copies_join_quickly(graph: Graph<Int, Int>, expected: [Size]) {
+  size = graph.nodes.size + graph.edge_count()
+  limits = Limits { cpu: :total(20us * size), memory: 1000 * size }
+  expect tasks.isolated(limits: limits, () => minimize(graph, hiding: [0, 1]).group_of) == expected
+}
+
+test "any graph that comes down to few groups is merged in linear time and memory" (seed: u16) {
+  original = samples.stages(seed, 16)
+  layer_count = 200
+  expect_copies_join_quickly(
+    samples.inflated(seed, original, layer_count),
+    minimize(original, hiding: [0, 1]).group_of.repeat(layer_count),
+  )
+}
+
 // Each tick can be silently skipped, so a check has a part for each count that's left.
 test "a test about a silent chain whose nodes all differ is quick to run" {
   size = 150

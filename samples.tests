@@ -158,6 +158,53 @@ pub fn silent_runs(seed: Int, size: Size) -> Graph<Int, Int> {
   shuffled(seed, graph)
 }
 
+// A few stages, each with a move to the next and often a silent one too, and some stray moves.
+// Labels 0 and 1 are meant to be hidden. Many of the stages take several steps to tell apart.
+pub fn stages(seed: Int, size: Size) -> Graph<Int, Int> {
+  var rng = random.new(seed)
+  var graph = Graph<Int, Int>.of(List.filled_by(size, _ => Int(rng.chance(0.05))), [])
+  label_count = rng.between(1, 3)
+  for from in 0..size - 1 {
+    graph.add_edge(from, 2 + rng.below(label_count), from + 1)
+    if rng.chance(0.8) { graph.add_edge(from, rng.below(2), from + 1) }
+    if rng.chance(0.1) {
+      graph.add_edge(from, rng.below(2 + label_count), rng.below(size))
+    }
+  }
+
+  graph
+}
+
+// Layers of copies of a graph's nodes, which behave as the originals do with label 0 hidden. A copy
+// has all of its original's moves, or else some of them and silent ones to copies in lower layers.
+// Its moves lead into any layer that's within reach.
+pub fn inflated(seed: Int, graph: Graph<Int, Int>, layer_count: Size) -> Graph<Int, Int> {
+  var rng = random.new(seed)
+  (size, reach) = (graph.nodes.size, rng.choice([2, 10, layer_count]) else panic("it has three"))
+  whole_share = rng.choice([0.0, 0.1, 1.0]) else panic("it has three")
+  Graph.of_nodes(List.filled_by(size * layer_count, number => {
+    (node, layer) = (graph.nodes[number % size], number / size)
+    (lowest, highest) = (max(layer - reach, 0), min(layer + reach, layer_count - 1))
+    is_whole = layer == 0 or rng.chance(whole_share)
+    var moves = List<Move<Int>>()
+    for move in node.moves {
+      if not is_whole and rng.chance(0.5) { continue }
+      for _ in 0..rng.between(1, 2) {
+        moves.push(Move { label: move.label, to: move.to + size * rng.between(lowest, highest) })
+      }
+    }
+
+    if layer > 0 {
+      for _ in 0..rng.between(Int(not is_whole), 2) {
+        moves.push(Move { label: 0, to: number % size + size * rng.between(lowest, layer - 1) })
+      }
+    }
+
+    rng.shuffle(edit moves)
+    Node { tag: node.tag, moves }
+  }))
+}
+
 // Node 0 has a move to each of many spokes, and node 1 has one to all but the middle spoke. The
 // spokes differ only by a tag that's this many moves further on.
 pub fn hubs(spoke_count: Size, distance: Size) -> Graph<Int, Int> {
