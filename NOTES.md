@@ -18,8 +18,12 @@
 5. When I run a test on a node, the answer is what the test says. It remembers what it hides.
 6. A long chain or a node with very many edges doesn't overflow the stack or stall the merging, and
    a test doesn't grow exponentially: it has at most two checks for each pair of groups. Long silent
-   chains and rings, and large workflows with short silent runs, take seconds. The slow shapes with
-   hidden labels may cost what README.md's Speed section says as of 2027-01-07:
+   chains and rings, and large workflows with short silent runs, take seconds. A graph of up to
+   200,000 nodes, with a few edges from each and a handful of labels, that comes down to a few dozen
+   groups is minimized in seconds and under 1 GB, whatever I hide and in whatever order I add its
+   edges. None of the slow shapes below covers such a graph, or a pipeline or two queues that can
+   silently drop a job, or a long silent chain with few groups. Other graphs with hidden labels may
+   cost what README.md's Speed section says as of 2027-01-07:
    - Where many nodes that stay apart can silently reach each other, the work may be quadratic for
      each label, and so cubic in a row of optional steps that each have their own.
    - A wide node beside a silent move may be quadratic, even if the runs are short.
@@ -35,7 +39,8 @@
 12. Renaming with an empty table changes no answer or text.
 
 ## Other rules
-- There's no limit on a graph's size, and nodes that nothing leads to are kept like any others.
+- There's no limit on a graph's size, or on a call's work or memory. Nodes that nothing leads to are
+  kept like any others.
 - Running a test may take quadratic time, and has no limit on its work.
 - Groups are numbered in the order of their first members, so node 0 is always in group 0.
 - A group's moves are in the order of its first member's, so a graph that's already minimal and has

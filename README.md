@@ -201,7 +201,8 @@ for one pair of types, whether or not it hid anything, and each other pair adds 
   the shapes that strain them. test/scale.stet runs graphs of half a million nodes, including some
   where one node has an edge to each. With labels hidden, costs.tests also limits merging, and
   test/hiding.stet runs silent chains, rings and workflows of 200,000 nodes or more.
-  test/names.stet times renaming against minimizing.
+  test/few_groups.stet holds large graphs with few groups to 30 s and 1 GB, and costs.tests draws
+  smaller ones of many shapes. test/names.stet times renaming against minimizing.
 - That a program which imports the package passes its own `stet prove`. slow/importer.sh tries one.
 
 The tests also compare the package with a slow, plain model, on every graph of three nodes with one
@@ -240,12 +241,22 @@ to confirm it, since `distinguish` is proved right.
 in all. If that hides a label which wasn't hidden before, the costs below apply to it too.
 
 ### With labels hidden
-`minimize` first folds together the nodes of each silent run that behave alike, and then lists every
-wait and step of those that are left. Its time and memory go by the length of that list.
+`minimize` first folds together nodes that behave alike, and then lists every wait and step of those
+that are left. It has two ways to find such nodes, which take turns until one is done. One guesses
+along each silent run. The other splits the nodes into groups, and reads the graph at most twice for
+each group and label.
+
+**A graph that comes down to a few dozen groups takes seconds,** with up to 200,000 nodes, a few
+edges from each and a handful of labels. It needs under 1 GB, whatever its shape, whatever is hidden
+and whatever the order of its edges. None of the slow cases below applies to it.
 
 | The graph | Nodes | `minimize` took |
 |-|-|-|
 | A silent chain or ring, whose nodes can each cancel | 200,000 | 0.1 s |
+| A pipeline of 16 slots that can silently drop a job, with 17 groups | 65,536 | 0.3 s |
+| Two queues of 100 jobs that can do the same, with 201 groups | 10,201 | 0.2 s |
+| A timer that ticks silently for a day and can skip an hour, with 24 groups | 86,400 | 0.1 s |
+| Copies of 48 stages, joined at random by five labels and silent moves | 200,000 | 6 s and 140 MB |
 | A chain of moves, and another that logs after each | 600,000 | 1 s |
 | Two versions of a workflow, with a silent move from each old step to the new | 400,000 | 2 s |
 | Three random edges from each node, a tenth of them silent | 1,000,000 | 25 s and 1.7 GB |
@@ -260,6 +271,8 @@ be slow in three more ways:
   different nodes that each silently reach one with 2,000 moves, it was 1.2 s and 400 MB.
 - The folding is a guess, which is checked, and made again more cautiously if it was wrong. If many
   long silent runs each lose a choice only because the next one does, it ends up folding little.
+  The time then goes by the graph's size times its groups. Two queues of 300 jobs, with 90,000 nodes
+  and 599 groups, took 11 s and 230 MB.
 
 Running a test that hides labels lists no steps. It takes at most the test's size times the graph's,
 and took under a second on the long chains above.

@@ -18,7 +18,7 @@ pub data Anchors {
 }
 
 // Makes each node its own anchor, which can't be wrong.
-pub fn Anchors.all(node_count: Size) -> Anchors {
+fn Anchors.all(node_count: Size) -> Anchors {
   claim result.anchor_of.size == node_count and result.is_kept.size == node_count
   claim every node in 0..node_count { result.anchor_of[node] == node and result.is_kept[node] }
 

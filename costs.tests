@@ -272,6 +272,30 @@ test "any graph that comes down to few groups is merged in linear time and memor
   )
 }
 
+test "a graph with few groups is quickly merged beside a chain whose nodes all differ" (seed: u16) {
+  original = samples.stages(seed, 16)
+  var graph = samples.inflated(seed, original, 200)
+  for link in 0..run_size {
+    node = graph.add_node(2)
+    if link > 0 { graph.add_edge(node - 1, 2, node) }
+  }
+
+  expect_hides_quickly(graph, minimize(original, hiding: [0, 1]).graph.nodes.size + run_size)
+}
+
+// The first guess misses that the chain loses a choice, and splitting reads it once for each count.
+test "a silent chain is quickly merged though its end can set a timer to very many counts" {
+  var graph = samples.chain(run_size)
+  for count in 0..run_size {
+    timer = graph.add_node(0)
+    if count > 0 { graph.add_edge(timer, 3, timer - 1) }
+    graph.add_edge(run_size - 1, 4, timer)
+  }
+
+  for node in 0..run_size { graph.add_edge(node, 2, run_size + 2 * node / run_size) }
+  expect_hides_quickly(graph, run_size + 2)
+}
+
 // Each tick can be silently skipped, so a check has a part for each count that's left.
 test "a test about a silent chain whose nodes all differ is quick to run" {
   size = 150

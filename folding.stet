@@ -70,6 +70,21 @@ pub fn fold<Tag: Key + Copy + Owned, Label: Key + Copy + Owned>(
   Graph.of_nodes(groups) catch _ { panic("every group has a tag") }
 }
 
+// The members of each block have one tag, and can match the moves of those that are kept.
+pub spec fn can_fold<Tag: Key + Copy + Owned, Label: Key + Copy + Owned>(
+  graph: Graph<Tag, Label>,
+  hidden: [Label],
+  block_of: [Size],
+  is_kept: [Bool],
+) -> Bool {
+  is_kept.size == graph.nodes.size
+    and can_match_kept(graph, hidden, block_of, is_kept)
+    and every a, first in block_of {
+      first < graph.nodes.size
+        and every b, second in block_of { first != second or graph.has_same_tag(a, b) }
+    }
+}
+
 // Each node's group has its tag, and has a wait or a step just where the node has one into a group.
 pub spec fn mirrors_hiding<Tag: Key + Copy + Owned, Label: Key + Copy + Owned>(
   small: Graph<Tag, Label>,

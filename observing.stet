@@ -2,15 +2,18 @@
 //
 // It's the same as bisimulation in the graph that has a move for each wait and step, so that graph
 // is merged and explained like any other. That graph can be quadratic in the length of a silent
-// run, so the nodes of a run that behave alike are folded together first.
+// run, so nodes that behave alike are folded together first. There are two ways to find those.
+// Guessing at anchors suits most graphs, and splitting suits any that has few groups. They take
+// turns, so a graph is only slow if it's slow for both.
 
 part proofs/observing
 
 import ./anchoring { Anchors }
 import ./explaining { Pair, pair_count }
 import ./folding {
-  can_match_kept, invents_no_action, invents_no_move, keeps_moves, keeps_tags, kept_moves_lead,
-  leads_into, mirror_keeps_actions, mirrors_hiding, moves_invent_no_action, moves_keep_actions,
+  can_fold, can_match_kept, invents_no_action, invents_no_move, keeps_moves, keeps_tags,
+  kept_moves_lead, leads_into, mirror_keeps_actions, mirrors_hiding, moves_invent_no_action,
+  moves_keep_actions,
 }
 import ./graphs { Graph, Move }
 import ./history { History }
@@ -21,10 +24,18 @@ import ./loops { silent_loops }
 import ./quotient { Quotient, blocks_are_bisimilar, is_numbered_in_order, mirrors, numbers_blocks }
 import ./refinement
 import ./saturation { is_saturation, saturate }
+import ./splitting { Splitter }
 import ./steps {
-  Action, Hiding, actions_take_in_waits, are_listed_once, leads, moves_lead, same_labels_lead_alike,
-  seen_as, steps_are_moves, waits, waits_can_be_empty, waits_keep_tags, waits_stay_in,
+  Action, Hiding, Work, actions_take_in_waits, are_listed_once, leads, moves_lead,
+  same_labels_lead_alike, seen_as, steps_are_moves, waits, waits_can_be_empty, waits_keep_tags,
+  waits_stay_in,
 }
+
+// How many nodes and moves the first guess may read as it lists actions, for each in the graph.
+const first_share = 4
+
+// The splitter can read about this many in the time that a guess takes over one.
+const splitter_speed = 8
 
 // Groups the nodes that behave alike. The graph that's returned has each group's waits and steps.
 pub fn observe<Tag: Key + Copy + Owned, Label: Key + Copy + Owned>(
@@ -41,17 +52,44 @@ pub fn observe<Tag: Key + Copy + Owned, Label: Key + Copy + Owned>(
   // mistake can hide another, and so on down a whole workflow, so each guess is more cautious too.
   var tags = Set<Tag>()
   var color_of = graph.nodes.map(node => intern(edit tags, node.tag)), caution = 0
-  while caution < graph.nodes.size {
-    decreases graph.nodes.size - caution
+  size = size_of(graph)
+  var allowance: Work = size.saturating_mul(first_share), paused: Splitter<Label>? = none
+  while caution < graph.nodes.size and allowance < Int.max_value() {
+    decreases (graph.nodes.size - caution, Int.max_value() - allowance)
 
+    // The splitter's turn is about as long as the guess took, if that was wrong or was cut short.
+    var spent = size
     anchors = anchoring.choose(graph, hiding, loops, color_of, caution)
-    seen = observe_anchors(graph, hiding, anchors)
-    if has_dropped_moves(seen, graph, hiding, anchors.is_kept) { return seen }
-    color_of = seen.group_of
-    caution = 2 * caution + 1
+    proof anchors_stand_in(graph, hiding.labels, anchors)
+    if observe_blocks(graph, hiding, anchors.anchor_of, anchors.is_kept, allowance) is some(seen) {
+      if has_dropped_moves(seen, graph, hiding, anchors.is_kept) { return seen }
+      color_of = seen.group_of
+      caution = 2 * caution + 1
+    } else {
+      spent = allowance
+      allowance = allowance.saturating_mul(2)
+    }
+
+    var splitter = paused.take() else Splitter<Label>.new(graph, hiding)
+    if splitter.advance(spent.saturating_mul(splitter_speed)) is some(block_of) {
+      is_kept = List.filled(graph.nodes.size, true)
+      return observe_blocks(graph, hiding, block_of, is_kept, none) else panic("it has no limit")
+    }
+
+    paused = splitter
   }
 
-  observe_anchors(graph, hiding, Anchors.all(graph.nodes.size))
+  observe_all(graph, hiding, none) else panic("it has no limit")
+}
+
+// How many nodes and moves the graph has.
+fn size_of<Tag: Key + Copy + Owned, Label: Key + Copy + Owned>(graph: Graph<Tag, Label>) -> Work {
+  claim never panics
+  claim result >= graph.nodes.size
+
+  var size: Work = graph.nodes.size
+  for node in graph.nodes { size = size.saturating_add(node.moves.size) }
+  size
 }
 
 // The anchors were right if each group can still make the moves of its members that weren't kept.
@@ -100,49 +138,59 @@ fn has_dropped_moves<Tag: Key + Copy + Owned, Label: Key + Copy + Owned>(
   true
 }
 
-// Does that job for just the anchors, and puts each node in its anchor's group.
-fn observe_anchors<Tag: Key + Copy + Owned, Label: Key + Copy + Owned>(
+// Does that job with each block folded into one node, which has the moves of its kept members.
+fn observe_blocks<Tag: Key + Copy + Owned, Label: Key + Copy + Owned>(
   graph: Graph<Tag, Label>,
   hiding: Hiding<Label>,
-  anchors: Anchors,
-) -> Quotient<Tag, Action<Label>> {
-  proved require anchors.are_reached(graph, hiding.labels)
+  block_of: [Size],
+  is_kept: [Bool],
+  allowance: Work?,
+) -> Quotient<Tag, Action<Label>>? {
+  proved require can_fold(graph, hiding.labels, block_of, is_kept)
 
   claim terminates
   claim never panics
-  claim is_settled(result) and keeps_tags(result.graph, graph, result.group_of)
-  claim if lists_dropped_moves(
-    result.graph, graph, hiding.labels, result.group_of, anchors.is_kept,
-  ) {
-    lists_actions(result.graph, graph, hiding.labels, result.group_of)
+  claim result is not none or allowance is not none
+  claim if result is some(seen) {
+    is_settled(seen) and keeps_tags(seen.graph, graph, seen.group_of)
   }
 
-  (home_of, first_members) = quotient.group_blocks(anchors.anchor_of, graph.nodes.size)
-  proof anchors_stand_in(graph, hiding.labels, anchors, home_of)
+  claim if result is some(seen)
+      and lists_dropped_moves(seen.graph, graph, hiding.labels, seen.group_of, is_kept) {
+    lists_actions(seen.graph, graph, hiding.labels, seen.group_of)
+  }
+
+  (home_of, first_members) = quotient.group_blocks(block_of, graph.nodes.size)
   tags = first_members.map(member => graph.nodes[member].tag)
-  folded = folding.fold(graph, hiding, home_of, tags, anchors.is_kept)
-  proof moves_invent_no_action(folded, graph, hiding.labels, home_of, anchors.is_kept)
-  seen = observe_all(folded, hiding)
+  folded = folding.fold(graph, hiding, home_of, tags, is_kept)
+  proof moves_invent_no_action(folded, graph, hiding.labels, home_of, is_kept)
+  seen = try observe_all(folded, hiding, allowance)
   group_of = home_of.map(home => seen.group_of[home])
   proof numberings_join(home_of, seen.group_of, group_of, seen.graph.nodes.size)
-  proof if lists_dropped_moves(seen.graph, graph, hiding.labels, group_of, anchors.is_kept) {
-    dropping_is_safe(seen, folded, graph, hiding.labels, home_of, group_of, anchors.is_kept)
+  proof if lists_dropped_moves(seen.graph, graph, hiding.labels, group_of, is_kept) {
+    dropping_is_safe(seen, folded, graph, hiding.labels, home_of, group_of, is_kept)
   }
 
   Quotient { graph: seen.graph, group_of, history: seen.history }
 }
 
+// Returns none if listing the actions would take more than the allowance.
 fn observe_all<Tag: Key + Copy + Owned, Label: Key + Copy + Owned>(
   graph: Graph<Tag, Label>,
   hiding: Hiding<Label>,
-) -> Quotient<Tag, Action<Label>> {
+  allowance: Work?,
+) -> Quotient<Tag, Action<Label>>? {
   claim terminates
   claim never panics
-  claim is_settled(result) and lists_actions(result.graph, graph, hiding.labels, result.group_of)
+  claim if result is some(seen) {
+    is_settled(seen) and lists_actions(seen.graph, graph, hiding.labels, seen.group_of)
+  } else {
+    allowance is not none
+  }
 
   // Copies of a node would each get a copy of its steps, so they're merged first.
   small = quotient.merge(graph, refinement.refine(graph))
-  actions = saturate(small.graph, hiding)
+  actions = try saturate(small.graph, hiding, allowance)
   seen = quotient.merge(actions, refinement.refine(actions))
   group_of = small.group_of.map(group => seen.group_of[group])
   proof numberings_join(small.group_of, seen.group_of, group_of, seen.graph.nodes.size)

@@ -47,6 +47,24 @@ pub fn Partition.members(self, block: Size) -> List<Size> {
   copy @order[@blocks[block].start..@blocks[block].end]
 }
 
+pub fn Partition.size_of(self, block: Size) -> Size {
+  proved require @is_valid(), block < @block_count()
+
+  claim never panics
+
+  @blocks[block].end - @blocks[block].start
+}
+
+// The block that this one was split from.
+pub fn Partition.parent_of(self, block: Size) -> Size {
+  proved require @is_valid(), block < @block_count()
+
+  claim never panics
+  claim result < @block_count() and result == @lineage()[block].parent
+
+  @origins[block].parent
+}
+
 pub fn Partition.is_alone(self, node: Size) -> Bool {
   proved require @is_valid(), node < @node_count()
 

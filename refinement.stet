@@ -79,7 +79,7 @@ pub fn refine<Tag: Key + Copy + Owned, Label: Key + Copy + Owned>(
   refiner.partition.into_history()
 }
 
-fn split_by_tag<Tag: Key + Copy + Owned, Label: Key + Copy + Owned>(
+pub fn split_by_tag<Tag: Key + Copy + Owned, Label: Key + Copy + Owned>(
   graph: Graph<Tag, Label>,
 ) -> Partition {
   claim result.is_valid() and result.node_count() == graph.nodes.size and result.last_round() == 0

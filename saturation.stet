@@ -4,16 +4,23 @@ part proofs/saturation
 
 import ./graphs { Graph, Move, Node }
 import ./steps {
-  Action, Hiding, leads, moves_lead, seen_as, waits, waits_can_be_empty, waits_join, waits_stay_in,
+  Action, Hiding, Work, leads, moves_lead, seen_as, waits, waits_can_be_empty, waits_join,
+  waits_stay_in,
 }
 
+// Returns none if there's an allowance, and it runs out.
 pub fn saturate<Tag: Key + Copy + Owned, Label: Key + Copy + Owned>(
   graph: Graph<Tag, Label>,
   hiding: Hiding<Label>,
-) -> Graph<Tag, Action<Label>> {
+  allowance: Work?,
+) -> Graph<Tag, Action<Label>>? {
   claim terminates
   claim never panics
-  claim is_saturation(result, graph, hiding.labels)
+  claim if result is some(actions) {
+    is_saturation(actions, graph, hiding.labels)
+  } else {
+    allowance is not none
+  }
 
   // With `List.filled_by` in place of these loops, an importer's proofs fail (slow/importer.sh).
 
@@ -21,13 +28,26 @@ pub fn saturate<Tag: Key + Copy + Owned, Label: Key + Copy + Owned>(
   var silent = List<List<Size>>()
   for from in 0..graph.nodes.size { silent.push(silent_targets(graph, hiding, from)) }
 
-  var nodes = List<Node<Tag, Action<Label>>>()
+  var nodes = List<Node<Tag, Action<Label>>>(), work = allowance
   for from, node in graph.nodes {
     invariant nodes.size == from and every done, made in nodes {
       made.tag == graph.nodes[done].tag and are_actions_of(made.moves, graph, hiding.labels, done)
     }
 
-    nodes.push(Node { tag: node.tag, moves: actions_from(graph, hiding, silent, from) })
+    moves = actions_from(graph, hiding, silent, from)
+    if edit work is some(left) {
+      for move in moves {
+        read_count = if move.label is :wait {
+          graph.nodes[move.to].moves.size
+        } else {
+          silent[move.to].size
+        }
+
+        left = try Work.of(left - 1 - read_count)
+      }
+    }
+
+    nodes.push(Node { tag: node.tag, moves })
   }
 
   Graph.of_nodes(nodes) catch _ { panic("every action ends at a node") }

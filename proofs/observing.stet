@@ -45,22 +45,18 @@ proof fn anchors_stand_in<Tag: Key + Copy + Owned, Label: Key + Copy + Owned>(
   graph: Graph<Tag, Label>,
   hidden: [Label],
   anchors: Anchors,
-  home_of: [Size],
 ) {
-  require anchors.are_reached(graph, hidden), numbers_blocks(home_of, anchors.anchor_of)
+  require anchors.are_reached(graph, hidden)
 
-  claim can_match_kept(graph, hidden, home_of, anchors.is_kept)
-  claim every a, first in home_of {
-    every b, second in home_of { first != second or graph.has_same_tag(a, b) }
-  }
+  claim can_fold(graph, hidden, anchors.anchor_of, anchors.is_kept)
 
   prove every node, anchor in anchors.anchor_of { graph.has_same_tag(node, anchor) } by {
     waits_keep_tags(graph, hidden, node)
   }
 
-  prove every from, home in home_of {
+  prove every from, anchor in anchors.anchor_of {
     every kept, node in graph.nodes {
-      if anchors.is_kept[kept] and home_of[kept] == home {
+      if anchors.is_kept[kept] and anchors.anchor_of[kept] == anchor {
         every move in node.moves {
           leads(graph, hidden, from, seen_as(graph, hidden, kept, move), move.to)
         }
