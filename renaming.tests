@@ -98,6 +98,16 @@ test "a label that shares a hidden one's name is hidden too" {
   expect renamed.graph == untagged(3, [(0, "e1", 1), (1, "e2", 2)])
 }
 
+fn shipment() -> Result {
+  minimize(untagged(3, [(0, "e1", 1), (1, "ship", 2)]), hiding: ["log"])
+}
+
+test "giving a seen label and a hidden one the same name loses no move" {
+  names: List<(Text, Text)> = each([("log", "ship")], [("e1", "log")], [("e1", "x"), ("log", "x")])
+  renamed = rename(shipment(), names)
+  expect renamed.group_of == [0, 1, 2] and renamed.graph.edge_count() == 2
+}
+
 test "an empty result can be renamed" {
   renamed = rename(minimize(untagged(0, []), hiding: ["e1"]), [("e1", "log")])
   expect renamed.graph.nodes.is_empty() and renamed.group_of.is_empty()
