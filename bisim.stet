@@ -186,6 +186,14 @@ pub fn Minimized.renamed(self, names: Map<Label, Label>) -> Minimized<Tag, Label
   claim terminates
   claim never panics
   claim are_new_names(result.hidden, @hidden, names)
+
+  // No move that was seen comes to be hidden.
+  claim every node in @graph.nodes {
+    every move in node.moves {
+      result.hidden.has(name_after(names, move.label)) == @hidden.has(move.label)
+    }
+  }
+
   claim if is_one_to_one(names, @graph, @hidden) {
     is_renaming(result.graph, @graph, names)
       and result.group_of == @group_of
