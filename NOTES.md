@@ -1,11 +1,7 @@
 # Notes
 
 ## Open questions
-- What should renaming do if two of a result's labels end up with the same name? The ticket says
-  that the groups carry over, but some may then behave alike, and keeping them would break rules 3
-  and 4. For now just those groups are merged, and all are numbered again. It could fail instead.
-- If one of those two labels was hidden, both now are, since the renamed graph can't tell them
-  apart. That can be as slow as minimizing with both hidden. Should it be refused?
+None.
 
 ## Rules that must always hold
 1. Nodes that are merged have the same tag, and can make the same labeled moves into the same
@@ -37,6 +33,8 @@
     renamed in the same way.
 11. The result that I renamed is left as it was, and so are the tests that it gave.
 12. Renaming with an empty table changes no answer or text.
+13. Renaming never hides a label that was seen. It fails just when it would have to, which is when a
+    label in the hidden list and a seen label on an edge would end up with one name.
 
 ## Other rules
 - There's no limit on a graph's size, or on a call's work or memory. Nodes that nothing leads to are
@@ -61,7 +59,8 @@
 - Renaming changes all labels at once, and no tags. A label that isn't in the table keeps its name,
   and an entry for a label that's neither on an edge nor in the hidden list does nothing.
 - Renaming keeps the groups, their numbers and the order of their moves and of the hidden labels,
-  and doesn't take much longer than minimizing did. The open questions give the exceptions.
-- If labels end up sharing a name, a move or a hidden label that repeats an earlier one is dropped,
-  and so is a move that's now silent and stays in its group. Where groups are merged, the rules on
-  the order of moves take the old groups as the members.
+  unless labels end up sharing a name. It doesn't take much longer than minimizing did.
+- Seen labels that end up sharing a name become one, and so do hidden ones. Groups that then behave
+  alike are merged, and all are numbered again. A move or a hidden label that repeats an earlier one
+  is dropped, and so is a silent move that now stays in its group. The rules on the order of moves
+  take the old groups as the members.

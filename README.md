@@ -43,7 +43,7 @@ demo/main.stet is a longer example, which builds a workflow step by step and kee
 | `minimize(graph, hiding: labels)` | Does the same with those labels hidden (see Hiding moves). `minimized.hidden` lists each once. |
 | `minimized.groups()` | Lists the original nodes in each group. |
 | `minimized.distinguish(a, b)` | Returns a test that original node `a` passes and `b` fails, or none if they were merged. |
-| `minimized.renamed(names)` | Returns a new result whose labels have the new names in this Map (see Renaming labels). |
+| `minimized.renamed(names)` | Returns a new result whose labels have the new names in this Map, or fails with `NameClash` (see Renaming labels). |
 | `test.is_passed_by(graph, node)` | Runs a test on a node of any graph. |
 | `test.checks`, `test.hidden()` | Take a test apart. |
 | `Test.of(checks)`, `Test.of(checks, hiding: labels)` | Make one of your own. |
@@ -133,10 +133,16 @@ the order of their moves carry over, and a hidden label stays hidden and keeps i
 result's tests are for the original graph with its labels renamed in the same way. The old result
 and its tests keep the old names.
 
-**Labels that end up with the same name become one label,** which is hidden if any of them was. That
+**Seen labels that end up with the same name become one label,** and so do hidden ones. That
 includes a label that's given the name of one which isn't renamed. Repeated moves are then dropped,
 and so are silent ones inside a group. Groups that now behave alike are merged and all are numbered
 again, so use the new result's `group_of`.
+
+**Renaming never hides a label that was seen.** If a label in `minimized.hidden` and a seen label on
+one of the result's edges would end up with one name, it fails with `NameClash`. That failure's
+`hidden` is the hidden label's old name, or the first in the list if there are several. It doesn't
+matter whether the hidden label is on any edge. Only the names after the whole renaming count, so a
+hidden label and a seen one can swap.
 
 ## What's proved
 With nothing hidden:
@@ -171,11 +177,13 @@ Either way:
   gigabytes (see Speed).
 
 After any number of renamings:
-- The hidden labels are just the new names of those that were hidden.
+- A renaming fails exactly when a hidden label and a seen label on one of the result's edges would
+  end up with one name, and the failure gives the first such hidden label.
+- The hidden labels are just the new names of those that were hidden, and no move that was seen is
+  now hidden.
 - If no two labels end up with the same name, the graph and the hidden list differ only in their
   labels' names, and the mapping is the same. An empty table gives back an identical result.
-- Even if labels do share a name, these hold of the original graph with its labels renamed. A label
-  that now has a hidden one's name counts as hidden.
+- Even if labels do share a name, these hold of the original graph with its labels renamed.
   - A node's group has the node's tag, and the same waits and steps into the same groups.
   - Two nodes are merged exactly when they behave alike.
   - Any two others get a test that the first passes and the second fails, and that looks as few
@@ -238,7 +246,7 @@ to confirm it, since `distinguish` is proved right.
 
 `renamed` makes a copy of the result, in linear time. For a chain of 200,000 moves, that took under
 0.1 s. If labels end up sharing a name it also minimizes the smaller graph again, which took 0.15 s
-in all. If that hides a label which wasn't hidden before, the costs below apply to it too.
+in all.
 
 ### With labels hidden
 `minimize` first folds together nodes that behave alike, and then lists every wait and step of those

@@ -17,7 +17,7 @@ import ./observing {
 import ./quotient
 import ./refinement
 import ./renaming {
-  are_new_names, is_one_to_one, is_renaming, keeps_labels_apart, mirrors_join, name_after,
+  are_new_names, clashes, first_clash, is_first_clash, is_one_to_one, is_renaming, keeps_labels_apart, mirrors_join, name_after,
   new_action, new_name, relabel, renaming_keeps_history, renaming_keeps_mirror,
   renaming_keeps_saturation,
 }
@@ -30,6 +30,13 @@ pub type Move<Label: Key + Copy + Owned> = graphs.Move<Label>
 pub type UnknownNode = graphs.UnknownNode
 pub type Test<Tag: Key + Copy + Owned, Label: Key + Copy + Owned> = logic.Test<Tag, Label>
 pub type Check<Tag: Key + Copy + Owned, Label: Key + Copy + Owned> = logic.Check<Tag, Label>
+
+// A renaming would have given this hidden label and a seen one the same name. It's the old name.
+pub data NameClash<Label: Key + Copy + Owned> { hidden: Label }
+
+NameClash<Label: Key + Copy + Owned + Shown> is Shown {
+  fn text(self) -> Text { "the hidden label {@hidden} would share a name with one that's seen" }
+}
 
 // The smallest graph that behaves as another does, and the mapping into it.
 pub type Minimized<Tag: Key + Copy + Owned, Label: Key + Copy + Owned> {
@@ -181,40 +188,49 @@ pub fn Minimized.distinguish(self, passer: Int, failer: Int) -> Test<Tag, Label>
 
 // Returns the result for the original graph with its labels renamed, all at once. The table gives
 // old names new ones, and other labels keep theirs. Labels that end up with the same name become
-// one label, which is hidden if any of them was, and groups that then behave alike are merged.
-pub fn Minimized.renamed(self, names: Map<Label, Label>) -> Minimized<Tag, Label> {
+// one label, and groups that then behave alike are merged. It fails if one of those labels is
+// hidden and another is seen on an edge.
+pub fn Minimized.renamed(self, names: Map<Label, Label>) -> Minimized<Tag, Label>
+    fails NameClash<Label> {
   claim terminates
   claim never panics
-  claim are_new_names(result.hidden, @hidden, names)
+  claim fails == any label in @hidden { clashes(label, names, @graph, @hidden) }
+  claim if fails NameClash { hidden: label } { is_first_clash(label, names, @graph, @hidden) }
+  claim if succeeds { are_new_names(result.hidden, @hidden, names) }
 
   // No move that was seen comes to be hidden.
-  claim every node in @graph.nodes {
-    every move in node.moves {
-      result.hidden.has(name_after(names, move.label)) == @hidden.has(move.label)
+  claim if succeeds {
+    every node in @graph.nodes {
+      every move in node.moves {
+        result.hidden.has(name_after(names, move.label)) == @hidden.has(move.label)
+      }
     }
   }
 
   claim if is_one_to_one(names, @graph, @hidden) {
-    is_renaming(result.graph, @graph, names)
+    succeeds
+      and is_renaming(result.graph, @graph, names)
       and result.group_of == @group_of
       and result.hidden == @hidden.map(label => name_after(names, label))
   }
 
-  claim if is_numbering(@group_of, @graph.nodes.size) {
+  claim if succeeds and is_numbering(@group_of, @graph.nodes.size) {
     is_numbering(result.group_of, result.graph.nodes.size)
   }
 
   claim every original: Graph<Tag, Label> {
     every renamed: Graph<Tag, Label> {
-      if mirrors_hiding(@graph, original, @hidden, @group_of)
+      if succeeds
+          and mirrors_hiding(@graph, original, @hidden, @group_of)
           and is_renaming(renamed, original, names) {
         mirrors_hiding(result.graph, renamed, result.hidden, result.group_of)
       }
     }
   }
 
-  claim if names.is_empty() { identical(result, self) }
+  claim if names.is_empty() { succeeds and identical(result, self) }
 
+  if first_clash(names, @graph, @hidden) is some(label) { fail NameClash { hidden: label } }
   graph = relabel(@graph, label => new_name(names, label))
   hidden = @hidden.map(label => new_name(names, label))
   prove every original: Graph<Tag, Label> {

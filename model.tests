@@ -173,3 +173,19 @@ pub fn relabeled<Tag: Key + Copy + Owned, Label: Key + Copy + Owned>(
 
   made
 }
+
+// The first hidden label that would end up with the same name as a seen label on an edge.
+pub fn first_clash<Tag: Key + Copy + Owned, Label: Key + Copy + Owned>(
+  graph: Graph<Tag, Label>,
+  hidden: [Label],
+  names: [(Label, Label)],
+) -> Label? {
+  for label in hidden {
+    for move in graph.nodes.flat_map(node => node.moves) {
+      if hidden.has(move.label) { continue }
+      if name_after(names, move.label) == name_after(names, label) { return label }
+    }
+  }
+
+  none
+}

@@ -8,7 +8,7 @@ import ./likeness { are_alike, are_alike_hiding, are_bisimilar, behave_alike }
 import ./logic { Check, Test, holds_hiding, looks_within }
 import ./observing { hiding_mirror_keeps_likeness }
 import ./quotient { images_in_order, is_numbered_in_order, mirror_keeps_likeness, mirrors }
-import ./renaming { is_renaming }
+import ./renaming { clashes, is_renaming }
 import ./steps { are_same_labels, same_labels_lead_alike }
 
 // Merging loses nothing that could be observed: a test that hides the same labels gives a node and
@@ -154,7 +154,8 @@ pub fn renaming_merges_or_explains<Tag: Key + Copy + Owned, Label: Key + Copy + 
   require graph.has(a), graph.has(b)
 
   claim if mirrors_hiding(earlier.graph, graph, earlier.hidden, earlier.group_of)
-      and is_renaming(renamed, graph, names) {
+      and is_renaming(renamed, graph, names)
+      and every label in earlier.hidden { not clashes(label, names, earlier.graph, earlier.hidden) } {
     succeeds and result
   }
 

@@ -27,6 +27,27 @@ pub fn new_action<Label: Key + Copy + Owned>(
   if action is :labeled(label) { :labeled(new_name(names, label)) } else { action }
 }
 
+// The first hidden label that would end up with the same name as a seen one.
+pub fn first_clash<Tag: Key + Copy + Owned, Label: Key + Copy + Owned>(
+  names: Map<Label, Label>,
+  graph: Graph<Tag, Label>,
+  hidden: [Label],
+) -> Label? {
+  claim terminates
+  claim never panics
+  claim if result is some(label) {
+    is_first_clash(label, names, graph, hidden)
+  } else {
+    every label in hidden { not clashes(label, names, graph, hidden) }
+  }
+
+  if hidden.is_empty() { return none }
+  lookup = Set.of(hidden)
+  seen = labels_in_use(graph, []).filter(label => not lookup.has(label))
+  seen_names = Set.of(seen.map(label => new_name(names, label)))
+  hidden.first_where(label => seen_names.has(new_name(names, label)))
+}
+
 // No two of the labels that are hidden or on an edge end up with the same name.
 pub fn keeps_labels_apart<Tag: Key + Copy + Owned, Label: Key + Copy + Owned>(
   names: Map<Label, Label>,
@@ -126,6 +147,33 @@ pub spec fn are_new_names<Label: Key + Copy + Owned>(
 ) -> Bool {
   (every label in labels { renamed.has(name_after(names, label)) }) and every name in renamed {
     any label in labels { name_after(names, label) == name }
+  }
+}
+
+// This label ends up with the same name as one that's on an edge and isn't hidden.
+pub spec fn clashes<Tag: Key + Copy + Owned, Label: Key + Copy + Owned>(
+  label: Label,
+  names: Map<Label, Label>,
+  graph: Graph<Tag, Label>,
+  hidden: [Label],
+) -> Bool {
+  any node in graph.nodes {
+    any move in node.moves {
+      not hidden.has(move.label) and name_after(names, move.label) == name_after(names, label)
+    }
+  }
+}
+
+pub spec fn is_first_clash<Tag: Key + Copy + Owned, Label: Key + Copy + Owned>(
+  label: Label,
+  names: Map<Label, Label>,
+  graph: Graph<Tag, Label>,
+  hidden: [Label],
+) -> Bool {
+  any at, found in hidden {
+    found == label
+      and clashes(label, names, graph, hidden)
+      and every earlier in 0..at { not clashes(hidden[earlier], names, graph, hidden) }
   }
 }
 

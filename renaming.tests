@@ -1,4 +1,4 @@
-import ./bisim { Minimized, minimize }
+import ./bisim { Minimized, NameClash, minimize }
 import ./model
 import ./samples { Sketch }
 
@@ -91,21 +91,44 @@ test "hidden labels that share a name are listed once, in the first one's place"
   expect renamed.graph == first.graph and renamed.group_of == first.group_of
 }
 
-test "a label that shares a hidden one's name is hidden too" {
-  first = minimize(generated(), hiding: ["log"])
-  renamed = rename(first, [("e3", "log")])
-  expect renamed.hidden == ["log"] and renamed.group_of == [0, 1, 2, 0, 1, 1, 2]
-  expect renamed.graph == untagged(3, [(0, "e1", 1), (1, "e2", 2)])
-}
-
 fn shipment() -> Result {
   minimize(untagged(3, [(0, "e1", 1), (1, "ship", 2)]), hiding: ["log"])
 }
 
-test "giving a seen label and a hidden one the same name loses no move" {
+test "a seen label and a hidden one can't end up with the same name" {
   names: List<(Text, Text)> = each([("log", "ship")], [("e1", "log")], [("e1", "x"), ("log", "x")])
-  renamed = rename(shipment(), names)
-  expect renamed.group_of == [0, 1, 2] and renamed.graph.edge_count() == 2
+  first = shipment()
+  expect rename(first, names) fails NameClash { hidden: "log" }
+  expect_same(first, shipment())
+}
+
+expect "{NameClash<Text> { hidden: "log" }}"
+  == "the hidden label log would share a name with one that's seen"
+
+test "a hidden label and a seen one can swap names" {
+  swapped = rename(shipment(), [("e1", "log"), ("log", "e1")])
+  expect swapped.graph == untagged(3, [(0, "log", 1), (1, "ship", 2)])
+  expect swapped.group_of == [0, 1, 2] and swapped.hidden == ["e1"]
+}
+
+test "a label that the result doesn't have can be given a hidden one's name" {
+  expect_same(rename(shipment(), [("x", "log")]), shipment())
+}
+
+fn payments() -> Result {
+  minimize(untagged(5, [(0, "card", 1), (2, "log", 3), (3, "cash", 4)]), hiding: ["log", "retry"])
+}
+
+test "seen labels can become one while hidden ones do too" {
+  renamed =
+    rename(payments(), [("card", "pay"), ("cash", "pay"), ("log", "quiet"), ("retry", "quiet")])
+  expect renamed.group_of == [0, 1, 0, 0, 1] and renamed.hidden == ["quiet"]
+  expect renamed.graph == untagged(2, [(0, "pay", 1)])
+}
+
+test "a clash is about the first label in the hidden list that has one" {
+  expect rename(payments(), [("card", "retry"), ("cash", "log")]) fails NameClash { hidden: "log" }
+  expect rename(payments(), [("card", "retry")]) fails NameClash { hidden: "retry" }
 }
 
 test "an empty result can be renamed" {
@@ -120,7 +143,16 @@ type Name = Int where 0 <= it < 6
 // Renames a result by each table in turn, and compares it with the graph that's renamed likewise.
 fn expect_right(original: Graph<Int, Int>, hiding: [Int], tables: [Map<Int, Int>]) {
   var minimized = minimize(original, hiding), graph = copy original, hidden = copy hiding
-  for names in tables {
+  for given in tables {
+    var names = copy given
+    if model.first_clash(graph, hidden, names.map((before, after) => (before, after)))
+        is some(clash) {
+      expect minimized.renamed(names) fails NameClash { hidden: clash }
+
+      // No seen label has such a high name, so the rest of the table can still be tried.
+      for label in hidden { names[label] = 10 + (given.get(label) else label) }
+    }
+
     entries = names.map((before, after) => (before, after))
     graph = model.relabeled(graph, entries)
     hidden = hidden.map(label => model.name_after(entries, label))
