@@ -128,3 +128,24 @@ test "a test that hides the same labels gives a node and its group the same answ
     expect test.is_passed_by(graph, node) == test.is_passed_by(minimized.graph, group)
   }
 }
+
+// Each "a" step can be silently skipped.
+fn skippable(size: Size) -> Graph<Text, Text> {
+  var graph = untagged(size, [])
+  for to in 1..size {
+    for label in ["a", "log"] { graph.add_edge(to - 1, label, to) }
+  }
+
+  graph
+}
+
+test "a chain of skippable steps is explained by plain nesting" {
+  expect explanation(skippable(6), ["log"], 0, 1) == [
+    `after some "a" (after some "a" (after some "a" (after some "a" (can "a"))))`,
+    `hiding: "log"`,
+  ]
+  expect explanation(skippable(6), ["log"], 1, 0) == [
+    `after every "a" (after every "a" (after every "a" (after every "a" (cannot "a"))))`,
+    `hiding: "log"`,
+  ]
+}

@@ -58,6 +58,16 @@ fn fading_choices(length: Int) -> Workflow {
   graph
 }
 
+// Each step can be silently skipped.
+fn skippable_steps(length: Int) -> Workflow {
+  var graph = blank(length)
+  for to in 1..length {
+    for label in ["a", "log"] { graph.add_edge(to - 1, label, to) }
+  }
+
+  graph
+}
+
 // Minimizes the graph, and tells two of its nodes apart both ways.
 fn measure(name: Str, graph: Workflow, group_count: Int, a: Int, b: Int) -> Minimized<Text, Text> {
   start = Clock.monotonic()
@@ -89,4 +99,10 @@ fn main() {
   if minimized.group_of[0] != minimized.group_of[size + 1] { panic("the chains behave alike") }
   _ = measure("two versions", two_versions(), 2 * size, 0, 1)
   _ = measure("fading choices", fading_choices(2000), 2001, 0, 1)
+
+  skippable = measure("skippable steps", skippable_steps(2000), 2000, 0, 1)
+  for (passer, failer) in [(0, 1), (1, 0)] {
+    test = skippable.distinguish(passer, failer) else panic("one of them can go further")
+    if "{test}".size >= 50_000 { panic("skippable steps have a long test") }
+  }
 }
