@@ -149,3 +149,29 @@ test "a chain of skippable steps is explained by plain nesting" {
     `hiding: "log"`,
   ]
 }
+
+// A step has a label from 2 to 4, and is skipped by label 0 or 1.
+type Link = (Bit, Bit, Bit)
+
+test "any two nodes of a skippable chain get a test with one check for each level" (
+  links: [Link; 12],
+  has_last_move: Bool,
+  seed: u16,
+) {
+  var chain = Graph<Int, Int>.of(List.filled(links.size + 1, 0), [])
+  for from, (first, second, skip) in links {
+    for label in [2 + first + second, skip] { chain.add_edge(from, label, from + 1) }
+  }
+
+  if has_last_move { chain.add_edge(links.size, 5, links.size) }
+  graph = samples.shuffled(seed, chain)
+  minimized = minimize(graph, hiding: [0, 1])
+  for a, depths in model.parting_depths(model.as_seen(graph, [0, 1])) {
+    for b, depth in depths {
+      test = minimized.distinguish(a, b) else continue
+      expect test.checks.size == depth and test.checks.all(check => check.parts().size <= 1)
+      expect "{test}".size <= 20 * (test.checks.size + 1)
+      expect test.is_passed_by(graph, a) and not test.is_passed_by(graph, b)
+    }
+  }
+}
