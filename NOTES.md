@@ -25,7 +25,8 @@ None.
    - A wide node beside a silent move may be quadratic, even if the runs are short.
    - Many long silent runs that each lose a choice only because the next does may be folded little.
 7. A test's text says what its checks do, and no test that hides the same labels and looks fewer
-   moves ahead would serve. A step or a wait counts as one move.
+   moves ahead would serve. A step or a wait counts as one move. On a chain where each step can be
+   silently skipped, the text grows in step with that depth, for any two nodes in either order.
 8. Every call comes to an end, and none panics.
 9. A silent loop is never seen, but silently losing a choice is, and so is a change of tag.
 10. When I rename a result's labels, each has its new name everywhere in the new result: in its

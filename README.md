@@ -113,6 +113,9 @@ step or a wait counts as one move ahead. There are more forms, whose words have 
 
 A `match` on a `Check` has to cover these four cases.
 
+On a chain where each step can be silently skipped, the test for any two nodes is plain nesting, so
+its text grows in step with its depth. Other tests still may not be the shortest.
+
 ## Renaming labels
 Generated labels are hard to read. You can rename those of a result, without the original graph.
 

@@ -17,9 +17,9 @@ import ./observing {
 import ./quotient
 import ./refinement
 import ./renaming {
-  are_new_names, clashes, first_clash, is_first_clash, is_one_to_one, is_renaming, keeps_labels_apart, mirrors_join, name_after,
-  new_action, new_name, relabel, renaming_keeps_history, renaming_keeps_mirror,
-  renaming_keeps_saturation,
+  are_new_names, clashes, first_clash, is_first_clash, is_one_to_one, is_renaming,
+  keeps_labels_apart, mirrors_join, name_after, new_action, new_name, relabel,
+  renaming_keeps_history, renaming_keeps_mirror, renaming_keeps_saturation,
 }
 import ./saturation { is_saturation }
 import ./steps { Action, Hiding, are_listed_once }
@@ -35,7 +35,9 @@ pub type Check<Tag: Key + Copy + Owned, Label: Key + Copy + Owned> = logic.Check
 pub data NameClash<Label: Key + Copy + Owned> { hidden: Label }
 
 NameClash<Label: Key + Copy + Owned + Shown> is Shown {
-  fn text(self) -> Text { "the hidden label {@hidden} would share a name with one that's seen" }
+  fn text(self) -> Text {
+    "the hidden label {@hidden} would share a name with one that's seen"
+  }
 }
 
 // The smallest graph that behaves as another does, and the mapping into it.

@@ -3,7 +3,7 @@
 import random
 import tasks { Limits }
 
-import ./bisim { Graph, Test, minimize }
+import ./bisim { Check, Graph, Test, minimize }
 import ./samples
 
 // Tells groups 0 and 1 apart both ways, and runs each test on a node of each.
@@ -296,7 +296,7 @@ test "a silent chain is quickly merged though its end can set a timer to very ma
   expect_hides_quickly(graph, run_size + 2)
 }
 
-// Each tick can be silently skipped, so a check has a part for each count that's left.
+// Each tick can be silently skipped, so a step can end at any count that's left.
 test "a test about a silent chain whose nodes all differ is quick to run" {
   size = 150
   var graph = samples.chain(size)
@@ -307,5 +307,25 @@ test "a test about a silent chain whose nodes all differ is quick to run" {
     test = minimized.distinguish(passer, failer) else panic("one of them can go further")
     expect tasks.isolated(limits: limits, () => test.is_passed_by(graph, passer))
     expect not tasks.isolated(limits: limits, () => test.is_passed_by(graph, failer))
+
+    // A caller's own test can say the same with every shorter check as a part.
+    wide = Test<Int, Int>.of(
+      List.filled_by(test.checks.size, at => {
+        parts = List<Size>.filled_by(at, part => part)
+        if passer == 0 { Check<Int, Int>.some_move(1, parts) } else { :every_move(1, parts) }
+      }),
+      hiding: [0],
+    ) else panic("each part comes before its check")
+    expect tasks.isolated(limits: limits, () => wide.is_passed_by(graph, passer))
+    expect not tasks.isolated(limits: limits, () => wide.is_passed_by(graph, failer))
+  }
+}
+
+test "a wide node is quickly told from many narrow ones when labels are hidden" {
+  graph = samples.specialists(2000)
+  minimized = minimize(graph, hiding: [1])
+  for (passer, failer) in [(0, 1), (1, 0)] {
+    limits = Limits { cpu: :total(100ms) }
+    expect tasks.isolated(limits: limits, () => minimized.distinguish(passer, failer)) is not none
   }
 }

@@ -12,6 +12,7 @@ import ./history { History }
 import ./interning { intern }
 import ./likeness { are_alike }
 import ./logic { Check, Test, holds, looks_within, plain_checks_hold }
+import ./narrowing { WaitCache, needed_replies }
 import ./options {
   OptionCache, Options, are_covered, are_options, best_challenge, is_sound, options_of, replies,
 }
@@ -28,11 +29,13 @@ type Plan<Label: Key + Copy + Owned> { is_some: Bool, label: Label, pairs: List<
 
 type Task<Label: Key + Copy + Owned> = start(Pair) | finish(Parting, Plan<Label>)
 
-// The two nodes have to be in different blocks.
+// The two nodes have to be in different blocks. If the graph's moves are another's waits and steps,
+// `wait` is the label of the waits.
 pub fn explain<Tag: Key + Copy + Owned, Label: Key + Copy + Owned>(
   graph: Graph<Tag, Label>,
   history: History,
   outermost: Pair,
+  wait: Label? = none,
 ) -> Test<Tag, Label> {
   proved require history.describes(graph), outermost.is_apart(history)
 
@@ -48,7 +51,9 @@ pub fn explain<Tag: Key + Copy + Owned, Label: Key + Copy + Owned>(
 
   // There can be as many rounds as nodes, which is too deep for recursion.
   var draft = Draft<Tag, Label> { checks: Set(), made: Map() }
-  var tasks: List<Task<Label>> = [:start(outermost)], cache = OptionCache<Label>()
+  var tasks: List<Task<Label>> = [:start(outermost)]
+  var cache = OptionCache<Label>()
+  var waits = WaitCache()
   spec var opened = List<Pair>()
   while tasks.pop() is some(task) {
     invariant draft.is_right(graph, history) and draft.is_shallow()
@@ -81,7 +86,7 @@ pub fn explain<Tag: Key + Copy + Owned, Label: Key + Copy + Owned>(
         spec opened = opened + [pair]
         if started.round > 0 {
           proof parting_has_challenge(graph, history, pair, started)
-          plan = plan_for(edit cache, graph, history, pair, started.round - 1)
+          plan = plan_for(edit cache, edit waits, graph, wait, history, pair, started.round - 1)
           proof plan_serves_blocks(graph, history, pair, started, plan)
           schedule(edit tasks, started, plan)
           proof planning_is_orderly(
@@ -213,10 +218,12 @@ fn parting_of(history: History, pair: Pair) -> Parting {
 }
 
 // Of the moves that the blocks of this round leave unmatched, this picks the one with the fewest
-// replies, since each reply takes a part.
+// replies, since a reply usually takes a part.
 fn plan_for<Tag: Key + Copy + Owned, Label: Key + Copy + Owned>(
   edit cache: OptionCache<Label>,
+  edit waits: WaitCache,
   graph: Graph<Tag, Label>,
+  wait: Label?,
   history: History,
   pair: Pair,
   round: Size,
@@ -249,11 +256,13 @@ fn plan_for<Tag: Key + Copy + Owned, Label: Key + Copy + Owned>(
   )
   if by_passer is some(move)
       and not (by_failer is some(other) and other.reply_count < move.reply_count) {
-    pairs = replies(failers.value, move.label).map(reply => Pair { passer: move.to, failer: reply })
+    needed = needed_replies(edit waits, graph, wait, move.to, replies(failers.value, move.label))
+    pairs = needed.map(reply => Pair { passer: move.to, failer: reply })
     return Plan { is_some: true, label: move.label, pairs }
   }
 
   move = by_failer else panic("nodes only part over a move that one of them can't match")
-  pairs = replies(passers.value, move.label).map(reply => Pair { passer: reply, failer: move.to })
+  needed = needed_replies(edit waits, graph, wait, move.to, replies(passers.value, move.label))
+  pairs = needed.map(reply => Pair { passer: reply, failer: move.to })
   Plan { is_some: false, label: move.label, pairs }
 }

@@ -220,7 +220,7 @@ pub fn explain<Tag: Key + Copy + Owned, Label: Key + Copy + Owned>(
     history.are_together(depth, pair.passer, pair.failer) or result.is_within(depth)
   }
 
-  plain = explaining.explain(actions, history, pair)
+  plain = explaining.explain(actions, history, pair, Action<Label>.wait)
   test =
     Test.of(plain.checks.map(check => reworded(check)), hidden) else panic("the parts are the same")
   proof plain_checks_hold(plain.checks, actions, plain.hidden(), plain.checks.size - 1)

@@ -155,7 +155,9 @@ pub fn renaming_merges_or_explains<Tag: Key + Copy + Owned, Label: Key + Copy + 
 
   claim if mirrors_hiding(earlier.graph, graph, earlier.hidden, earlier.group_of)
       and is_renaming(renamed, graph, names)
-      and every label in earlier.hidden { not clashes(label, names, earlier.graph, earlier.hidden) } {
+      and every label in earlier.hidden {
+        not clashes(label, names, earlier.graph, earlier.hidden)
+      } {
     succeeds and result
   }
 
