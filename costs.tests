@@ -1,6 +1,7 @@
 // Limits on time and memory. A test counts CPU time in steps, so these don't depend on the machine.
 
 import random
+import sim
 import tasks { Limits }
 
 import ./bisim { Check, Graph, Test, minimize }
@@ -328,4 +329,31 @@ test "a wide node is quickly told from many narrow ones when labels are hidden" 
     limits = Limits { cpu: :total(100ms) }
     expect tasks.isolated(limits: limits, () => minimized.distinguish(passer, failer)) is not none
   }
+}
+
+// Renaming has to finish in the least time that minimizing does, to within a quarter.
+fn expect_renames_as_quickly(graph: Graph<Int, Int>, names: Map<Int, Int>) {
+  sim.allow_panics(1000)
+  var time = 1ms
+  loop {
+    limits = Limits { cpu: :total(time) }
+    minimized = tasks.isolated(limits: limits, () => minimize(graph, hiding: [0, 1])) catch _ {
+      time += time / 4
+      continue
+    }
+
+    expect tasks.isolated(limits: limits, () => minimized.renamed(names)) succeeds
+    return
+  }
+}
+
+test "giving a row of optional steps one name takes no longer than minimizing did" {
+  var graph = blank(run_size), names = Map<Int, Int>()
+  for to in 1..run_size - 10 { graph.add_edge(to - 1, 2, to) }
+  for to in run_size - 9..run_size {
+    for label in [to, 0] { graph.add_edge(to - 1, label, to) }
+    names[to] = 3
+  }
+
+  expect_renames_as_quickly(graph, names)
 }

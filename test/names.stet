@@ -27,6 +27,18 @@ fn fading_choices(length: Int) -> Workflow {
   graph
 }
 
+// A chain of a million nodes, and then a row of 100 steps that can each be silently skipped.
+fn chain_and_optional_steps() -> Workflow {
+  length = 1_000_000
+  var graph = blank(length + 101)
+  for to in 1..length { graph.add_edge(to - 1, "do", to) }
+  for step in 0..100 {
+    for label in ["e{step}", "log"] { graph.add_edge(length + step, label, length + step + 1) }
+  }
+
+  graph
+}
+
 // A table for the labels "e0", "e1" and so on.
 fn names_by(name_at: fn(Int) -> Text) -> Map<Text, Text> {
   Map.of_pairs(List.filled_by(size, number => ("e{number}", name_at(number))))
@@ -77,5 +89,11 @@ fn main() {
   if measure("two choices given one name", fading, ["log"], shared_name).group_of[..3]
       != [0, 0, 1] {
     panic("node 0 no longer has a job that node 1 lacks")
+  }
+
+  // Only the two ends are merged, as they were before.
+  steps = measure("optional steps", chain_and_optional_steps(), ["log"], names_by(_ => "step"))
+  if steps.group_of != List<Size>.filled_by(1_000_100, node => node) + [999_999] {
+    panic("giving the optional steps one name changed the groups")
   }
 }
