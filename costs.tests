@@ -334,7 +334,7 @@ test "a wide node is quickly told from many narrow ones when labels are hidden" 
 // Renaming has to finish in the least time that minimizing does, to within a quarter.
 fn expect_renames_as_quickly(graph: Graph<Int, Int>, names: Map<Int, Int>) {
   sim.allow_panics(1000)
-  var time = 1ms
+  var time = 100us
   loop {
     limits = Limits { cpu: :total(time) }
     minimized = tasks.isolated(limits: limits, () => minimize(graph, hiding: [0, 1])) catch _ {
@@ -353,6 +353,28 @@ test "giving a row of optional steps one name takes no longer than minimizing di
   for to in run_size - 9..run_size {
     for label in [to, 0] { graph.add_edge(to - 1, label, to) }
     names[to] = 3
+  }
+
+  expect_renames_as_quickly(graph, names)
+}
+
+test "renaming takes no longer than minimizing did, whichever labels come to share a name" (
+  seed: u16,
+) {
+  // Each seen move gets a label of its own, and is then given its old one back.
+  shape = each(samples.stages(seed, 30), samples.silent_runs(seed, 30))
+  var graph = Graph<Int, Int>.of(shape.nodes.map(node => node.tag), []), names = Map<Int, Int>()
+  for from, node in shape.nodes {
+    for move in node.moves {
+      label = if move.label < 2 { move.label } else { 10 + names.size }
+      names[label] = move.label
+      graph.add_edge(from, label, move.to)
+    }
+  }
+
+  for _ in 0..300 {
+    node = graph.add_node(0)
+    graph.add_edge(node, 9, node - 1)
   }
 
   expect_renames_as_quickly(graph, names)
