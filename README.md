@@ -248,8 +248,9 @@ to confirm it, since `distinguish` is proved right.
 | The thousand layers above | 200,000 | 9 s | 280 MB |
 
 `renamed` makes a copy of the result, in linear time. For a chain of 200,000 moves, that took under
-0.1 s. If labels end up sharing a name it also minimizes the smaller graph again, which took 0.15 s
-in all.
+0.1 s. If labels end up sharing a name it also merges the groups again, which took 0.15 s in all. It
+reuses their waits and steps, so with labels hidden too it takes about as long as minimizing did. A
+chain of a million nodes beside 100 optional steps took 2 s to minimize, and 1.3 s to rename.
 
 ### With labels hidden
 `minimize` first folds together nodes that behave alike, and then lists every wait and step of those

@@ -11,18 +11,19 @@ import ./likeness { are_alike_hiding, are_bisimilar, behave_alike }
 import ./logic
 import ./observing {
   folding_mirrors, groups_behave_alike, hiding_mirror_keeps_likeness,
-  hiding_nothing_is_bisimulation, hiding_nothing_keeps_likeness, is_numbering, numberings_join,
-  saturation_keeps_likeness,
+  hiding_nothing_is_bisimulation, hiding_nothing_keeps_likeness, is_numbering, is_settled,
+  lists_actions, numberings_join, saturation_keeps_likeness,
 }
-import ./quotient
+import ./quotient { Quotient }
 import ./refinement
 import ./renaming {
   are_new_names, clashes, first_clash, is_first_clash, is_one_to_one, is_renaming,
   keeps_labels_apart, mirrors_join, name_after, new_action, new_name, relabel,
-  renaming_keeps_history, renaming_keeps_mirror, renaming_keeps_saturation,
+  renaming_keeps_action_history, renaming_keeps_history, renaming_keeps_mirror,
+  renaming_keeps_saturation,
 }
 import ./saturation { is_saturation }
-import ./steps { Action, Hiding, are_listed_once }
+import ./steps { Action, Hiding, are_listed_once, same_labels_lead_alike }
 
 pub type Graph<Tag: Key + Copy + Owned, Label: Key + Copy + Owned> = graphs.Graph<Tag, Label>
 pub type Node<Tag: Key + Copy + Owned, Label: Key + Copy + Owned> = graphs.Node<Tag, Label>
@@ -108,7 +109,28 @@ pub fn minimize<Tag: Key + Copy + Owned, Label: Key + Copy + Owned>(
   }
 
   hidden = Hiding.of(hiding)
-  seen = observing.observe(graph, hidden)
+  fold_groups(graph, hidden, observing.observe(graph, hidden))
+}
+
+// Makes the result, once it's known which nodes behave alike with these labels hidden.
+fn fold_groups<Tag: Key + Copy + Owned, Label: Key + Copy + Owned>(
+  graph: Graph<Tag, Label>,
+  hidden: Hiding<Label>,
+  take seen: Quotient<Tag, Action<Label>>,
+) -> Minimized<Tag, Label> {
+  proved require is_settled(seen), lists_actions(seen.graph, graph, hidden.labels, seen.group_of)
+
+  claim terminates
+  claim never panics
+  claim result.hidden == hidden.labels and is_numbering(result.group_of, result.graph.nodes.size)
+  claim mirrors_hiding(result.graph, graph, result.hidden, result.group_of)
+  claim folding.is_folded(result.graph, graph, result.hidden, result.group_of)
+  claim every a, first in result.group_of {
+    every b, second in result.group_of {
+      (first == second) == behave_alike(graph, result.hidden, a, b)
+    }
+  }
+
   tags = seen.graph.nodes.map(group => group.tag)
   is_kept = List.filled(graph.nodes.size, true)
   small = folding.fold(graph, hidden, seen.group_of, tags, is_kept)
@@ -246,11 +268,16 @@ pub fn Minimized.renamed(self, names: Map<Label, Label>) -> Minimized<Tag, Label
     renaming_keeps_mirror(graph, renamed, hidden, @graph, original, @hidden, @group_of, names)
   }
 
-  // Minimizing again would find the same groups here, but could explain them with other tests.
+  // Each move is as silent as it was, so the waits and steps needn't be found again.
+  actions = @actions.map(actions => relabel(actions, action => new_action(names, action)))
+  proof if @actions is some(before) and actions is some(after) {
+    renaming_keeps_saturation(after, graph, hidden, before, @graph, @hidden, names)
+  }
+
+  // Merging again would find the same groups here, but could explain them with other tests.
   if keeps_labels_apart(names, @graph, @hidden) {
-    actions = @actions.map(actions => relabel(actions, action => new_action(names, action)))
     proof if @actions is some(before) and actions is some(after) {
-      renaming_keeps_saturation(after, graph, hidden, before, @graph, @hidden, names, @history)
+      renaming_keeps_action_history(after, before, @graph, @hidden, names, @history)
     } else {
       renaming_keeps_history(graph, @graph, @hidden, names, @history)
     }
@@ -258,7 +285,15 @@ pub fn Minimized.renamed(self, names: Map<Label, Label>) -> Minimized<Tag, Label
     return Minimized { ..self, graph, hidden, actions }
   }
 
-  again = minimize(graph, hidden)
+  again = if actions is some(listed) {
+    hiding = Hiding.of(hidden)
+    proof same_labels_lead_alike(graph, hidden, hiding.labels)
+    seen = observing.merge_actions<Tag, Label>(listed, proof_only(graph), proof_only(hiding))
+    fold_groups(graph, hiding, seen)
+  } else {
+    minimize(graph)
+  }
+
   group_of = @group_of.map(group => again.group_of[group])
   proof if is_numbering(@group_of, @graph.nodes.size) {
     numberings_join(@group_of, again.group_of, group_of, again.graph.nodes.size)

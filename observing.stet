@@ -191,12 +191,27 @@ fn observe_all<Tag: Key + Copy + Owned, Label: Key + Copy + Owned>(
   // Copies of a node would each get a copy of its steps, so they're merged first.
   small = quotient.merge(graph, refinement.refine(graph))
   actions = try saturate(small.graph, hiding, allowance)
-  seen = quotient.merge(actions, refinement.refine(actions))
+  seen = merge_actions<Tag, Label>(actions, proof_only(small.graph), proof_only(hiding))
   group_of = small.group_of.map(group => seen.group_of[group])
   proof numberings_join(small.group_of, seen.group_of, group_of, seen.graph.nodes.size)
   proof mirror_keeps_actions(small.graph, graph, hiding.labels, small.group_of)
-  proof mirrors_keep_lists(seen, actions, small, graph, hiding.labels, group_of)
+  proof mirrors_keep_lists(seen, small, graph, hiding.labels, group_of)
   Quotient { graph: seen.graph, group_of, history: seen.history }
+}
+
+// Does the same for a graph whose waits and steps are already listed.
+pub fn merge_actions<Tag: Key + Copy + Owned, Label: Key + Copy + Owned>(
+  actions: Graph<Tag, Action<Label>>,
+  graph: ProofOnly<Graph<Tag, Label>>,
+  hiding: ProofOnly<Hiding<Label>>,
+) -> Quotient<Tag, Action<Label>> {
+  proved require is_saturation(actions, graph, hiding.labels)
+
+  claim terminates
+  claim never panics
+  claim is_settled(result) and lists_actions(result.graph, graph, hiding.labels, result.group_of)
+
+  quotient.merge(actions, refinement.refine(actions))
 }
 
 // Returns a test that hides these labels, and tells apart two groups that `observe` made.

@@ -74,14 +74,13 @@ proof fn anchors_stand_in<Tag: Key + Copy + Owned, Label: Key + Copy + Owned>(
 
 proof fn mirrors_keep_lists<Tag: Key + Copy + Owned, Label: Key + Copy + Owned>(
   seen: Quotient<Tag, Action<Label>>,
-  actions: Graph<Tag, Action<Label>>,
   small: Quotient<Tag, Label>,
   graph: Graph<Tag, Label>,
   hidden: [Label],
   group_of: [Size],
 ) {
   require mirrors_hiding(small.graph, graph, hidden, small.group_of)
-  require is_saturation(actions, small.graph, hidden), mirrors(seen.graph, actions, seen.group_of)
+  require lists_actions(seen.graph, small.graph, hidden, seen.group_of)
   require group_of.size == graph.nodes.size
   require every node, group in small.group_of { group_of[node] == seen.group_of[group] }
 

@@ -241,19 +241,30 @@ pub proof fn renaming_keeps_saturation<Tag: Key + Copy + Owned, Label: Key + Cop
   graph: Graph<Tag, Label>,
   hidden: [Label],
   names: Map<Label, Label>,
+) {
+  require is_renaming(renamed, graph, names), are_new_names(new_hidden, hidden, names)
+  require every label in hidden { not clashes(label, names, graph, hidden) }
+  require is_relabeling(new_actions, actions, action => action_after(names, action))
+  require is_saturation(actions, graph, hidden)
+
+  claim is_saturation(new_actions, renamed, new_hidden)
+
+  actions_are_renamed(renamed, new_hidden, graph, hidden, names)
+}
+
+pub proof fn renaming_keeps_action_history<Tag: Key + Copy + Owned, Label: Key + Copy + Owned>(
+  new_actions: Graph<Tag, Action<Label>>,
+  actions: Graph<Tag, Action<Label>>,
+  graph: Graph<Tag, Label>,
+  hidden: [Label],
+  names: Map<Label, Label>,
   history: History,
 ) {
-  require is_renaming(renamed, graph, names),
-    are_new_names(new_hidden, hidden, names),
-    is_one_to_one(names, graph, hidden)
+  require is_one_to_one(names, graph, hidden)
   require is_relabeling(new_actions, actions, action => action_after(names, action))
   require is_saturation(actions, graph, hidden), history.describes(actions)
 
-  claim is_saturation(new_actions, renamed, new_hidden) and history.describes(new_actions)
-
-  prove is_saturation(new_actions, renamed, new_hidden) by {
-    actions_are_renamed(renamed, new_hidden, graph, hidden, names)
-  }
+  claim history.describes(new_actions)
 
   // Each step's label is on some edge, so the steps' labels stay apart too.
   prove every node in actions.nodes {
