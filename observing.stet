@@ -53,8 +53,10 @@ pub fn observe<Tag: Key + Copy + Owned, Label: Key + Copy + Owned>(
   var tags = Set<Tag>()
   var color_of = graph.nodes.map(node => intern(edit tags, node.tag)), caution = 0
   size = size_of(graph)
-  var allowance: Work = size.saturating_mul(first_share), paused: Splitter<Label>? = none
+  var allowance: Work = size.saturating_mul(first_share), paused: Splitter<Tag, Label>? = none
   while caution < graph.nodes.size and allowance < Int.max_value() {
+    invariant color_of.size == graph.nodes.size and caution >= 0 and allowance >= graph.nodes.size
+    invariant if paused is some(splitter) { splitter.is_for(graph, hiding) }
     decreases (graph.nodes.size - caution, Int.max_value() - allowance)
 
     // The splitter's turn is about as long as the guess took, if that was wrong or was cut short.
@@ -70,7 +72,7 @@ pub fn observe<Tag: Key + Copy + Owned, Label: Key + Copy + Owned>(
       allowance = allowance.saturating_mul(2)
     }
 
-    var splitter = paused.take() else Splitter<Label>.new(graph, hiding)
+    var splitter = paused.take() else Splitter<Tag, Label>.new(graph, hiding)
     if splitter.advance(spent.saturating_mul(splitter_speed)) is some(block_of) {
       is_kept = List.filled(graph.nodes.size, true)
       return observe_blocks(graph, hiding, block_of, is_kept, none) else panic("it has no limit")

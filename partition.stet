@@ -57,7 +57,7 @@ pub fn Partition.size_of(self, block: Size) -> Size {
 
 // The block that this one was split from.
 pub fn Partition.parent_of(self, block: Size) -> Size {
-  proved require @is_valid(), block < @block_count()
+  proved require @is_valid(), 0 < block < @block_count()
 
   claim never panics
   claim result < @block_count() and result == @lineage()[block].parent
@@ -82,7 +82,7 @@ pub fn Partition.split_by(edit self, nodes: [Size], round: Size) {
 
   claim terminates
   claim never panics
-  claim @is_valid() and @refines(old self, round)
+  claim @is_valid() and @refines(old self, round) and @names_parents(old self)
   claim every a in 0..@node_count() {
     every b in 0..@node_count() {
       @are_together(a, b) == ((old self).are_together(a, b) and nodes.has(a) == nodes.has(b))
@@ -97,6 +97,7 @@ pub fn Partition.split_by(edit self, nodes: [Size], round: Size) {
 
   while @touched.pop() is some(block) {
     invariant @is_laid_out() and @refines(old self, round) and @lists_marked_blocks()
+    invariant @names_parents(old self)
     invariant every a in 0..@node_count() {
       every b in 0..@node_count() {
         @stay_together(a, b) == ((old self).are_together(a, b) and nodes.has(a) == nodes.has(b))
@@ -133,6 +134,7 @@ fn Partition.split(edit self, parent: Size, round: Size) {
 
   claim never panics
   claim @is_laid_out() and @refines(old self, round) and @touched == old @touched
+  claim @names_parents(old self)
   claim every number, block in @blocks {
     block.marked_end == block.start or (number != parent and (old @blocks).get(number) == block)
   }
@@ -218,4 +220,13 @@ pub spec fn Partition.refines(self, earlier: Partition, round: Int) -> Bool {
     and every past in 0..round {
       every node in 0..@node_count() { @block_in(past, node) == earlier.block_in(past, node) }
     }
+}
+
+// Each block that has lost a node since the earlier partition is the parent of a new one.
+pub spec fn Partition.names_parents(self, earlier: Partition) -> Bool {
+  earlier.origins.is_prefix_of(@origins) and every node in 0..@node_count() {
+    @block_of(node) == earlier.block_of(node) or any block in earlier.origins.size..@origins.size {
+      @origins[block].parent == earlier.block_of(node)
+    }
+  }
 }

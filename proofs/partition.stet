@@ -45,7 +45,7 @@ spec fn Partition.stay_together(self, a: Int, b: Int) -> Bool {
 pub proof fn blocks_are_few(partition: Partition) {
   require partition.is_valid()
 
-  claim partition.block_count() <= partition.node_count() + 1
+  claim partition.block_count() <= max(partition.node_count(), 1)
 
   if partition.blocks.size > 1 {
     prove every number, block in partition.blocks {
