@@ -12,7 +12,7 @@ import ./history { History }
 import ./interning { intern }
 import ./likeness { are_alike }
 import ./logic { Check, Test, holds, looks_within, plain_checks_hold }
-import ./narrowing { WaitCache, needed_replies }
+import ./narrowing { WaitCache, are_waits, is_between, needed_replies, only_loses_choices }
 import ./options {
   OptionCache, Options, are_covered, are_options, best_challenge, is_sound, options_of, replies,
 }
@@ -37,7 +37,9 @@ pub fn explain<Tag: Key + Copy + Owned, Label: Key + Copy + Owned>(
   outermost: Pair,
   wait: Label? = none,
 ) -> Test<Tag, Label> {
-  proved require history.describes(graph), outermost.is_apart(history)
+  proved require history.describes(graph),
+    outermost.is_apart(history),
+    only_loses_choices(graph, wait)
 
   claim terminates
   claim never panics
@@ -58,7 +60,7 @@ pub fn explain<Tag: Key + Copy + Owned, Label: Key + Copy + Owned>(
   while tasks.pop() is some(task) {
     invariant draft.is_right(graph, history) and draft.is_shallow()
     invariant every check in draft.checks.keys() { check.is_plain() }
-    invariant is_sound(cache, graph, history)
+    invariant is_sound(cache, graph, history) and are_waits(waits, graph)
     invariant every queued in tasks {
       if queued is :finish(parting, plan) { plan.suits(parting, graph, history) }
     }
@@ -232,12 +234,13 @@ fn plan_for<Tag: Key + Copy + Owned, Label: Key + Copy + Owned>(
     history.block_of.size == graph.nodes.size,
     is_sound(cache, graph, history),
     pair.is_apart(history)
+  proved require only_loses_choices(graph, wait), are_waits(waits, graph)
   proved require can_challenge(graph, history, round, pair.passer, pair.failer)
     or can_challenge(graph, history, round, pair.failer, pair.passer)
 
   claim terminates
   claim never panics
-  claim is_sound(cache, graph, history)
+  claim is_sound(cache, graph, history) and are_waits(waits, graph)
   claim result.pairs.all(
     inner => inner.is_apart(history) and not history.are_together(round, inner.passer, inner.failer)
   )
@@ -256,13 +259,19 @@ fn plan_for<Tag: Key + Copy + Owned, Label: Key + Copy + Owned>(
   )
   if by_passer is some(move)
       and not (by_failer is some(other) and other.reply_count < move.reply_count) {
-    needed = needed_replies(edit waits, graph, wait, move.to, replies(failers.value, move.label))
+    offered = replies(failers.value, move.label)
+    needed = needed_replies(edit waits, graph, wait, move.to, offered)
     pairs = needed.map(reply => Pair { passer: move.to, failer: reply })
-    return Plan { is_some: true, label: move.label, pairs }
+    plan = Plan { is_some: true, label: move.label, pairs }
+    proof plan_is_right(graph, history, round, pair, plan, move.to, offered, needed)
+    return plan
   }
 
   move = by_failer else panic("nodes only part over a move that one of them can't match")
-  needed = needed_replies(edit waits, graph, wait, move.to, replies(passers.value, move.label))
+  offered = replies(passers.value, move.label)
+  needed = needed_replies(edit waits, graph, wait, move.to, offered)
   pairs = needed.map(reply => Pair { passer: reply, failer: move.to })
-  Plan { is_some: false, label: move.label, pairs }
+  plan = Plan { is_some: false, label: move.label, pairs }
+  proof plan_is_right(graph, history, round, pair, plan, move.to, offered, needed)
+  plan
 }

@@ -21,6 +21,7 @@ import ./interning { intern }
 import ./likeness { are_alike, are_alike_hiding, are_bisimilar, behave_alike }
 import ./logic { Check, Test, holds, holds_hiding, looks_within, plain_checks_hold }
 import ./loops { silent_loops }
+import ./narrowing { can_do_all, only_loses_choices }
 import ./quotient { Quotient, blocks_are_bisimilar, is_numbered_in_order, mirrors, numbers_blocks }
 import ./refinement
 import ./saturation { is_saturation, saturate }
@@ -237,6 +238,7 @@ pub fn explain<Tag: Key + Copy + Owned, Label: Key + Copy + Owned>(
     history.are_together(depth, pair.passer, pair.failer) or result.is_within(depth)
   }
 
+  proof waits_lose_choices(actions, graph, hidden)
   plain = explaining.explain(actions, history, pair, Action<Label>.wait)
   test =
     Test.of(plain.checks.map(check => reworded(check)), hidden) else panic("the parts are the same")

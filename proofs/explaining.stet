@@ -72,7 +72,22 @@ spec fn can_add<Tag: Key + Copy + Owned, Label: Key + Copy + Owned>(
   }
 }
 
-// The node would pass the plan's check, if each part told its pair's blocks of this round apart.
+// The node was in the near one's block in this round, or in that of a node which lies beyond it
+// from the far one.
+spec fn is_on_side<Tag: Key + Copy + Owned, Label: Key + Copy + Owned>(
+  graph: Graph<Tag, Label>,
+  history: History,
+  round: Int,
+  far: Int,
+  near: Int,
+  node: Int,
+) -> Bool {
+  history.are_together(round, node, near) or any beyond in 0..graph.nodes.size {
+    is_between(graph, far, near, beyond) and history.are_together(round, node, beyond)
+  }
+}
+
+// The node would pass the plan's check, if each part told its pair's sides of this round apart.
 spec fn Plan.lets_pass<Label: Key + Copy + Owned, Tag: Key + Copy + Owned>(
   self,
   graph: Graph<Tag, Label>,
@@ -83,13 +98,15 @@ spec fn Plan.lets_pass<Label: Key + Copy + Owned, Tag: Key + Copy + Owned>(
   found = graph.nodes.get(node) else return false
   if @is_some {
     any move in found.moves {
-      move.label == @label
-        and every pair in @pairs { history.are_together(round, move.to, pair.passer) }
+      move.label == @label and every pair in @pairs {
+        is_on_side(graph, history, round, pair.failer, pair.passer, move.to)
+      }
     }
   } else {
     every move in found.moves {
-      move.label != @label
-        or any pair in @pairs { history.are_together(round, move.to, pair.passer) }
+      move.label != @label or any pair in @pairs {
+        is_on_side(graph, history, round, pair.failer, pair.passer, move.to)
+      }
     }
   }
 }
@@ -104,13 +121,15 @@ spec fn Plan.makes_fail<Label: Key + Copy + Owned, Tag: Key + Copy + Owned>(
   found = graph.nodes.get(node) else return false
   if @is_some {
     every move in found.moves {
-      move.label != @label
-        or any pair in @pairs { history.are_together(round, move.to, pair.failer) }
+      move.label != @label or any pair in @pairs {
+        is_on_side(graph, history, round, pair.passer, pair.failer, move.to)
+      }
     }
   } else {
     any move in found.moves {
-      move.label == @label
-        and every pair in @pairs { history.are_together(round, move.to, pair.failer) }
+      move.label == @label and every pair in @pairs {
+        is_on_side(graph, history, round, pair.passer, pair.failer, move.to)
+      }
     }
   }
 }
@@ -132,7 +151,7 @@ spec fn Plan.suits<Label: Key + Copy + Owned, Tag: Key + Copy + Owned>(
     }
 }
 
-// The check tells the pair's blocks of this round apart.
+// The check tells the pair's sides of this round apart.
 spec fn serves<Tag: Key + Copy + Owned, Label: Key + Copy + Owned>(
   checks: [Check<Tag, Label>],
   at: Int,
@@ -142,8 +161,10 @@ spec fn serves<Tag: Key + Copy + Owned, Label: Key + Copy + Owned>(
   history: History,
 ) -> Bool {
   at < checks.size and every node in 0..graph.nodes.size {
-    (not history.are_together(round, node, pair.passer) or holds(checks, at, graph, node))
-      and (not history.are_together(round, node, pair.failer) or not holds(checks, at, graph, node))
+    (not is_on_side(graph, history, round, pair.failer, pair.passer, node)
+        or holds(checks, at, graph, node))
+      and (not is_on_side(graph, history, round, pair.passer, pair.failer, node)
+        or not holds(checks, at, graph, node))
   }
 }
 
@@ -208,6 +229,58 @@ proof fn challenge_is_found<Tag: Key + Copy + Owned, Label: Key + Copy + Owned>(
   claim if can_challenge(graph, history, round, leader, follower) { not are_covered(own, others) }
 }
 
+// A plan needs only some of the replies to the move that it asks about, if the rest lie beyond
+// them.
+proof fn plan_is_right<Tag: Key + Copy + Owned, Label: Key + Copy + Owned>(
+  graph: Graph<Tag, Label>,
+  history: History,
+  round: Size,
+  pair: Pair,
+  plan: Plan<Label>,
+  target: Size,
+  offered: [Size],
+  needed: [Size],
+) {
+  spec leader = if plan.is_some { pair.passer } else { pair.failer }
+  spec follower = if plan.is_some { pair.failer } else { pair.passer }
+
+  require history.block_of.size == graph.nodes.size, follower < graph.nodes.size
+  require graph.has_move(leader, plan.label, target)
+  require every reply in offered {
+    reply < graph.nodes.size and not history.are_together(round, target, reply)
+  }
+
+  require every move in graph.nodes[follower].moves {
+    move.label != plan.label or any reply in offered { history.are_together(round, move.to, reply) }
+  }
+
+  require every reply in needed { offered.has(reply) }
+  require every reply in offered {
+    needed.has(reply) or any earlier in needed { is_between(graph, target, earlier, reply) }
+  }
+
+  require plan.pairs.size == needed.size,
+    every at, inner in plan.pairs {
+      if plan.is_some {
+        inner.passer == target and inner.failer == needed[at]
+      } else {
+        inner.passer == needed[at] and inner.failer == target
+      }
+    }
+
+  claim every inner in plan.pairs {
+    inner.is_apart(history) and not history.are_together(round, inner.passer, inner.failer)
+  }
+
+  claim plan.lets_pass(graph, history, round, pair.passer)
+  claim plan.makes_fail(graph, history, round, pair.failer)
+
+  prove every move in graph.nodes[follower].moves {
+    move.label != plan.label
+      or any reply in needed { is_on_side(graph, history, round, target, reply, move.to) }
+  }
+}
+
 // The members of a block match each other's moves, so a plan for two nodes suits their blocks.
 proof fn plan_serves_blocks<Tag: Key + Copy + Owned, Label: Key + Copy + Owned>(
   graph: Graph<Tag, Label>,
@@ -269,6 +342,7 @@ proof fn part_serves_later_blocks<Tag: Key + Copy + Owned, Label: Key + Copy + O
     is_parting(parting, pair, history),
     not history.are_together(round, pair.passer, pair.failer)
   require at < checks.size, separates(checks, at, parting, graph, history)
+  require looks_within(checks, at, round)
 
   claim serves(checks, at, pair, round, graph, history)
 
@@ -279,6 +353,47 @@ proof fn part_serves_later_blocks<Tag: Key + Copy + Owned, Label: Key + Copy + O
   } by {
     alike_at_less_depth(graph, parting.round, round, a, b)
   }
+
+  answer_stays_changed(checks, at, graph, pair.passer, pair.failer)
+  answer_stays_changed(checks, at, graph, pair.failer, pair.passer)
+  alike_nodes_hold_alike(checks, graph, round)
+}
+
+// Losing choices can only make a `some` check fail, or an `every` check pass.
+proof fn answer_stays_changed<Tag: Key + Copy + Owned, Label: Key + Copy + Owned>(
+  checks: [Check<Tag, Label>],
+  at: Size,
+  graph: Graph<Tag, Label>,
+  first: Size,
+  middle: Size,
+) {
+  require holds(checks, at, graph, first) != holds(checks, at, graph, middle)
+
+  claim every last in 0..graph.nodes.size {
+    if is_between(graph, first, middle, last) {
+      holds(checks, at, graph, last) == holds(checks, at, graph, middle)
+    }
+  }
+}
+
+proof fn alike_nodes_hold_alike<Tag: Key + Copy + Owned, Label: Key + Copy + Owned>(
+  checks: [Check<Tag, Label>],
+  graph: Graph<Tag, Label>,
+  depth: Size,
+) {
+  decreases depth
+
+  claim every at in 0..checks.size {
+    every a in 0..graph.nodes.size {
+      every b in 0..graph.nodes.size {
+        if looks_within(checks, at, depth) and are_alike(graph, depth, a, b) {
+          holds(checks, at, graph, a) == holds(checks, at, graph, b)
+        }
+      }
+    }
+  }
+
+  if depth > 0 { alike_nodes_hold_alike(checks, graph, depth - 1) }
 }
 
 proof fn later_checks_are_ignored<Tag: Key + Copy + Owned, Label: Key + Copy + Owned>(

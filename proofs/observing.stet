@@ -447,6 +447,29 @@ pub proof fn hiding_nothing_is_bisimulation<Tag: Key + Copy + Owned, Label: Key 
   }
 }
 
+proof fn waits_lose_choices<Tag: Key + Copy + Owned, Label: Key + Copy + Owned>(
+  actions: Graph<Tag, Action<Label>>,
+  graph: Graph<Tag, Label>,
+  hidden: [Label],
+) {
+  require is_saturation(actions, graph, hidden)
+
+  claim only_loses_choices(actions, Action<Label>.wait)
+
+  prove every from, node in actions.nodes {
+    every wait in node.moves {
+      wait.label is not :wait or can_do_all(actions, from, wait.to)
+    }
+  } by {
+    waits_keep_tags(graph, hidden, from)
+    prove every move in actions.nodes[wait.to].moves {
+      wait.label is not :wait or actions.has_move(from, move.label, move.to)
+    } by {
+      actions_take_in_waits(graph, hidden, move.label)
+    }
+  }
+}
+
 spec fn is_rewording<Tag: Key + Copy + Owned, Label: Key + Copy + Owned>(
   check: Check<Tag, Label>,
   plain: Check<Tag, Action<Label>>,
