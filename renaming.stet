@@ -45,7 +45,12 @@ pub fn first_clash<Tag: Key + Copy + Owned, Label: Key + Copy + Owned>(
   lookup = Set.of(hidden)
   seen = labels_in_use(graph, []).filter(label => not lookup.has(label))
   seen_names = Set.of(seen.map(label => new_name(names, label)))
-  hidden.first_where(label => seen_names.has(new_name(names, label)))
+  prove every label in hidden {
+    seen_names.has(name_after(names, label)) == clashes(label, names, graph, hidden)
+  }
+
+  at = try hidden.find_where(label => seen_names.has(new_name(names, label)))
+  hidden[at]
 }
 
 // No two of the labels that are hidden or on an edge end up with the same name.
