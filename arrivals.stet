@@ -88,8 +88,9 @@ pub fn Arrivals.before_waiting<Label: Key + Copy + Owned, Tag: Key + Copy + Owne
   add_new(edit found, edit is_found, ends)
   proof waits_can_be_empty(graph, hiding.labels)
   while done < found.size {
-    invariant 0 <= done <= found.size and is_found.size == graph.nodes.size
     invariant are_marked(found, is_found) and every end in ends { found.has(end) }
+
+    // Each node that's found has a wait into the ends, and those that are done have been followed.
     invariant all_lead_into(found, graph, hiding.labels, :wait, ends)
     invariant every at in 0..done {
       every from in @silent.items_of(found[at]) { found.has(from) }
@@ -106,7 +107,6 @@ pub fn Arrivals.before_waiting<Label: Key + Copy + Owned, Tag: Key + Copy + Owne
   }
 
   for at, node in found {
-    invariant is_found.size == graph.nodes.size
     invariant every other, mark in is_found { not mark or found[at..].has(other) }
 
     is_found[node] = false

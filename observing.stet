@@ -56,7 +56,6 @@ pub fn observe<Tag: Key + Copy + Owned, Label: Key + Copy + Owned>(
   size = size_of(graph)
   var allowance: Work = size.saturating_mul(first_share), paused: Splitter<Tag, Label>? = none
   while caution < graph.nodes.size and allowance < Int.max_value() {
-    invariant color_of.size == graph.nodes.size and caution >= 0 and allowance >= graph.nodes.size
     invariant if paused is some(splitter) { splitter.is_for(graph, hiding) }
     decreases (graph.nodes.size - caution, Int.max_value() - allowance)
 

@@ -97,7 +97,6 @@ pub fn Partition.split_by(edit self, nodes: [Size], round: Size) {
 
   while @touched.pop() is some(block) {
     invariant @is_laid_out() and @refines(old self, round) and @lists_marked_blocks()
-    invariant @names_parents(old self)
     invariant every a in 0..@node_count() {
       every b in 0..@node_count() {
         @stay_together(a, b) == ((old self).are_together(a, b) and nodes.has(a) == nodes.has(b))

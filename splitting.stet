@@ -64,12 +64,10 @@ pub fn Splitter.advance(edit self, allowance: Work) -> List<Size>? {
     decreases (@is_found.size + 1 - @blocks.partition.block_count(), @blocks.queue.size)
 
     proof blocks_are_few(@blocks.partition)
-    spec before = @blocks
     block = @blocks.dequeue() else break
     ends = @blocks.partition.members(block)
     spec taken = @blocks
     is_done = @split_by_actions_into(ends, edit work)
-    proof others_stay_settled(before, taken, @blocks, block, @graph, @hiding.labels)
     if not is_done {
       @blocks.enqueue(block)
       return none
@@ -136,12 +134,7 @@ fn Blocks.new(take partition: Partition) -> Blocks {
 
   count = partition.block_count()
   var blocks = Blocks { partition, is_queued: List.filled(count, false) }
-  for block in 0..count {
-    invariant blocks.is_valid() and blocks.partition == old partition
-    invariant every done in 0..block { blocks.is_queued[done] }
-
-    blocks.enqueue(block)
-  }
+  for block in 0..count { blocks.enqueue(block) }
 
   blocks
 }

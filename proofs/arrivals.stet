@@ -98,5 +98,4 @@ pub proof fn leading_joins<Tag: Key + Copy + Owned, Label: Key + Copy + Owned>(
   claim if second is :wait { all_lead_into(starts, graph, hidden, first, ends) }
 
   actions_take_in_waits(graph, hidden, first)
-  actions_take_in_waits(graph, hidden, second)
 }

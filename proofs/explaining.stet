@@ -274,11 +274,6 @@ proof fn plan_is_right<Tag: Key + Copy + Owned, Label: Key + Copy + Owned>(
 
   claim plan.lets_pass(graph, history, round, pair.passer)
   claim plan.makes_fail(graph, history, round, pair.failer)
-
-  prove every move in graph.nodes[follower].moves {
-    move.label != plan.label
-      or any reply in needed { is_on_side(graph, history, round, target, reply, move.to) }
-  }
 }
 
 // The members of a block match each other's moves, so a plan for two nodes suits their blocks.
@@ -316,18 +311,6 @@ proof fn plan_serves_blocks<Tag: Key + Copy + Owned, Label: Key + Copy + Owned>(
   }
 }
 
-proof fn alike_at_less_depth<Tag: Key + Copy + Owned, Label: Key + Copy + Owned>(
-  graph: Graph<Tag, Label>,
-  less: Int,
-  depth: Int,
-  a: Int,
-  b: Int,
-) {
-  require 0 <= less <= depth
-
-  claim if are_alike(graph, depth, a, b) { are_alike(graph, less, a, b) }
-}
-
 // Blocks only shrink, so a check for two blocks serves the blocks that they later become.
 proof fn part_serves_later_blocks<Tag: Key + Copy + Owned, Label: Key + Copy + Owned>(
   graph: Graph<Tag, Label>,
@@ -345,14 +328,6 @@ proof fn part_serves_later_blocks<Tag: Key + Copy + Owned, Label: Key + Copy + O
   require looks_within(checks, at, round)
 
   claim serves(checks, at, pair, round, graph, history)
-
-  prove every a in 0..graph.nodes.size {
-    every b in 0..graph.nodes.size {
-      if history.are_together(round, a, b) { history.are_together(parting.round, a, b) }
-    }
-  } by {
-    alike_at_less_depth(graph, parting.round, round, a, b)
-  }
 
   answer_stays_changed(checks, at, graph, pair.passer, pair.failer)
   answer_stays_changed(checks, at, graph, pair.failer, pair.passer)

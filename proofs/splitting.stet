@@ -136,27 +136,6 @@ proof fn splitting_matches<Tag: Key + Copy + Owned, Label: Key + Copy + Owned>(
   claim can_match(partition, graph, hidden, action, ends)
 }
 
-proof fn others_stay_settled<Tag: Key + Copy + Owned, Label: Key + Copy + Owned>(
-  before: Blocks,
-  taken: Blocks,
-  after: Blocks,
-  block: Size,
-  graph: Graph<Tag, Label>,
-  hidden: [Label],
-) {
-  require every other, is_queued in before.is_queued {
-    is_queued or is_settled(before.partition, graph, hidden, other)
-  }
-
-  require block < before.is_queued.size, taken.partition == before.partition
-  require taken.is_queued == before.is_queued.with_item_at(block, false)
-  require after.follows(taken), after.partition.node_count() == graph.nodes.size
-
-  claim every other, is_queued in after.is_queued {
-    is_queued or other == block or is_settled(after.partition, graph, hidden, other)
-  }
-}
-
 proof fn block_is_settled<Tag: Key + Copy + Owned, Label: Key + Copy + Owned>(
   taken: Blocks,
   after: Blocks,
