@@ -12,7 +12,7 @@ stet new "$program/app" tool empty
 cd "$program/app"
 stet add "$package" local/bisim
 cat > src/main.stet <<'END'
-import local/bisim { Graph, minimize }
+import local/bisim { Graph, NameClash, minimize }
 
 fn main() {
   orders = Graph<Text, Text>.of(List.filled(8, Text("open")), [
@@ -38,6 +38,10 @@ fn main() {
   if readable.distinguish(0, 3) is some(test) {
     Console.print("{test}")
   }
+
+  _ = minimized.renamed(Map.of_pairs([("timeout", "ship")])) catch NameClash { hidden } {
+    Console.print("can't rename {hidden}")
+  }
 }
 END
 
@@ -48,6 +52,7 @@ after some "pay" (cannot "ship")
 hiding: "log", "timeout"
 true
 after some "pay" (can "ship")
+can't rename timeout
 END
 
 stet prove
