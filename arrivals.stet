@@ -7,7 +7,7 @@ import ./interning { intern }
 import ./rows { Rows }
 import ./steps {
   Action, Hiding, Work, actions_take_in_waits, leads, moves_lead, seen_as, waits,
-  waits_can_be_empty, waits_join,
+  waits_can_be_empty,
 }
 
 // A move that isn't silent, as seen from the node that it enters. Its action is a position in a

@@ -22,7 +22,7 @@ import ./likeness { are_alike, are_alike_hiding, are_bisimilar, behave_alike }
 import ./logic { Check, Test, holds, holds_hiding, looks_within, plain_checks_hold }
 import ./loops { silent_loops }
 import ./narrowing { can_do_all, only_loses_choices }
-import ./quotient { Quotient, blocks_are_bisimilar, is_numbered_in_order, mirrors, numbers_blocks }
+import ./quotient { Quotient, blocks_are_bisimilar, is_numbered_in_order }
 import ./refinement
 import ./saturation { is_saturation, saturate }
 import ./splitting { Splitter }
@@ -53,21 +53,26 @@ pub fn observe<Tag: Key + Copy + Owned, Label: Key + Copy + Owned>(
   // mistake can hide another, and so on down a whole workflow, so each guess is more cautious too.
   var tags = Set<Tag>()
   var color_of = graph.nodes.map(node => intern(edit tags, node.tag)), caution = 0
+
+  // A guess that runs out of its allowance is tried again with twice as much.
   size = size_of(graph)
-  var allowance: Work = size.saturating_mul(first_share), paused: Splitter<Tag, Label>? = none
+  var allowance: Work = size.saturating_mul(first_share), cut_short: Anchors? = none
+  var paused: Splitter<Tag, Label>? = none
   while caution < graph.nodes.size and allowance < Int.max_value() {
+    invariant if cut_short is some(anchors) { anchors.are_reached(graph, hiding.labels) }
     invariant if paused is some(splitter) { splitter.is_for(graph, hiding) }
     decreases (graph.nodes.size - caution, Int.max_value() - allowance)
 
     // The splitter's turn is about as long as the guess took, if that was wrong or was cut short.
     var spent = size
-    anchors = anchoring.choose(graph, hiding, loops, color_of, caution)
+    anchors = cut_short.take() else anchoring.choose(graph, hiding, loops, color_of, caution)
     proof anchors_stand_in(graph, hiding.labels, anchors)
     if observe_blocks(graph, hiding, anchors.anchor_of, anchors.is_kept, allowance) is some(seen) {
       if has_dropped_moves(seen, graph, hiding, anchors.is_kept) { return seen }
       color_of = seen.group_of
       caution = 2 * caution + 1
     } else {
+      cut_short = anchors
       spent = allowance
       allowance = allowance.saturating_mul(2)
     }
