@@ -196,13 +196,14 @@ After any number of renamings:
 The prover checks a generic function for one pair of types at a time. Here all of the above is
 checked for three: texts, integers, and a variant for the tags with a record for the labels. The
 code is the same for your own types, but these proofs don't cover them, or a `Shown` that you write.
-Your own `stet prove` checks the package's inner preconditions again. That took under a minute
+Your own `stet prove` checks the package's inner preconditions again. That took about a minute
 for one pair of types, whether or not it hid anything, and each other pair adds to it.
 
 ## What's only tested
 - That a test's text says what its checks do, and spells out no nested check twice. A separate
   reader parses the text of generated tests and explanations, including those whose tags and labels
   look like the text's own words.
+- That a chain of skippable steps gets a test with one check for each level.
 - With labels hidden, the order of a group's moves and which hidden label a move keeps, and that
   hidden labels are listed in the order that you gave them.
 - That renaming changes a test's text only in its labels, if they all stay apart. If some come to
@@ -213,7 +214,7 @@ for one pair of types, whether or not it hid anything, and each other pair adds 
   where one node has an edge to each. With labels hidden, costs.tests also limits merging, and
   test/hiding.stet runs silent chains, rings and workflows of 200,000 nodes or more.
   test/few_groups.stet holds large graphs with few groups to 30 s and 1 GB, and costs.tests draws
-  smaller ones of many shapes. test/names.stet times renaming against minimizing.
+  smaller ones of many shapes. Both it and test/names.stet time renaming against minimizing.
 - That a program which imports the package passes its own `stet prove`. slow/importer.sh tries one.
 
 The tests also compare the package with a slow, plain model, on every graph of three nodes with one
@@ -260,7 +261,8 @@ each group and label.
 
 **A graph that comes down to a few dozen groups takes seconds,** with up to 200,000 nodes, a few
 edges from each and a handful of labels. It needs under 1 GB, whatever its shape, whatever is hidden
-and whatever the order of its edges. None of the slow cases below applies to it.
+and whatever the order of its edges. None of the slow cases below applies to it. The splitting runs
+without a pause up to 72 groups and about a dozen seen labels, and beyond that it only takes turns.
 
 | The graph | Nodes | `minimize` took |
 |-|-|-|
@@ -283,8 +285,8 @@ be slow in three more ways:
   different nodes that each silently reach one with 2,000 moves, it was 1.2 s and 400 MB.
 - The folding is a guess, which is checked, and made again more cautiously if it was wrong. If many
   long silent runs each lose a choice only because the next one does, it ends up folding little.
-  The time then goes by the graph's size times its groups. Two queues of 300 jobs, with 90,000 nodes
-  and 599 groups, took 11 s and 230 MB.
+  The splitting then does the job, in a time that goes by the graph's size times its groups. Two
+  queues of about 300 jobs, with 90,000 nodes and 599 groups, took 11 s and 230 MB.
 
 Running a test that hides labels lists no steps. It takes at most the test's size times the graph's,
 and took under a second on the long chains above.
