@@ -244,6 +244,19 @@ test "a timer that ticks silently and can skip ahead is quickly merged" {
   expect_hides_quickly(graph, 20)
 }
 
+test "a timer is quickly merged though its last node has many labels" {
+  var graph = Graph<Text, Text>.of(List.filled(8000, Text("s")), [])
+  for to in 1..8000 {
+    graph.add_edge(to - 1, "log", to)
+    if to >= 400 { graph.add_edge(to - 400, "skip", to) }
+  }
+
+  for number in 0..20 { graph.add_edge(7999, "x{number}", 7999) }
+  minimized = tasks.isolated(limits: Limits { cpu: :total(2s) }, () => minimize(graph, ["log"]))
+  expect minimized.graph.nodes.size == 20
+  expect minimized.group_of == List<Size>.filled_by(8000, node => node / 400)
+}
+
 test "two silent chains are quickly merged, whichever of a node's edges comes first" {
   is_long_move_first = each(true, false)
   var graph = blank(run_size)

@@ -84,6 +84,45 @@ test "labels can share a name and leave the groups apart, with a test that looks
   expect explanation(renamed, 0, 1) == `after some "pay" (can "ship")`
 }
 
+test "optional steps that are given one name are explained by plain nesting" {
+  graph = untagged(4, [
+    (0, "e0", 1),
+    (0, "log", 1),
+    (1, "e1", 2),
+    (1, "log", 2),
+    (2, "e2", 3),
+    (2, "log", 3),
+  ])
+  first = minimize(graph, hiding: ["log"])
+  expect explanation(first, 0, 1).lines() == [`can "e0"`, `hiding: "log"`]
+  renamed = rename(first, [("e0", "a"), ("e1", "a"), ("e2", "a")])
+  expect first.group_of == [0, 1, 2, 3] and renamed.group_of == [0, 1, 2, 3]
+  expect explanation(renamed, 0, 1).lines()
+    == [`after some "a" (after some "a" (can "a"))`, `hiding: "log"`]
+  expect explanation(renamed, 1, 0).lines()
+    == [`after every "a" (after every "a" (cannot "a"))`, `hiding: "log"`]
+}
+
+test "hidden moves that come to lead into one group are repeats, and the first keeps its label" {
+  graph = Graph<Text, Text>.of(
+    ["new", "sent", "sent", "sent"],
+    [(0, "sync", 1), (0, "auto", 2), (1, "card", 3), (2, "cash", 3)],
+  )
+  first = minimize(graph, hiding: ["auto", "sync"])
+  expect first.graph == graph
+  renamed = rename(first, [("card", "pay"), ("cash", "pay")])
+  expect renamed.group_of == [0, 1, 1, 2] and renamed.hidden == ["auto", "sync"]
+  expect renamed.graph
+    == Graph<Text, Text>.of(["new", "sent", "sent"], [(0, "sync", 1), (1, "pay", 2)])
+}
+
+test "labels that differ by an invisible character are apart until they're given one name" {
+  first = minimize(untagged(3, [(0, "pay", 2), (1, "pay\u{200B}", 2)]))
+  expect first.group_of == [0, 1, 2]
+  renamed = rename(first, [("pay\u{200B}", "pay")])
+  expect renamed.group_of == [0, 0, 1] and renamed.distinguish(0, 1) is none
+}
+
 test "hidden labels that share a name are listed once, in the first one's place" {
   first = minimize(generated(), hiding: ["e3", "retry", "e4"])
   renamed = rename(first, [("e3", "log"), ("e4", "log")])
@@ -129,6 +168,28 @@ test "seen labels can become one while hidden ones do too" {
 test "a clash is about the first label in the hidden list that has one" {
   expect rename(payments(), [("card", "retry"), ("cash", "log")]) fails NameClash { hidden: "log" }
   expect rename(payments(), [("card", "retry")]) fails NameClash { hidden: "retry" }
+}
+
+test "once a hidden label is renamed, its new name clashes and its old one is free" {
+  first = minimize(untagged(3, [(0, "e1", 1), (1, "log", 2)]), hiding: ["log"])
+  quiet = rename(first, [("log", "quiet")])
+  expect rename(quiet, [("e1", "quiet")]) fails NameClash { hidden: "quiet" }
+  renamed = rename(quiet, [("e1", "log")])
+  expect renamed.group_of == [0, 1, 1] and renamed.graph == untagged(2, [(0, "log", 1)])
+  expect explanation(renamed, 0, 1).lines() == [`can "log"`, `hiding: "quiet"`]
+}
+
+data Signal { name: Text, is_urgent: Bool }
+
+test "labels that are records are hidden and clash as whole values" {
+  log = Signal { name: "log", is_urgent: false }
+  alarm = Signal { name: "log", is_urgent: true }
+  go = Signal { name: "go", is_urgent: false }
+  graph = Graph<Text, Signal>.of(["s", "s", "s", "s"], [(0, log, 1), (1, go, 2), (3, alarm, 1)])
+  minimized = minimize(graph, hiding: [log])
+  expect minimized.group_of == [0, 0, 1, 2]
+  expect minimized.graph == Graph<Text, Signal>.of(["s", "s", "s"], [(0, go, 1), (2, alarm, 0)])
+  expect minimized.renamed(Map.of_pairs([(alarm, log)])) fails NameClash { hidden: log }
 }
 
 test "an empty result can be renamed" {
