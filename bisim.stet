@@ -3,7 +3,7 @@
 
 pub module
 
-import ./explaining { Pair }
+import ./explaining { Pair, explain }
 import ./folding { mirror_keeps_actions, mirrors_hiding }
 import ./graphs
 import ./history { History }
@@ -22,6 +22,7 @@ import ./renaming {
   renaming_keeps_action_history, renaming_keeps_history, renaming_keeps_mirror,
   renaming_keeps_saturation,
 }
+import ./rewording { explain_hiding }
 import ./saturation { is_saturation }
 import ./steps { Action, Hiding, are_listed_once, same_labels_lead_alike }
 
@@ -206,8 +207,8 @@ pub fn Minimized.distinguish(self, passer: Int, failer: Int) -> Test<Tag, Label>
     }
   }
 
-  actions = @actions else return explaining.explain(@graph, @history, pair)
-  observing.explain<Tag, Label>(actions, @history, @hidden, pair, proof_only(@graph))
+  actions = @actions else return explain(@graph, @history, pair)
+  explain_hiding<Tag, Label>(actions, @history, @hidden, pair, proof_only(@graph))
 }
 
 // Returns the result for the original graph with its labels renamed, all at once. The table gives

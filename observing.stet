@@ -9,27 +9,23 @@
 part proofs/observing
 
 import ./anchoring { Anchors }
-import ./explaining { Pair, pair_count }
 import ./folding {
   can_fold, can_match_kept, invents_no_action, invents_no_move, keeps_moves, keeps_tags,
   kept_moves_lead, leads_into, mirror_keeps_actions, mirrors_hiding, moves_invent_no_action,
   moves_keep_actions,
 }
 import ./graphs { Graph, Move }
-import ./history { History }
+import ./history
 import ./interning { intern }
 import ./likeness { are_alike, are_alike_hiding, are_bisimilar, behave_alike }
-import ./logic { Check, Test, holds, holds_hiding, looks_within, plain_checks_hold }
 import ./loops { silent_loops }
-import ./narrowing { can_do_all, only_loses_choices }
 import ./quotient { Quotient, blocks_are_bisimilar, is_numbered_in_order }
 import ./refinement
 import ./saturation { is_saturation, saturate }
 import ./splitting { Splitter }
 import ./steps {
-  Action, Hiding, Work, actions_take_in_waits, are_listed_once, leads, moves_lead,
-  same_labels_lead_alike, seen_as, steps_are_moves, waits, waits_can_be_empty, waits_keep_tags,
-  waits_stay_in,
+  Action, Hiding, Work, actions_take_in_waits, leads, moves_lead, seen_as, steps_are_moves, waits,
+  waits_can_be_empty, waits_keep_tags, waits_stay_in,
 }
 
 // How many nodes and moves the first guess may read as it lists actions, for each in the graph.
@@ -219,68 +215,6 @@ pub fn merge_actions<Tag: Key + Copy + Owned, Label: Key + Copy + Owned>(
   claim is_settled(result) and lists_actions(result.graph, graph, hiding.labels, result.group_of)
 
   quotient.merge(actions, refinement.refine(actions))
-}
-
-// Returns a test that hides these labels, and tells apart two groups that `observe` made.
-pub fn explain<Tag: Key + Copy + Owned, Label: Key + Copy + Owned>(
-  actions: Graph<Tag, Action<Label>>,
-  history: History,
-  hidden: [Label],
-  pair: Pair,
-  graph: ProofOnly<Graph<Tag, Label>>,
-) -> Test<Tag, Label> {
-  proved require history.describes(actions),
-    pair.is_apart(history),
-    is_saturation(actions, graph, hidden)
-
-  claim terminates
-  claim never panics
-  claim are_listed_once(result.hidden(), hidden)
-  claim result.checks.size <= pair_count(actions.nodes.size)
-  claim result.is_true_of(graph, pair.passer) and not result.is_true_of(graph, pair.failer)
-  claim every depth: Size {
-    history.are_together(depth, pair.passer, pair.failer) or result.is_within(depth)
-  }
-
-  proof waits_lose_choices(actions, graph, hidden)
-  plain = explaining.explain(actions, history, pair, Action<Label>.wait)
-  test =
-    Test.of(plain.checks.map(check => reworded(check)), hidden) else panic("the parts are the same")
-  proof plain_checks_hold(plain.checks, actions, plain.hidden(), plain.checks.size - 1)
-  proof same_labels_lead_alike(graph, hidden, test.hidden())
-  proof rewording_keeps_meaning(
-    plain.checks,
-    test.checks,
-    actions,
-    graph,
-    test.hidden(),
-    plain.checks.size - 1,
-  )
-  test
-}
-
-fn reworded<Tag: Key + Copy + Owned, Label: Key + Copy + Owned>(
-  check: Check<Tag, Action<Label>>,
-) -> Check<Tag, Label> {
-  proved require check.is_plain()
-
-  claim never panics
-  claim is_rewording(result, check)
-
-  match check {
-    :has_tag(tag) => :has_tag(tag)
-    :some_move(action, parts) => match action {
-      :wait => :some_wait(parts)
-      :hidden => :some_hidden(parts)
-      :labeled(label) => :some_move(label, parts)
-    }
-    :every_move(action, parts) => match action {
-      :wait => :every_wait(parts)
-      :hidden => :every_hidden(parts)
-      :labeled(label) => :every_move(label, parts)
-    }
-    else => panic("an explanation has only plain checks")
-  }
 }
 
 // The groups are numbered in order, and the history tells each from all the others.
