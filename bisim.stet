@@ -4,18 +4,21 @@
 pub module
 
 import ./explaining { Pair, explain }
-import ./folding { mirror_keeps_actions, mirrors_hiding }
+import ./folding { fold, is_folded, mirror_keeps_actions, mirrors_hiding }
 import ./graphs
 import ./history { History }
 import ./likeness { are_alike_hiding, are_bisimilar, behave_alike }
-import ./logic
-import ./observing {
-  folding_mirrors, groups_behave_alike, hiding_mirror_keeps_likeness,
-  hiding_nothing_is_bisimulation, hiding_nothing_keeps_likeness, is_numbering, is_settled,
-  lists_actions, numberings_join, saturation_keeps_likeness,
+import ./likeness_laws {
+  hiding_mirror_keeps_likeness, hiding_nothing_is_bisimulation, hiding_nothing_keeps_likeness,
+  saturation_keeps_likeness,
 }
-import ./quotient { Quotient }
-import ./refinement
+import ./logic
+import ./numbering { is_numbered_in_order, is_numbering, join_mappings, numberings_join }
+import ./observing {
+  folding_mirrors, groups_behave_alike, is_settled, lists_actions, merge_actions, observe,
+}
+import ./quotient { Quotient, keeps_move_order, merge, mirrors }
+import ./refinement { refine }
 import ./renaming {
   are_new_names, clashes, first_clash, is_first_clash, is_one_to_one, is_renaming,
   keeps_labels_apart, mirrors_join, name_after, new_action, new_name, relabel,
@@ -76,7 +79,7 @@ pub fn minimize<Tag: Key + Copy + Owned, Label: Key + Copy + Owned>(
   claim mirrors_hiding(result.graph, graph, result.hidden, result.group_of)
   claim every group in 0..result.graph.nodes.size { result.group_of.has(group) }
   claim every group in result.graph.nodes { group.moves.all_distinct(move => move) }
-  claim quotient.is_numbered_in_order(result.group_of)
+  claim is_numbered_in_order(result.group_of)
   claim every a, first in result.group_of {
     every b, second in result.group_of {
       (first == second) == behave_alike(graph, result.hidden, a, b)
@@ -84,19 +87,19 @@ pub fn minimize<Tag: Key + Copy + Owned, Label: Key + Copy + Owned>(
   }
 
   claim if not hiding.is_empty() {
-    folding.is_folded(result.graph, graph, result.hidden, result.group_of)
+    is_folded(result.graph, graph, result.hidden, result.group_of)
   }
 
   claim if hiding.is_empty() {
-    quotient.mirrors(result.graph, graph, result.group_of)
-      and quotient.keeps_move_order(result.graph, graph, result.group_of)
+    mirrors(result.graph, graph, result.group_of)
+      and keeps_move_order(result.graph, graph, result.group_of)
       and every a, first in result.group_of {
         every b, second in result.group_of { (first == second) == are_bisimilar(graph, a, b) }
       }
   }
 
   if hiding.is_empty() {
-    merged = quotient.merge(graph, refinement.refine(graph))
+    merged = merge(graph, refine(graph))
     hidden = List<Label>()
     proof mirror_keeps_actions(merged.graph, graph, hidden, merged.group_of)
     proof hiding_nothing_is_bisimulation(graph, hidden)
@@ -110,7 +113,7 @@ pub fn minimize<Tag: Key + Copy + Owned, Label: Key + Copy + Owned>(
   }
 
   hidden = Hiding.of(hiding)
-  fold_groups(graph, hidden, observing.observe(graph, hidden))
+  fold_groups(graph, hidden, observe(graph, hidden))
 }
 
 // Makes the result, once it's known which nodes behave alike with these labels hidden.
@@ -125,7 +128,7 @@ fn fold_groups<Tag: Key + Copy + Owned, Label: Key + Copy + Owned>(
   claim never panics
   claim result.hidden == hidden.labels and is_numbering(result.group_of, result.graph.nodes.size)
   claim mirrors_hiding(result.graph, graph, result.hidden, result.group_of)
-  claim folding.is_folded(result.graph, graph, result.hidden, result.group_of)
+  claim is_folded(result.graph, graph, result.hidden, result.group_of)
   claim every a, first in result.group_of {
     every b, second in result.group_of {
       (first == second) == behave_alike(graph, result.hidden, a, b)
@@ -134,7 +137,7 @@ fn fold_groups<Tag: Key + Copy + Owned, Label: Key + Copy + Owned>(
 
   tags = seen.graph.nodes.map(group => group.tag)
   is_kept = List.filled(graph.nodes.size, true)
-  small = folding.fold(graph, hidden, seen.group_of, tags, is_kept)
+  small = fold(graph, hidden, seen.group_of, tags, is_kept)
   proof folding_mirrors(small, seen, graph, hidden.labels, is_kept)
   proof groups_behave_alike(small, seen, graph, hidden.labels)
   Minimized {
@@ -289,13 +292,13 @@ pub fn Minimized.renamed(self, names: Map<Label, Label>) -> Minimized<Tag, Label
   again = if actions is some(listed) {
     hiding = Hiding.of(hidden)
     proof same_labels_lead_alike(graph, hidden, hiding.labels)
-    seen = observing.merge_actions<Tag, Label>(listed, proof_only(graph), proof_only(hiding))
+    seen = merge_actions<Tag, Label>(listed, proof_only(graph), proof_only(hiding))
     fold_groups(graph, hiding, seen)
   } else {
     minimize(graph)
   }
 
-  group_of = @group_of.map(group => again.group_of[group])
+  group_of = join_mappings(@group_of, again.group_of)
   proof if is_numbering(@group_of, @graph.nodes.size) {
     numberings_join(@group_of, again.group_of, group_of, again.graph.nodes.size)
   }

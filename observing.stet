@@ -17,14 +17,16 @@ import ./folding {
 import ./graphs { Graph, Move }
 import ./history
 import ./interning { intern }
-import ./likeness { are_alike, are_alike_hiding, are_bisimilar, behave_alike }
+import ./likeness { are_alike, are_alike_hiding, behave_alike }
+import ./likeness_laws { hiding_mirror_keeps_likeness, saturation_keeps_likeness }
 import ./loops { silent_loops }
-import ./quotient { Quotient, blocks_are_bisimilar, is_numbered_in_order }
+import ./numbering { is_numbering, join_mappings, numberings_join }
+import ./quotient { Quotient, blocks_are_bisimilar }
 import ./refinement
 import ./saturation { is_saturation, saturate }
 import ./splitting { Splitter }
 import ./steps {
-  Action, Hiding, Work, actions_take_in_waits, leads, moves_lead, seen_as, steps_are_moves, waits,
+  Action, Hiding, Work, actions_take_in_waits, leads, moves_lead, seen_as, waits,
   waits_can_be_empty, waits_keep_tags, waits_stay_in,
 }
 
@@ -168,7 +170,7 @@ fn observe_blocks<Tag: Key + Copy + Owned, Label: Key + Copy + Owned>(
   folded = folding.fold(graph, hiding, home_of, tags, is_kept)
   proof moves_invent_no_action(folded, graph, hiding.labels, home_of, is_kept)
   seen = try observe_all(folded, hiding, allowance)
-  group_of = home_of.map(home => seen.group_of[home])
+  group_of = join_mappings(home_of, seen.group_of)
   proof numberings_join(home_of, seen.group_of, group_of, seen.graph.nodes.size)
   proof if lists_dropped_moves(seen.graph, graph, hiding.labels, group_of, is_kept) {
     dropping_is_safe(seen, folded, graph, hiding.labels, home_of, group_of, is_kept)
@@ -195,7 +197,7 @@ fn observe_all<Tag: Key + Copy + Owned, Label: Key + Copy + Owned>(
   small = quotient.merge(graph, refinement.refine(graph))
   actions = try saturate(small.graph, hiding, allowance)
   seen = merge_actions<Tag, Label>(actions, proof_only(small.graph), proof_only(hiding))
-  group_of = small.group_of.map(group => seen.group_of[group])
+  group_of = join_mappings(small.group_of, seen.group_of)
   proof numberings_join(small.group_of, seen.group_of, group_of, seen.graph.nodes.size)
   proof mirror_keeps_actions(small.graph, graph, hiding.labels, small.group_of)
   proof mirrors_keep_lists(seen, small, graph, hiding.labels, group_of)

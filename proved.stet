@@ -5,9 +5,10 @@ import ./bisim { Minimized, merges_just_the_alike, minimize }
 import ./folding { mirror_keeps_actions, mirrors_hiding }
 import ./graphs { Graph, Move }
 import ./likeness { are_alike, are_alike_hiding, are_bisimilar, behave_alike }
+import ./likeness_laws { hiding_mirror_keeps_likeness }
 import ./logic { Check, Test, holds_hiding, looks_within }
-import ./observing { hiding_mirror_keeps_likeness }
-import ./quotient { images_in_order, is_numbered_in_order, mirror_keeps_likeness, mirrors }
+import ./numbering { is_numbered_in_order }
+import ./quotient { images_in_order, mirror_keeps_likeness, mirrors }
 import ./renaming { clashes, is_renaming }
 import ./steps { are_same_labels, same_labels_lead_alike }
 

@@ -5,6 +5,7 @@ part proofs/quotient
 import ./graphs { Graph, Move, Node }
 import ./history { History, ancestor }
 import ./likeness { are_alike, are_bisimilar }
+import ./numbering { is_numbered_in_order }
 
 pub data Quotient<Tag: Key + Copy + Owned, Label: Key + Copy + Owned> {
   graph: Graph<Tag, Label>,
@@ -171,15 +172,6 @@ pub spec fn is_image<Label: Key + Copy + Owned>(
   group_of: [Size],
 ) -> Bool {
   image.label == move.label and group_of.get(move.to) == image.to
-}
-
-// By the time that a group first appears, each group with a lower number has.
-pub spec fn is_numbered_in_order(group_of: [Size]) -> Bool {
-  every node, group in group_of {
-    every lower in 0..group {
-      any earlier in 0..node { group_of[earlier] == lower }
-    }
-  }
 }
 
 // Each group's moves are its first member's, in the same order.
