@@ -68,7 +68,7 @@ pub fn choose<Tag: Key + Copy + Owned, Label: Key + Copy + Owned>(
     exits = exits_of(graph, hiding, members, chosen)
     highest = exits.filter(exit => exit.label is :wait).max_by(exit => anchors[exit.to].height)?.to
     if highest is some(below)
-        and exits.all(exit => can_match(edit anchors, color_of, caution, below, exit)) {
+        and exits.all(exit => offers_exit(edit anchors, color_of, caution, below, exit)) {
       chosen.assign(members, below, is_kept: false)
     } else {
       height = if highest is some(below) { anchors[below].height + 1 } else { 0 }
@@ -133,7 +133,7 @@ fn exits_of<Tag: Key + Copy + Owned, Label: Key + Copy + Owned>(
 }
 
 // Whether this anchor, or one that's stacked below it, has an exit like this one.
-fn can_match<Label: Key + Copy + Owned>(
+fn offers_exit<Label: Key + Copy + Owned>(
   edit anchors: List<Anchor<Label>>,
   color_of: [Size],
   caution: Size,

@@ -15,7 +15,7 @@ import ./likeness_laws {
 import ./logic
 import ./numbering { is_numbered_in_order, is_numbering, join_mappings, numberings_join }
 import ./observing {
-  folding_mirrors, groups_behave_alike, is_settled, lists_actions, merge_actions, observe,
+  folding_mirrors, groups_behave_alike, has_distinct_groups, lists_actions, merge_actions, observe,
 }
 import ./quotient { Quotient, keeps_move_order, merge, mirrors }
 import ./refinement { refine }
@@ -122,7 +122,8 @@ fn fold_groups<Tag: Key + Copy + Owned, Label: Key + Copy + Owned>(
   hidden: Hiding<Label>,
   take seen: Quotient<Tag, Action<Label>>,
 ) -> Minimized<Tag, Label> {
-  proved require is_settled(seen), lists_actions(seen.graph, graph, hidden.labels, seen.group_of)
+  proved require has_distinct_groups(seen),
+    lists_actions(seen.graph, graph, hidden.labels, seen.group_of)
 
   claim terminates
   claim never panics

@@ -112,7 +112,7 @@ pub proof fn hiding_mirror_keeps_likeness<Tag: Key + Copy + Owned, Label: Key + 
 }
 
 // The follower has a good reply to each of the leader's waits and steps.
-spec fn can_match<Tag: Key + Copy + Owned, Label: Key + Copy + Owned>(
+spec fn has_good_replies<Tag: Key + Copy + Owned, Label: Key + Copy + Owned>(
   graph: Graph<Tag, Label>,
   hidden: [Label],
   leader: Int,
@@ -141,14 +141,14 @@ proof fn likeness_is_matching<Tag: Key + Copy + Owned, Label: Key + Copy + Owned
     every b in 0..graph.nodes.size {
       are_alike_hiding(graph, hidden, depth, a, b)
         == (are_alike_hiding(graph, hidden, depth - 1, a, b)
-          and can_match(
+          and has_good_replies(
             graph,
             hidden,
             a,
             b,
             (to, reply) => are_alike_hiding(graph, hidden, depth - 1, to, reply),
           )
-          and can_match(
+          and has_good_replies(
             graph,
             hidden,
             b,
@@ -174,8 +174,8 @@ proof fn mirror_keeps_matches<Tag: Key + Copy + Owned, Label: Key + Copy + Owned
 
   claim every a, first in group_of {
     every b, second in group_of {
-      can_match(small, hidden, first, second, is_good_group)
-        == can_match(graph, hidden, a, b, is_good_node)
+      has_good_replies(small, hidden, first, second, is_good_group)
+        == has_good_replies(graph, hidden, a, b, is_good_node)
     }
   }
 }

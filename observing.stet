@@ -43,7 +43,8 @@ pub fn observe<Tag: Key + Copy + Owned, Label: Key + Copy + Owned>(
 ) -> Quotient<Tag, Action<Label>> {
   claim terminates
   claim never panics
-  claim is_settled(result) and lists_actions(result.graph, graph, hiding.labels, result.group_of)
+  claim has_distinct_groups(result)
+    and lists_actions(result.graph, graph, hiding.labels, result.group_of)
 
   loops = silent_loops(graph, hiding)
 
@@ -157,7 +158,7 @@ fn observe_blocks<Tag: Key + Copy + Owned, Label: Key + Copy + Owned>(
   claim never panics
   claim result is not none or allowance is not none
   claim if result is some(seen) {
-    is_settled(seen) and keeps_tags(seen.graph, graph, seen.group_of)
+    has_distinct_groups(seen) and keeps_tags(seen.graph, graph, seen.group_of)
   }
 
   claim if result is some(seen)
@@ -188,7 +189,7 @@ fn observe_all<Tag: Key + Copy + Owned, Label: Key + Copy + Owned>(
   claim terminates
   claim never panics
   claim if result is some(seen) {
-    is_settled(seen) and lists_actions(seen.graph, graph, hiding.labels, seen.group_of)
+    has_distinct_groups(seen) and lists_actions(seen.graph, graph, hiding.labels, seen.group_of)
   } else {
     allowance is not none
   }
@@ -214,13 +215,14 @@ pub fn merge_actions<Tag: Key + Copy + Owned, Label: Key + Copy + Owned>(
 
   claim terminates
   claim never panics
-  claim is_settled(result) and lists_actions(result.graph, graph, hiding.labels, result.group_of)
+  claim has_distinct_groups(result)
+    and lists_actions(result.graph, graph, hiding.labels, result.group_of)
 
   quotient.merge(actions, refinement.refine(actions))
 }
 
 // The groups are numbered in order, and the history tells each from all the others.
-pub spec fn is_settled<Tag: Key + Copy + Owned, Label: Key + Copy + Owned>(
+pub spec fn has_distinct_groups<Tag: Key + Copy + Owned, Label: Key + Copy + Owned>(
   seen: Quotient<Tag, Action<Label>>,
 ) -> Bool {
   is_numbering(seen.group_of, seen.graph.nodes.size)

@@ -73,11 +73,11 @@ pub fn Splitter.advance(edit self, allowance: Work) -> List<Size>? {
       return none
     }
 
-    proof block_is_settled(taken, @blocks, block, ends, @graph, @hiding.labels)
+    proof block_is_stable(taken, @blocks, block, ends, @graph, @hiding.labels)
   }
 
   block_of = (copy @blocks.partition).into_history().block_of
-  proof settled_blocks_fold(@blocks.partition, @graph, @hiding.labels, block_of)
+  proof stable_blocks_fold(@blocks.partition, @graph, @hiding.labels, block_of)
   block_of
 }
 
@@ -90,21 +90,21 @@ fn Splitter.split_by_actions_into(edit self, ends: [Size], edit work: Work) -> B
   claim @follows(old self)
   claim if result {
     every action: Action<Label> {
-      can_match(@blocks.partition, @graph, @hiding.labels, action, ends)
+      agrees_on(@blocks.partition, @graph, @hiding.labels, action, ends)
     }
   }
 
   if @has_to_pause(work) { return false }
   waiters = @arrivals.before_waiting<Tag>(ends, edit @is_found, edit work, @graph, @hiding)
   @blocks.split_by(waiters)
-  proof splitting_matches(@blocks.partition, @graph, @hiding.labels, waiters, :wait, ends)
+  proof split_blocks_agree(@blocks.partition, @graph, @hiding.labels, waiters, :wait, ends)
   movers_by_action = @arrivals.before_moving<Tag>(waiters, edit work, @graph, @hiding)
   for _action, movers in movers_by_action {
     invariant @follows(old self)
-    invariant can_match(@blocks.partition, @graph, @hiding.labels, :wait, ends)
+    invariant agrees_on(@blocks.partition, @graph, @hiding.labels, :wait, ends)
     invariant every earlier, _ in movers_by_action {
       _rest.has(earlier)
-        or can_match(@blocks.partition, @graph, @hiding.labels, @arrivals.actions[earlier], ends)
+        or agrees_on(@blocks.partition, @graph, @hiding.labels, @arrivals.actions[earlier], ends)
     }
 
     if @has_to_pause(work) { return false }
@@ -112,7 +112,7 @@ fn Splitter.split_by_actions_into(edit self, ends: [Size], edit work: Work) -> B
     spec action = @arrivals.actions[_action]
     proof steps_are_found(@graph, @hiding.labels, steppers, movers, action, waiters, ends)
     @blocks.split_by(steppers)
-    proof splitting_matches(@blocks.partition, @graph, @hiding.labels, steppers, action, ends)
+    proof split_blocks_agree(@blocks.partition, @graph, @hiding.labels, steppers, action, ends)
   }
 
   true
@@ -209,7 +209,7 @@ pub spec fn Splitter.is_for(self, graph: Graph<Tag, Label>, hiding: Hiding<Label
     and @hiding.labels == hiding.labels
     and @is_valid()
     and every block, is_queued in @blocks.is_queued {
-      is_queued or is_settled(@blocks.partition, @graph, @hiding.labels, block)
+      is_queued or is_stable(@blocks.partition, @graph, @hiding.labels, block)
     }
 }
 

@@ -240,7 +240,7 @@ pub proof fn groups_behave_alike<Tag: Key + Copy + Owned, Label: Key + Copy + Ow
   graph: Graph<Tag, Label>,
   hidden: [Label],
 ) {
-  require is_settled(seen), mirrors_hiding(small, graph, hidden, seen.group_of)
+  require has_distinct_groups(seen), mirrors_hiding(small, graph, hidden, seen.group_of)
   require is_saturation(seen.graph, small, hidden)
 
   claim every a, first in seen.group_of {

@@ -53,7 +53,7 @@ spec fn Splitter.follows(self, earlier: Splitter<Tag, Label>) -> Bool {
 }
 
 // If a node has a move of this action to one of the ends, the rest of its block can do that too.
-spec fn can_match<Tag: Key + Copy + Owned, Label: Key + Copy + Owned>(
+spec fn agrees_on<Tag: Key + Copy + Owned, Label: Key + Copy + Owned>(
   partition: Partition,
   graph: Graph<Tag, Label>,
   hidden: [Label],
@@ -73,8 +73,8 @@ spec fn can_match<Tag: Key + Copy + Owned, Label: Key + Copy + Owned>(
   }
 }
 
-// The same, of every action into this block.
-spec fn is_settled<Tag: Key + Copy + Owned, Label: Key + Copy + Owned>(
+// The partition agrees on every action into this block, so splitting by it would change nothing.
+spec fn is_stable<Tag: Key + Copy + Owned, Label: Key + Copy + Owned>(
   partition: Partition,
   graph: Graph<Tag, Label>,
   hidden: [Label],
@@ -117,7 +117,7 @@ proof fn steps_are_found<Tag: Key + Copy + Owned, Label: Key + Copy + Owned>(
   leading_joins(graph, hidden, steppers, :wait, movers, action, ends)
 }
 
-proof fn splitting_matches<Tag: Key + Copy + Owned, Label: Key + Copy + Owned>(
+proof fn split_blocks_agree<Tag: Key + Copy + Owned, Label: Key + Copy + Owned>(
   partition: Partition,
   graph: Graph<Tag, Label>,
   hidden: [Label],
@@ -133,10 +133,10 @@ proof fn splitting_matches<Tag: Key + Copy + Owned, Label: Key + Copy + Owned>(
     }
   }
 
-  claim can_match(partition, graph, hidden, action, ends)
+  claim agrees_on(partition, graph, hidden, action, ends)
 }
 
-proof fn block_is_settled<Tag: Key + Copy + Owned, Label: Key + Copy + Owned>(
+proof fn block_is_stable<Tag: Key + Copy + Owned, Label: Key + Copy + Owned>(
   taken: Blocks,
   after: Blocks,
   block: Size,
@@ -150,13 +150,13 @@ proof fn block_is_settled<Tag: Key + Copy + Owned, Label: Key + Copy + Owned>(
     ends.has(node) == (taken.partition.block_of(node) == block)
   }
 
-  require every action: Action<Label> { can_match(after.partition, graph, hidden, action, ends) }
+  require every action: Action<Label> { agrees_on(after.partition, graph, hidden, action, ends) }
 
-  claim after.is_queued[block] or is_settled(after.partition, graph, hidden, block)
+  claim after.is_queued[block] or is_stable(after.partition, graph, hidden, block)
 
   prove every a, node in graph.nodes {
     every move in node.moves {
-      can_match(after.partition, graph, hidden, seen_as(graph, hidden, a, move), ends)
+      agrees_on(after.partition, graph, hidden, seen_as(graph, hidden, a, move), ends)
     }
   }
 
@@ -165,7 +165,7 @@ proof fn block_is_settled<Tag: Key + Copy + Owned, Label: Key + Copy + Owned>(
   }
 }
 
-proof fn settled_blocks_fold<Tag: Key + Copy + Owned, Label: Key + Copy + Owned>(
+proof fn stable_blocks_fold<Tag: Key + Copy + Owned, Label: Key + Copy + Owned>(
   partition: Partition,
   graph: Graph<Tag, Label>,
   hidden: [Label],
@@ -174,7 +174,7 @@ proof fn settled_blocks_fold<Tag: Key + Copy + Owned, Label: Key + Copy + Owned>
   require partition.is_valid(), partition.node_count() == graph.nodes.size
   require block_of.size == graph.nodes.size
   require every node, block in block_of { block == partition.block_of(node) }
-  require every block in 0..partition.block_count() { is_settled(partition, graph, hidden, block) }
+  require every block in 0..partition.block_count() { is_stable(partition, graph, hidden, block) }
   require every a in 0..graph.nodes.size {
     every b in 0..graph.nodes.size {
       if partition.are_together(a, b) { graph.has_same_tag(a, b) }
@@ -185,6 +185,6 @@ proof fn settled_blocks_fold<Tag: Key + Copy + Owned, Label: Key + Copy + Owned>
 
   blocks_are_few(partition)
   prove every block in block_of {
-    block < partition.block_count() and is_settled(partition, graph, hidden, block)
+    block < partition.block_count() and is_stable(partition, graph, hidden, block)
   }
 }
