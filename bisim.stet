@@ -137,9 +137,8 @@ fn fold_groups<Tag: Key + Copy + Owned, Label: Key + Copy + Owned>(
   }
 
   tags = seen.graph.nodes.map(group => group.tag)
-  is_kept = List.filled(graph.nodes.size, true)
-  small = fold(graph, hidden, seen.group_of, tags, is_kept)
-  proof folding_mirrors(small, seen, graph, hidden.labels, is_kept)
+  small = fold(graph, hidden, seen.group_of, tags, kept: :all)
+  proof folding_mirrors(small, seen, graph, hidden.labels)
   proof groups_behave_alike(small, seen, graph, hidden.labels)
   Minimized {
     graph: small,

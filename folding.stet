@@ -9,6 +9,16 @@ import ./steps {
   Action, Hiding, actions_take_in_waits, leads, moves_lead, seen_as, waits, waits_stay_in,
 }
 
+// The nodes whose moves a fold keeps: all of them, or just those that have a mark.
+pub type Kept = all | marked([Bool])
+
+pub fn Kept.has(self, node: Int) -> Bool {
+  match self {
+    :all => true
+    :marked(marks) => marks.get(node) == true
+  }
+}
+
 // Makes a group for each tag, with the moves of the members that are kept. A move is left out if
 // it's silent and stays in its group, or if it looks the same from outside as an earlier one.
 pub fn fold<Tag: Key + Copy + Owned, Label: Key + Copy + Owned>(
@@ -16,9 +26,9 @@ pub fn fold<Tag: Key + Copy + Owned, Label: Key + Copy + Owned>(
   hiding: Hiding<Label>,
   group_of: [Size],
   tags: [Tag],
-  is_kept: [Bool],
+  kept: Kept,
 ) -> Graph<Tag, Label> {
-  proved require group_of.size == graph.nodes.size, is_kept.size == graph.nodes.size
+  proved require group_of.size == graph.nodes.size
   proved require every node, group in group_of { tags.get(group) == graph.nodes[node].tag }
 
   claim terminates
@@ -28,9 +38,9 @@ pub fn fold<Tag: Key + Copy + Owned, Label: Key + Copy + Owned>(
     group.tag == tags[number] and has_no_spare_moves(group.moves, hiding.labels, number)
   }
 
-  claim invents_no_move(result.nodes, graph, group_of, is_kept)
+  claim invents_no_move(result.nodes, graph, group_of, kept)
   claim every from, node in graph.nodes {
-    if is_kept[from] {
+    if kept.has(from) {
       keeps_moves(result.nodes, hiding.labels, group_of, from, node.moves)
     }
   }
@@ -39,19 +49,19 @@ pub fn fold<Tag: Key + Copy + Owned, Label: Key + Copy + Owned>(
   var found = Set<(Size, Move<Action<Label>>)>()
   for from, node in graph.nodes {
     invariant is_indexed_by(groups, found, hiding.labels, tags)
-    invariant invents_no_move(groups, graph, group_of, is_kept)
+    invariant invents_no_move(groups, graph, group_of, kept)
     invariant every done in 0..from {
-      if is_kept[done] {
+      if kept.has(done) {
         keeps_moves(groups, hiding.labels, group_of, done, graph.nodes[done].moves)
       }
     }
 
-    if not is_kept[from] { continue }
+    if not kept.has(from) { continue }
     for at, move in node.moves {
       invariant is_indexed_by(groups, found, hiding.labels, tags)
-      invariant invents_no_move(groups, graph, group_of, is_kept)
+      invariant invents_no_move(groups, graph, group_of, kept)
       invariant every done in 0..from {
-        if is_kept[done] {
+        if kept.has(done) {
           keeps_moves(groups, hiding.labels, group_of, done, graph.nodes[done].moves)
         }
       }
@@ -75,14 +85,12 @@ pub spec fn can_fold<Tag: Key + Copy + Owned, Label: Key + Copy + Owned>(
   graph: Graph<Tag, Label>,
   hidden: [Label],
   block_of: [Size],
-  is_kept: [Bool],
+  kept: Kept,
 ) -> Bool {
-  is_kept.size == graph.nodes.size
-    and can_match_kept(graph, hidden, block_of, is_kept)
-    and every a, first in block_of {
-      first < graph.nodes.size
-        and every b, second in block_of { first != second or graph.has_same_tag(a, b) }
-    }
+  can_match_kept(graph, hidden, block_of, kept) and every a, first in block_of {
+    first < graph.nodes.size
+      and every b, second in block_of { first != second or graph.has_same_tag(a, b) }
+  }
 }
 
 // Each node's group has its tag, and has a wait or a step just where the node has one into a group.
@@ -174,12 +182,12 @@ pub spec fn invents_no_move<Tag: Key + Copy + Owned, Label: Key + Copy + Owned>(
   groups: [Node<Tag, Label>],
   graph: Graph<Tag, Label>,
   group_of: [Size],
-  is_kept: [Bool],
+  kept: Kept,
 ) -> Bool {
   every number, group in groups {
     every image in group.moves {
       any from, node in graph.nodes {
-        is_kept.get(from) == true
+        kept.has(from)
           and group_of.get(from) == number
           and any move in node.moves { is_image(image, move, group_of) }
       }

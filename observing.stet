@@ -10,7 +10,7 @@ part proofs/observing
 
 import ./anchoring { Anchors }
 import ./folding {
-  can_fold, can_match_kept, invents_no_action, invents_no_move, keeps_moves, keeps_tags,
+  Kept, can_fold, can_match_kept, invents_no_action, invents_no_move, keeps_moves, keeps_tags,
   kept_moves_lead, leads_into, mirror_keeps_actions, mirrors_hiding, moves_invent_no_action,
   moves_keep_actions,
 }
@@ -66,8 +66,9 @@ pub fn observe<Tag: Key + Copy + Owned, Label: Key + Copy + Owned>(
     var spent = size
     anchors = cut_short.take() else anchoring.choose(graph, hiding, loops, color_of, caution)
     proof anchors_stand_in(graph, hiding.labels, anchors)
-    if observe_blocks(graph, hiding, anchors.anchor_of, anchors.is_kept, allowance) is some(seen) {
-      if has_dropped_moves(seen, graph, hiding, anchors.is_kept) { return seen }
+    if observe_blocks(graph, hiding, anchors.anchor_of, :marked(anchors.is_kept), allowance)
+        is some(seen) {
+      if has_dropped_moves(seen, graph, hiding, :marked(anchors.is_kept)) { return seen }
       color_of = seen.group_of
       caution = 2 * caution + 1
     } else {
@@ -78,8 +79,7 @@ pub fn observe<Tag: Key + Copy + Owned, Label: Key + Copy + Owned>(
 
     var splitter = paused.take() else Splitter<Tag, Label>.new(graph, hiding)
     if splitter.advance(spent.saturating_mul(splitter_speed)) is some(block_of) {
-      is_kept = List.filled(graph.nodes.size, true)
-      return observe_blocks(graph, hiding, block_of, is_kept, none) else panic("it has no limit")
+      return observe_blocks(graph, hiding, block_of, :all, none) else panic("it has no limit")
     }
 
     paused = splitter
@@ -103,13 +103,13 @@ fn has_dropped_moves<Tag: Key + Copy + Owned, Label: Key + Copy + Owned>(
   seen: Quotient<Tag, Action<Label>>,
   graph: Graph<Tag, Label>,
   hiding: Hiding<Label>,
-  is_kept: [Bool],
+  kept: Kept,
 ) -> Bool {
-  proved require keeps_tags(seen.graph, graph, seen.group_of), is_kept.size == graph.nodes.size
+  proved require keeps_tags(seen.graph, graph, seen.group_of)
 
   claim never panics
   claim if result {
-    lists_dropped_moves(seen.graph, graph, hiding.labels, seen.group_of, is_kept)
+    lists_dropped_moves(seen.graph, graph, hiding.labels, seen.group_of, kept)
   }
 
   var offers = Map<Size, Set<Move<Action<Label>>>>()
@@ -119,10 +119,10 @@ fn has_dropped_moves<Tag: Key + Copy + Owned, Label: Key + Copy + Owned>(
     }
 
     invariant every done in 0..from {
-      is_kept[done] or lists_moves_of(seen.graph, graph, hiding.labels, seen.group_of, done)
+      kept.has(done) or lists_moves_of(seen.graph, graph, hiding.labels, seen.group_of, done)
     }
 
-    if is_kept[from] { continue }
+    if kept.has(from) { continue }
     group = seen.group_of[from]
     if not offers.has(group) { offers[group] = Set.of(seen.graph.nodes[group].moves) }
     offered = offers[group]
@@ -149,10 +149,10 @@ fn observe_blocks<Tag: Key + Copy + Owned, Label: Key + Copy + Owned>(
   graph: Graph<Tag, Label>,
   hiding: Hiding<Label>,
   block_of: [Size],
-  is_kept: [Bool],
+  kept: Kept,
   allowance: Work?,
 ) -> Quotient<Tag, Action<Label>>? {
-  proved require can_fold(graph, hiding.labels, block_of, is_kept)
+  proved require can_fold(graph, hiding.labels, block_of, kept)
 
   claim terminates
   claim never panics
@@ -162,19 +162,19 @@ fn observe_blocks<Tag: Key + Copy + Owned, Label: Key + Copy + Owned>(
   }
 
   claim if result is some(seen)
-      and lists_dropped_moves(seen.graph, graph, hiding.labels, seen.group_of, is_kept) {
+      and lists_dropped_moves(seen.graph, graph, hiding.labels, seen.group_of, kept) {
     lists_actions(seen.graph, graph, hiding.labels, seen.group_of)
   }
 
   (home_of, first_members) = quotient.group_blocks(block_of, graph.nodes.size)
   tags = first_members.map(member => graph.nodes[member].tag)
-  folded = folding.fold(graph, hiding, home_of, tags, is_kept)
-  proof moves_invent_no_action(folded, graph, hiding.labels, home_of, is_kept)
+  folded = folding.fold(graph, hiding, home_of, tags, kept)
+  proof moves_invent_no_action(folded, graph, hiding.labels, home_of, kept)
   seen = try observe_all(folded, hiding, allowance)
   group_of = join_mappings(home_of, seen.group_of)
   proof numberings_join(home_of, seen.group_of, group_of, seen.graph.nodes.size)
-  proof if lists_dropped_moves(seen.graph, graph, hiding.labels, group_of, is_kept) {
-    dropping_is_safe(seen, folded, graph, hiding.labels, home_of, group_of, is_kept)
+  proof if lists_dropped_moves(seen.graph, graph, hiding.labels, group_of, kept) {
+    dropping_is_safe(seen, folded, graph, hiding.labels, home_of, group_of, kept)
   }
 
   Quotient { graph: seen.graph, group_of, history: seen.history }

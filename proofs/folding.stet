@@ -197,18 +197,18 @@ pub spec fn can_match_kept<Tag: Key + Copy + Owned, Label: Key + Copy + Owned>(
   graph: Graph<Tag, Label>,
   hidden: [Label],
   group_of: [Size],
-  is_kept: [Bool],
+  kept: Kept,
 ) -> Bool {
   group_of.size == graph.nodes.size and every from, group in group_of {
-    every kept, node in graph.nodes {
-      if is_kept.get(kept) == true and group_of[kept] == group {
+    every member, node in graph.nodes {
+      if kept.has(member) and group_of[member] == group {
         every move in node.moves {
           leads_into(
             graph,
             hidden,
             group_of,
             from,
-            seen_as(graph, hidden, kept, move),
+            seen_as(graph, hidden, member, move),
             group_of[move.to],
           )
         }
@@ -222,10 +222,10 @@ pub proof fn moves_invent_no_action<Tag: Key + Copy + Owned, Label: Key + Copy +
   graph: Graph<Tag, Label>,
   hidden: [Label],
   group_of: [Size],
-  is_kept: [Bool],
+  kept: Kept,
 ) {
-  require keeps_tags(small, graph, group_of), invents_no_move(small.nodes, graph, group_of, is_kept)
-  require can_match_kept(graph, hidden, group_of, is_kept)
+  require keeps_tags(small, graph, group_of), invents_no_move(small.nodes, graph, group_of, kept)
+  require can_match_kept(graph, hidden, group_of, kept)
 
   claim invents_no_action(small, graph, hidden, group_of)
 

@@ -21,10 +21,10 @@ spec fn lists_dropped_moves<Tag: Key + Copy + Owned, Label: Key + Copy + Owned>(
   graph: Graph<Tag, Label>,
   hidden: [Label],
   group_of: [Size],
-  is_kept: [Bool],
+  kept: Kept,
 ) -> Bool {
   every from in 0..graph.nodes.size {
-    is_kept.get(from) == true or lists_moves_of(actions, graph, hidden, group_of, from)
+    kept.has(from) or lists_moves_of(actions, graph, hidden, group_of, from)
   }
 }
 
@@ -35,7 +35,7 @@ proof fn anchors_stand_in<Tag: Key + Copy + Owned, Label: Key + Copy + Owned>(
 ) {
   require anchors.are_reached(graph, hidden)
 
-  claim can_fold(graph, hidden, anchors.anchor_of, anchors.is_kept)
+  claim can_fold(graph, hidden, anchors.anchor_of, :marked(anchors.is_kept))
 
   prove every node, anchor in anchors.anchor_of { graph.has_same_tag(node, anchor) } by {
     waits_keep_tags(graph, hidden, node)
@@ -176,7 +176,7 @@ proof fn dropping_is_safe<Tag: Key + Copy + Owned, Label: Key + Copy + Owned>(
   hidden: [Label],
   home_of: [Size],
   group_of: [Size],
-  is_kept: [Bool],
+  kept: Kept,
 ) {
   require lists_actions(seen.graph, folded, hidden, seen.group_of)
   require every group in 0..seen.graph.nodes.size { seen.group_of.has(group) }
@@ -184,17 +184,17 @@ proof fn dropping_is_safe<Tag: Key + Copy + Owned, Label: Key + Copy + Owned>(
   require group_of.size == home_of.size,
     every node, home in home_of { group_of[node] == seen.group_of[home] }
   require every from, node in graph.nodes {
-    if is_kept.get(from) == true { keeps_moves(folded.nodes, hidden, home_of, from, node.moves) }
+    if kept.has(from) { keeps_moves(folded.nodes, hidden, home_of, from, node.moves) }
   }
 
-  require lists_dropped_moves(seen.graph, graph, hidden, group_of, is_kept)
+  require lists_dropped_moves(seen.graph, graph, hidden, group_of, kept)
 
   claim lists_actions(seen.graph, graph, hidden, group_of)
 
   prove every from in 0..graph.nodes.size {
     lists_moves_of(seen.graph, graph, hidden, group_of, from)
   } by {
-    if is_kept.get(from) == true { kept_moves_lead(folded, graph, hidden, home_of, from) }
+    if kept.has(from) { kept_moves_lead(folded, graph, hidden, home_of, from) }
   }
 
   prove every action: Action<Label> {
@@ -215,12 +215,11 @@ pub proof fn folding_mirrors<Tag: Key + Copy + Owned, Label: Key + Copy + Owned>
   seen: Quotient<Tag, Action<Label>>,
   graph: Graph<Tag, Label>,
   hidden: [Label],
-  is_kept: [Bool],
 ) {
   require lists_actions(seen.graph, graph, hidden, seen.group_of)
   require every group in 0..seen.graph.nodes.size { seen.group_of.has(group) }
   require small.nodes.size == seen.graph.nodes.size, keeps_tags(small, graph, seen.group_of)
-  require invents_no_move(small.nodes, graph, seen.group_of, is_kept)
+  require invents_no_move(small.nodes, graph, seen.group_of, :all)
   require every from, node in graph.nodes {
     keeps_moves(small.nodes, hidden, seen.group_of, from, node.moves)
   }
@@ -228,10 +227,10 @@ pub proof fn folding_mirrors<Tag: Key + Copy + Owned, Label: Key + Copy + Owned>
   claim mirrors_hiding(small, graph, hidden, seen.group_of)
     and is_saturation(seen.graph, small, hidden)
 
-  prove can_match_kept(graph, hidden, seen.group_of, is_kept) by { moves_lead(graph, hidden) }
+  prove can_match_kept(graph, hidden, seen.group_of, :all) by { moves_lead(graph, hidden) }
 
   moves_keep_actions(small, graph, hidden, seen.group_of)
-  moves_invent_no_action(small, graph, hidden, seen.group_of, is_kept)
+  moves_invent_no_action(small, graph, hidden, seen.group_of, :all)
 }
 
 pub proof fn groups_behave_alike<Tag: Key + Copy + Owned, Label: Key + Copy + Owned>(
