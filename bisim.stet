@@ -14,10 +14,12 @@ import ./likeness_laws {
 }
 import ./logic
 import ./numbering { is_numbered_in_order, is_numbering, join_mappings, numberings_join }
-import ./observing {
-  folding_mirrors, groups_behave_alike, has_distinct_groups, lists_actions, merge_actions, observe,
+import ./observations {
+  Observation, folding_mirrors, groups_behave_alike, has_distinct_groups, lists_actions,
+  merge_actions,
 }
-import ./quotient { Quotient, keeps_move_order, merge, mirrors }
+import ./observing { observe }
+import ./quotient { keeps_move_order, merge, mirrors }
 import ./refinement { refine }
 import ./renaming {
   are_new_names, clashes, first_clash, is_first_clash, is_one_to_one, is_renaming,
@@ -120,7 +122,7 @@ pub fn minimize<Tag: Key + Copy + Owned, Label: Key + Copy + Owned>(
 fn fold_groups<Tag: Key + Copy + Owned, Label: Key + Copy + Owned>(
   graph: Graph<Tag, Label>,
   hidden: Hiding<Label>,
-  take seen: Quotient<Tag, Action<Label>>,
+  take seen: Observation<Tag, Label>,
 ) -> Minimized<Tag, Label> {
   proved require has_distinct_groups(seen),
     lists_actions(seen.graph, graph, hidden.labels, seen.group_of)

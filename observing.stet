@@ -9,25 +9,16 @@
 part proofs/observing
 
 import ./anchoring { Anchors }
-import ./folding {
-  Kept, can_fold, can_match_kept, invents_no_action, invents_no_move, keeps_moves, keeps_tags,
-  kept_moves_lead, leads_into, mirror_keeps_actions, mirrors_hiding, moves_invent_no_action,
-  moves_keep_actions,
-}
+import ./folding { Kept, can_fold, keeps_tags }
 import ./graphs { Graph, Move }
-import ./history
 import ./interning { intern }
-import ./likeness { are_alike, are_alike_hiding, behave_alike }
-import ./likeness_laws { hiding_mirror_keeps_likeness, saturation_keeps_likeness }
 import ./loops { silent_loops }
-import ./numbering { is_numbering, join_mappings, numberings_join }
-import ./quotient { Quotient, blocks_are_bisimilar }
-import ./refinement
-import ./saturation { is_saturation, saturate }
+import ./observations { Observation, has_distinct_groups, lists_actions }
+import ./reducing { Reduction, lists_dropped_moves, lists_moves_of, reduce, reduce_blocks }
+import ./saturation { saturate }
 import ./splitting { Splitter }
 import ./steps {
-  Action, Hiding, Work, actions_take_in_waits, leads, moves_lead, seen_as, waits,
-  waits_can_be_empty, waits_keep_tags, waits_stay_in,
+  Action, Hiding, Work, actions_take_in_waits, leads, moves_lead, seen_as, waits_keep_tags,
 }
 
 // How many nodes and moves the first guess may read as it lists actions, for each in the graph.
@@ -40,7 +31,7 @@ const splitter_speed = 8
 pub fn observe<Tag: Key + Copy + Owned, Label: Key + Copy + Owned>(
   graph: Graph<Tag, Label>,
   hiding: Hiding<Label>,
-) -> Quotient<Tag, Action<Label>> {
+) -> Observation<Tag, Label> {
   claim terminates
   claim never panics
   claim has_distinct_groups(result)
@@ -66,9 +57,11 @@ pub fn observe<Tag: Key + Copy + Owned, Label: Key + Copy + Owned>(
     var spent = size
     anchors = cut_short.take() else anchoring.choose(graph, hiding, loops, color_of, caution)
     proof anchors_stand_in(graph, hiding.labels, anchors)
-    if observe_blocks(graph, hiding, anchors.anchor_of, :marked(anchors.is_kept), allowance)
-        is some(seen) {
-      if has_dropped_moves(seen, graph, hiding, :marked(anchors.is_kept)) { return seen }
+    kept = Kept.marked(anchors.is_kept)
+    reduced = reduce_blocks(graph, hiding, anchors.anchor_of, kept)
+    if saturate(reduced.graph, hiding, allowance) is some(actions) {
+      seen = reduced.observe(actions, proof_only(graph), proof_only(hiding), proof_only(kept))
+      if has_dropped_moves(seen, graph, hiding, kept) { return seen }
       color_of = seen.group_of
       caution = 2 * caution + 1
     } else {
@@ -79,13 +72,30 @@ pub fn observe<Tag: Key + Copy + Owned, Label: Key + Copy + Owned>(
 
     var splitter = paused.take() else Splitter<Tag, Label>.new(graph, hiding)
     if splitter.advance(spent.saturating_mul(splitter_speed)) is some(block_of) {
-      return observe_blocks(graph, hiding, block_of, :all, none) else panic("it has no limit")
+      return observe_in_full(reduce_blocks(graph, hiding, block_of, kept: :all), graph, hiding)
     }
 
     paused = splitter
   }
 
-  observe_all(graph, hiding, none) else panic("it has no limit")
+  observe_in_full(reduce(graph, hiding), graph, hiding)
+}
+
+// Groups the nodes by a reduction that kept all of their moves, however long that takes.
+fn observe_in_full<Tag: Key + Copy + Owned, Label: Key + Copy + Owned>(
+  reduced: Reduction<Tag, Label>,
+  graph: Graph<Tag, Label>,
+  hiding: Hiding<Label>,
+) -> Observation<Tag, Label> {
+  proved require reduced.stands_for(graph, hiding.labels, :all)
+
+  claim terminates
+  claim never panics
+  claim has_distinct_groups(result)
+  claim lists_actions(result.graph, graph, hiding.labels, result.group_of)
+
+  actions = saturate(reduced.graph, hiding, none) else panic("it has no limit")
+  reduced.observe(actions, proof_only(graph), proof_only(hiding), proof_only(Kept.all))
 }
 
 // How many nodes and moves the graph has.
@@ -100,7 +110,7 @@ fn size_of<Tag: Key + Copy + Owned, Label: Key + Copy + Owned>(graph: Graph<Tag,
 
 // The anchors were right if each group can still make the moves of its members that weren't kept.
 fn has_dropped_moves<Tag: Key + Copy + Owned, Label: Key + Copy + Owned>(
-  seen: Quotient<Tag, Action<Label>>,
+  seen: Observation<Tag, Label>,
   graph: Graph<Tag, Label>,
   hiding: Hiding<Label>,
   kept: Kept,
@@ -142,112 +152,4 @@ fn has_dropped_moves<Tag: Key + Copy + Owned, Label: Key + Copy + Owned>(
   }
 
   true
-}
-
-// Does that job with each block folded into one node, which has the moves of its kept members.
-fn observe_blocks<Tag: Key + Copy + Owned, Label: Key + Copy + Owned>(
-  graph: Graph<Tag, Label>,
-  hiding: Hiding<Label>,
-  block_of: [Size],
-  kept: Kept,
-  allowance: Work?,
-) -> Quotient<Tag, Action<Label>>? {
-  proved require can_fold(graph, hiding.labels, block_of, kept)
-
-  claim terminates
-  claim never panics
-  claim result is not none or allowance is not none
-  claim if result is some(seen) {
-    has_distinct_groups(seen) and keeps_tags(seen.graph, graph, seen.group_of)
-  }
-
-  claim if result is some(seen)
-      and lists_dropped_moves(seen.graph, graph, hiding.labels, seen.group_of, kept) {
-    lists_actions(seen.graph, graph, hiding.labels, seen.group_of)
-  }
-
-  (home_of, first_members) = quotient.group_blocks(block_of, graph.nodes.size)
-  tags = first_members.map(member => graph.nodes[member].tag)
-  folded = folding.fold(graph, hiding, home_of, tags, kept)
-  proof moves_invent_no_action(folded, graph, hiding.labels, home_of, kept)
-  seen = try observe_all(folded, hiding, allowance)
-  group_of = join_mappings(home_of, seen.group_of)
-  proof numberings_join(home_of, seen.group_of, group_of, seen.graph.nodes.size)
-  proof if lists_dropped_moves(seen.graph, graph, hiding.labels, group_of, kept) {
-    dropping_is_safe(seen, folded, graph, hiding.labels, home_of, group_of, kept)
-  }
-
-  Quotient { graph: seen.graph, group_of, history: seen.history }
-}
-
-// Returns none if listing the actions would take more than the allowance.
-fn observe_all<Tag: Key + Copy + Owned, Label: Key + Copy + Owned>(
-  graph: Graph<Tag, Label>,
-  hiding: Hiding<Label>,
-  allowance: Work?,
-) -> Quotient<Tag, Action<Label>>? {
-  claim terminates
-  claim never panics
-  claim if result is some(seen) {
-    has_distinct_groups(seen) and lists_actions(seen.graph, graph, hiding.labels, seen.group_of)
-  } else {
-    allowance is not none
-  }
-
-  // Copies of a node would each get a copy of its steps, so they're merged first.
-  small = quotient.merge(graph, refinement.refine(graph))
-  actions = try saturate(small.graph, hiding, allowance)
-  seen = merge_actions<Tag, Label>(actions, proof_only(small.graph), proof_only(hiding))
-  group_of = join_mappings(small.group_of, seen.group_of)
-  proof numberings_join(small.group_of, seen.group_of, group_of, seen.graph.nodes.size)
-  proof mirror_keeps_actions(small.graph, graph, hiding.labels, small.group_of)
-  proof mirrors_keep_lists(seen, small, graph, hiding.labels, group_of)
-  Quotient { graph: seen.graph, group_of, history: seen.history }
-}
-
-// Does the same for a graph whose waits and steps are already listed.
-pub fn merge_actions<Tag: Key + Copy + Owned, Label: Key + Copy + Owned>(
-  actions: Graph<Tag, Action<Label>>,
-  graph: ProofOnly<Graph<Tag, Label>>,
-  hiding: ProofOnly<Hiding<Label>>,
-) -> Quotient<Tag, Action<Label>> {
-  proved require is_saturation(actions, graph, hiding.labels)
-
-  claim terminates
-  claim never panics
-  claim has_distinct_groups(result)
-    and lists_actions(result.graph, graph, hiding.labels, result.group_of)
-
-  quotient.merge(actions, refinement.refine(actions))
-}
-
-// The groups are numbered in order, and the history tells each from all the others.
-pub spec fn has_distinct_groups<Tag: Key + Copy + Owned, Label: Key + Copy + Owned>(
-  seen: Quotient<Tag, Action<Label>>,
-) -> Bool {
-  is_numbering(seen.group_of, seen.graph.nodes.size)
-    and seen.history.describes(seen.graph)
-    and seen.history.block_of.all_distinct(block => block)
-}
-
-// Each node's group has its tag, and has a move just where the node has an action into a group.
-pub spec fn lists_actions<Tag: Key + Copy + Owned, Label: Key + Copy + Owned>(
-  actions: Graph<Tag, Action<Label>>,
-  graph: Graph<Tag, Label>,
-  hidden: [Label],
-  group_of: [Size],
-) -> Bool {
-  keeps_tags(actions, graph, group_of)
-    and (every from, group in group_of {
-      every move in actions.nodes[group].moves {
-        leads_into(graph, hidden, group_of, from, move.label, move.to)
-      }
-    })
-    and every action: Action<Label> {
-      every from, group in group_of {
-        every to, target in group_of {
-          if leads(graph, hidden, from, action, to) { actions.has_move(group, action, target) }
-        }
-      }
-    }
 }
