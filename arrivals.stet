@@ -2,12 +2,12 @@
 
 part proofs/arrivals
 
+import ./allowances { Allowance }
 import ./graphs { Graph, Move }
 import ./interning { intern }
 import ./rows { Rows }
 import ./steps {
-  Action, Hiding, Work, actions_take_in_waits, leads, moves_lead, seen_as, waits,
-  waits_can_be_empty,
+  Action, Hiding, actions_take_in_waits, leads, moves_lead, seen_as, waits_can_be_empty,
 }
 
 // A move that isn't silent, as seen from the node that it enters. Its action is a position in a
@@ -65,12 +65,12 @@ pub fn Arrivals.of<Label: Key + Copy + Owned, Tag: Key + Copy + Owned>(
 }
 
 // The nodes that have a wait into any of these. `is_found` is scratch space, which is all false
-// between calls. Each node and move that's read uses up some of the work that's left.
+// between calls. Each node and move that's read is spent from the allowance.
 pub fn Arrivals.before_waiting<Label: Key + Copy + Owned, Tag: Key + Copy + Owned>(
   self,
   ends: [Size],
   edit is_found: List<Bool>,
-  edit work: Work,
+  edit allowance: Allowance,
   graph: ProofOnly<Graph<Tag, Label>>,
   hiding: ProofOnly<Hiding<Label>>,
 ) -> List<Size> {
@@ -102,7 +102,7 @@ pub fn Arrivals.before_waiting<Label: Key + Copy + Owned, Tag: Key + Copy + Owne
     sources = @silent.row(found[done])
     proof leading_joins(graph, hiding.labels, sources, :wait, found, :wait, ends)
     add_new(edit found, edit is_found, sources)
-    work = max(work - 1 - sources.size, 0)
+    allowance.spend(1 + sources.size)
     done += 1
   }
 
@@ -132,7 +132,7 @@ fn add_new(edit found: List<Size>, edit is_found: List<Bool>, nodes: [Size]) {
 pub fn Arrivals.before_moving<Label: Key + Copy + Owned, Tag: Key + Copy + Owned>(
   self,
   ends: [Size],
-  edit work: Work,
+  edit allowance: Allowance,
   graph: ProofOnly<Graph<Tag, Label>>,
   hiding: ProofOnly<Hiding<Label>>,
 ) -> Map<Size, List<Size>> {
@@ -169,7 +169,7 @@ pub fn Arrivals.before_moving<Label: Key + Copy + Owned, Tag: Key + Copy + Owned
       sources.get_or_insert(arrival.action, []).push(arrival.from)
     }
 
-    work = max(work - arrivals.size, 0)
+    allowance.spend(arrivals.size)
   }
 
   sources

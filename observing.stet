@@ -8,6 +8,7 @@
 
 part proofs/observing
 
+import ./allowances { Allowance, Work }
 import ./anchoring { Anchors }
 import ./folding { Kept, can_fold, keeps_tags }
 import ./graphs { Graph, Move }
@@ -15,10 +16,10 @@ import ./interning { intern }
 import ./loops { silent_loops }
 import ./observations { Observation, has_distinct_groups, lists_actions }
 import ./reducing { Reduction, lists_dropped_moves, lists_moves_of, reduce, reduce_blocks }
-import ./saturation { saturate }
+import ./saturation { saturate, saturate_within }
 import ./splitting { Splitter }
 import ./steps {
-  Action, Hiding, Work, actions_take_in_waits, leads, moves_lead, seen_as, waits_keep_tags,
+  Action, Hiding, actions_take_in_waits, leads, moves_lead, seen_as, waits_keep_tags,
 }
 
 // How many nodes and moves the first guess may read as it lists actions, for each in the graph.
@@ -59,7 +60,7 @@ pub fn observe<Tag: Key + Copy + Owned, Label: Key + Copy + Owned>(
     proof anchors_stand_in(graph, hiding.labels, anchors)
     kept = Kept.marked(anchors.is_kept)
     reduced = reduce_blocks(graph, hiding, anchors.anchor_of, kept)
-    if saturate(reduced.graph, hiding, allowance) is some(actions) {
+    if saturate_within(reduced.graph, hiding, Allowance.of(allowance + 1)) is some(actions) {
       seen = reduced.observe(actions, proof_only(graph), proof_only(hiding), proof_only(kept))
       if has_dropped_moves(seen, graph, hiding, kept) { return seen }
       color_of = seen.group_of
@@ -71,7 +72,7 @@ pub fn observe<Tag: Key + Copy + Owned, Label: Key + Copy + Owned>(
     }
 
     var splitter = paused.take() else Splitter<Tag, Label>.new(graph, hiding)
-    if splitter.advance(spent.saturating_mul(splitter_speed)) is some(block_of) {
+    if splitter.advance(Allowance.of(spent.saturating_mul(splitter_speed))) is some(block_of) {
       return observe_in_full(reduce_blocks(graph, hiding, block_of, kept: :all), graph, hiding)
     }
 
@@ -94,7 +95,7 @@ fn observe_in_full<Tag: Key + Copy + Owned, Label: Key + Copy + Owned>(
   claim has_distinct_groups(result)
   claim lists_actions(result.graph, graph, hiding.labels, result.group_of)
 
-  actions = saturate(reduced.graph, hiding, none) else panic("it has no limit")
+  actions = saturate(reduced.graph, hiding)
   reduced.observe(actions, proof_only(graph), proof_only(hiding), proof_only(Kept.all))
 }
 

@@ -1,56 +1,80 @@
 // Lists each node's waits and steps, as the moves of a new graph.
+//
+// With `List.filled_by` in place of the loops here, an importer's proofs fail (slow/importer.sh).
 
 part proofs/saturation
 
+import ./allowances { Allowance }
 import ./graphs { Graph, Move, Node }
 import ./steps {
-  Action, Hiding, Work, leads, moves_lead, seen_as, waits, waits_can_be_empty, waits_join,
-  waits_stay_in,
+  Action, Hiding, leads, moves_lead, seen_as, waits, waits_can_be_empty, waits_join, waits_stay_in,
 }
 
-// Returns none if there's an allowance, and it runs out.
 pub fn saturate<Tag: Key + Copy + Owned, Label: Key + Copy + Owned>(
   graph: Graph<Tag, Label>,
   hiding: Hiding<Label>,
-  allowance: Work?,
+) -> Graph<Tag, Action<Label>> {
+  claim terminates
+  claim never panics
+  claim is_saturation(result, graph, hiding.labels)
+
+  silent = silent_moves(graph, hiding)
+  var nodes = List<Node<Tag, Action<Label>>>()
+  for from, node in graph.nodes {
+    invariant nodes.size == from and are_saturated(nodes, graph, hiding.labels)
+
+    nodes.push(Node { tag: node.tag, moves: actions_from(graph, hiding, silent, from) })
+  }
+
+  Graph.of_nodes(nodes) catch _ { panic("every action ends at a node") }
+}
+
+// Makes the graph that `saturate` does, or returns none if the allowance is used up on the way.
+pub fn saturate_within<Tag: Key + Copy + Owned, Label: Key + Copy + Owned>(
+  graph: Graph<Tag, Label>,
+  hiding: Hiding<Label>,
+  take allowance: Allowance,
 ) -> Graph<Tag, Action<Label>>? {
   claim terminates
   claim never panics
-  claim if result is some(actions) {
-    is_saturation(actions, graph, hiding.labels)
-  } else {
-    allowance is not none
-  }
+  claim if result is some(actions) { is_saturation(actions, graph, hiding.labels) }
 
-  // With `List.filled_by` in place of these loops, an importer's proofs fail (slow/importer.sh).
-
-  // Many steps can end at one wide node, so its silent moves are only picked out once.
-  var silent = List<List<Size>>()
-  for from in 0..graph.nodes.size { silent.push(silent_targets(graph, hiding, from)) }
-
-  var nodes = List<Node<Tag, Action<Label>>>(), work = allowance
+  silent = silent_moves(graph, hiding)
+  var nodes = List<Node<Tag, Action<Label>>>()
   for from, node in graph.nodes {
-    invariant nodes.size == from and every done, made in nodes {
-      made.tag == graph.nodes[done].tag and are_actions_of(made.moves, graph, hiding.labels, done)
-    }
+    invariant nodes.size == from and are_saturated(nodes, graph, hiding.labels)
 
     moves = actions_from(graph, hiding, silent, from)
-    if edit work is some(left) {
-      for move in moves {
-        read_count = if move.label is :wait {
-          graph.nodes[move.to].moves.size
-        } else {
-          silent[move.to].size
-        }
-
-        left = try Work.of(left - 1 - read_count)
+    for move in moves {
+      read_count = if move.label is :wait {
+        graph.nodes[move.to].moves.size
+      } else {
+        silent[move.to].size
       }
+
+      allowance.spend(1 + read_count)
     }
 
+    if allowance.is_used_up() { return none }
     nodes.push(Node { tag: node.tag, moves })
   }
 
   Graph.of_nodes(nodes) catch _ { panic("every action ends at a node") }
+}
+
+// Where each node's silent moves lead. Many steps can end at one wide node, so these are only
+// picked out once.
+fn silent_moves<Tag: Key + Copy + Owned, Label: Key + Copy + Owned>(
+  graph: Graph<Tag, Label>,
+  hiding: Hiding<Label>,
+) -> List<List<Size>> {
+  claim terminates
+  claim never panics
+  claim lists_silent_moves(result, graph, hiding.labels)
+
+  var silent = List<List<Size>>()
+  for from in 0..graph.nodes.size { silent.push(silent_targets(graph, hiding, from)) }
+  silent
 }
 
 fn silent_targets<Tag: Key + Copy + Owned, Label: Key + Copy + Owned>(

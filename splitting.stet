@@ -7,12 +7,13 @@
 
 part proofs/splitting
 
+import ./allowances { Allowance }
 import ./arrivals { Arrivals, all_lead_into, has_sources, leading_joins }
 import ./folding { leads_into }
 import ./graphs { Graph }
 import ./partition { Partition, blocks_are_few }
 import ./refinement
-import ./steps { Action, Hiding, Work, leads, seen_as }
+import ./steps { Action, Hiding, leads, seen_as }
 
 // A block that's still to be split by, and how large it was when it was queued.
 data Queued { block: Size, size: Size }
@@ -49,8 +50,8 @@ pub fn Splitter.new(graph: Graph<Tag, Label>, hiding: Hiding<Label>) -> Splitter
 }
 
 // Carries on splitting, and returns each node's block once the members of each behave alike. It
-// returns none if it pauses first, which it does after reading about this many nodes and moves.
-pub fn Splitter.advance(edit self, allowance: Work) -> List<Size>? {
+// returns none if it pauses first, which it does once the allowance is used up.
+pub fn Splitter.advance(edit self, take allowance: Allowance) -> List<Size>? {
   proved require @is_for(@graph, @hiding)
 
   claim terminates
@@ -58,7 +59,6 @@ pub fn Splitter.advance(edit self, allowance: Work) -> List<Size>? {
   claim @is_for(old @graph, old @hiding)
   claim if result is some(block_of) { are_matching_blocks(@graph, @hiding.labels, block_of) }
 
-  var work: Work = allowance
   loop {
     invariant @is_for(old @graph, old @hiding)
     decreases (@is_found.size + 1 - @blocks.partition.block_count(), @blocks.queue.size)
@@ -67,7 +67,7 @@ pub fn Splitter.advance(edit self, allowance: Work) -> List<Size>? {
     block = @blocks.dequeue() else break
     ends = @blocks.partition.members(block)
     spec taken = @blocks
-    is_done = @split_by_actions_into(ends, edit work)
+    is_done = @split_by_actions_into(ends, edit allowance)
     if not is_done {
       @blocks.enqueue(block)
       return none
@@ -82,7 +82,7 @@ pub fn Splitter.advance(edit self, allowance: Work) -> List<Size>? {
 }
 
 // Returns false if it had to pause.
-fn Splitter.split_by_actions_into(edit self, ends: [Size], edit work: Work) -> Bool {
+fn Splitter.split_by_actions_into(edit self, ends: [Size], edit allowance: Allowance) -> Bool {
   proved require @is_valid(), every end in ends { end < @graph.nodes.size }
 
   claim terminates
@@ -94,11 +94,11 @@ fn Splitter.split_by_actions_into(edit self, ends: [Size], edit work: Work) -> B
     }
   }
 
-  if @has_to_pause(work) { return false }
-  waiters = @arrivals.before_waiting<Tag>(ends, edit @is_found, edit work, @graph, @hiding)
+  if @has_to_pause(allowance) { return false }
+  waiters = @arrivals.before_waiting<Tag>(ends, edit @is_found, edit allowance, @graph, @hiding)
   @blocks.split_by(waiters)
   proof split_blocks_agree(@blocks.partition, @graph, @hiding.labels, waiters, :wait, ends)
-  movers_by_action = @arrivals.before_moving<Tag>(waiters, edit work, @graph, @hiding)
+  movers_by_action = @arrivals.before_moving<Tag>(waiters, edit allowance, @graph, @hiding)
   for _action, movers in movers_by_action {
     invariant @follows(old self)
     invariant agrees_on(@blocks.partition, @graph, @hiding.labels, :wait, ends)
@@ -107,8 +107,9 @@ fn Splitter.split_by_actions_into(edit self, ends: [Size], edit work: Work) -> B
         or agrees_on(@blocks.partition, @graph, @hiding.labels, @arrivals.actions[earlier], ends)
     }
 
-    if @has_to_pause(work) { return false }
-    steppers = @arrivals.before_waiting<Tag>(movers, edit @is_found, edit work, @graph, @hiding)
+    if @has_to_pause(allowance) { return false }
+    steppers =
+      @arrivals.before_waiting<Tag>(movers, edit @is_found, edit allowance, @graph, @hiding)
     spec action = @arrivals.actions[_action]
     proof steps_are_found(@graph, @hiding.labels, steppers, movers, action, waiters, ends)
     @blocks.split_by(steppers)
@@ -118,8 +119,8 @@ fn Splitter.split_by_actions_into(edit self, ends: [Size], edit work: Work) -> B
   true
 }
 
-fn Splitter.has_to_pause(self, work: Work) -> Bool {
-  work == 0
+fn Splitter.has_to_pause(self, allowance: Allowance) -> Bool {
+  allowance.is_used_up()
     and (@blocks.partition.block_count() > few_blocks or @arrivals.actions.size > few_actions)
 }
 

@@ -7,9 +7,6 @@ import ./graphs { Graph, Move }
 // What someone outside sees a node do: a wait, or a step whose label is hidden or is this one.
 pub type Action<Label: Key + Copy + Owned> = wait | hidden | labeled(Label)
 
-// An amount of work, as a number of nodes and moves to read.
-pub type Work = Int where it >= 0
-
 // The hidden labels, each once and in the caller's order.
 pub type Hiding<Label: Key + Copy + Owned> { pub readonly labels: List<Label>, lookup: Set<Label> }
   claim @labels == @lookup.keys()

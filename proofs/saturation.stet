@@ -2,6 +2,17 @@
 
 part of saturation
 
+// These are the graph's first nodes, each with a move for each of its waits and steps.
+spec fn are_saturated<Tag: Key + Copy + Owned, Label: Key + Copy + Owned>(
+  nodes: [Node<Tag, Action<Label>>],
+  graph: Graph<Tag, Label>,
+  hidden: [Label],
+) -> Bool {
+  nodes.size <= graph.nodes.size and every from, node in nodes {
+    node.tag == graph.nodes[from].tag and are_actions_of(node.moves, graph, hidden, from)
+  }
+}
+
 spec fn lists_silent_moves<Tag: Key + Copy + Owned, Label: Key + Copy + Owned>(
   silent: [List<Size>],
   graph: Graph<Tag, Label>,
