@@ -1,6 +1,6 @@
-// Why merging and explaining the graph of waits and steps does the same for the graph itself.
+// Why a node can be folded into its anchor without giving it anything new to do.
 
-part of observing
+part of guessing
 
 proof fn anchors_stand_in<Tag: Key + Copy + Owned, Label: Key + Copy + Owned>(
   graph: Graph<Tag, Label>,
