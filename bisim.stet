@@ -3,6 +3,8 @@
 
 pub module
 
+part proofs/bisim
+
 import ./explaining { Pair, explain }
 import ./folding { fold, is_folded, mirror_keeps_actions, mirrors_hiding }
 import ./graphs
@@ -22,9 +24,9 @@ import ./observing { observe }
 import ./quotient { keeps_move_order, merge, mirrors }
 import ./refinement { refine }
 import ./renaming {
-  are_new_names, clashes, first_clash, is_first_clash, is_one_to_one, is_renaming,
-  keeps_labels_apart, mirrors_join, name_after, new_action, new_name, relabel,
-  renaming_keeps_action_history, renaming_keeps_history, renaming_keeps_mirror,
+  are_new_names, clashes, first_clash, hides_same_moves, is_action_renaming, is_first_clash,
+  is_one_to_one, is_renaming, keeps_labels_apart, mirrors_join, name_after, new_action, new_name,
+  relabel, renaming_keeps_action_history, renaming_keeps_history, renaming_keeps_mirror,
   renaming_keeps_saturation,
 }
 import ./rewording { explain_hiding }
@@ -201,17 +203,7 @@ pub fn Minimized.distinguish(self, passer: Int, failer: Int) -> Test<Tag, Label>
   }
 
   if pair.passer == pair.failer { return none }
-  prove every depth: Size {
-    @history.are_together(depth, pair.passer, pair.failer)
-      == are_alike_hiding(@graph, @hidden, depth, pair.passer, pair.failer)
-  } by {
-    if @actions is some(actions) {
-      saturation_keeps_likeness(actions, @graph, @hidden, depth)
-    } else {
-      hiding_nothing_keeps_likeness(@graph, @hidden, depth)
-    }
-  }
-
+  proof history_shows_likeness(self)
   actions = @actions else return explain(@graph, @history, pair)
   explain_hiding<Tag, Label>(actions, @history, @hidden, pair, proof_only(@graph))
 }
@@ -227,16 +219,12 @@ pub fn Minimized.renamed(self, names: Map<Label, Label>) -> Minimized<Tag, Label
   claim fails == any label in @hidden { clashes(label, names, @graph, @hidden) }
   claim if fails NameClash { hidden: label } { is_first_clash(label, names, @graph, @hidden) }
   claim if succeeds { are_new_names(result.hidden, @hidden, names) }
-
-  // No move that was seen comes to be hidden.
+  claim if succeeds { hides_same_moves(result.hidden, @graph, @hidden, names) }
   claim if succeeds {
-    every node in @graph.nodes {
-      every move in node.moves {
-        result.hidden.has(name_after(names, move.label)) == @hidden.has(move.label)
-      }
-    }
+    @carries_over_to(result.graph, result.hidden, result.group_of, names)
   }
 
+  claim if names.is_empty() { succeeds and identical(result, self) }
   claim if is_one_to_one(names, @graph, @hidden) {
     succeeds
       and is_renaming(result.graph, @graph, names)
@@ -248,104 +236,67 @@ pub fn Minimized.renamed(self, names: Map<Label, Label>) -> Minimized<Tag, Label
     is_numbering(result.group_of, result.graph.nodes.size)
   }
 
-  claim every original: Graph<Tag, Label> {
-    every renamed: Graph<Tag, Label> {
-      if succeeds
-          and mirrors_hiding(@graph, original, @hidden, @group_of)
-          and is_renaming(renamed, original, names) {
-        mirrors_hiding(result.graph, renamed, result.hidden, result.group_of)
-      }
-    }
-  }
-
-  claim if names.is_empty() { succeeds and identical(result, self) }
-
   if first_clash(names, @graph, @hidden) is some(label) { fail NameClash { hidden: label } }
-  graph = relabel(@graph, label => new_name(names, label))
-  hidden = @hidden.map(label => new_name(names, label))
-  prove every original: Graph<Tag, Label> {
-    every renamed: Graph<Tag, Label> {
-      if mirrors_hiding(@graph, original, @hidden, @group_of)
-          and is_renaming(renamed, original, names) {
-        mirrors_hiding(graph, renamed, hidden, @group_of)
-      }
-    }
-  } by {
-    renaming_keeps_mirror(graph, renamed, hidden, @graph, original, @hidden, @group_of, names)
-  }
 
   // Each move is as silent as it was, so the waits and steps needn't be found again.
+  graph = relabel(@graph, label => new_name(names, label))
+  hidden = @hidden.map(label => new_name(names, label))
   actions = @actions.map(actions => relabel(actions, action => new_action(names, action)))
-  proof if @actions is some(before) and actions is some(after) {
-    renaming_keeps_saturation(after, graph, hidden, before, @graph, @hidden, names)
-  }
+  proof renaming_keeps_fields(self, names, graph, hidden, actions)
 
-  // Merging again would find the same groups here, but could explain them with other tests.
+  // If the labels stay apart, so do the groups. Merging again could explain them with other tests.
   if keeps_labels_apart(names, @graph, @hidden) {
-    proof if @actions is some(before) and actions is some(after) {
-      renaming_keeps_action_history(after, before, @graph, @hidden, names, @history)
-    } else {
-      renaming_keeps_history(graph, @graph, @hidden, names, @history)
-    }
-
+    proof renaming_carries_over(self, names, graph, hidden)
     return Minimized { ..self, graph, hidden, actions }
   }
 
-  again = if actions is some(listed) {
-    hiding = Hiding.of(hidden)
-    proof same_labels_lead_alike(graph, hidden, hiding.labels)
-    seen = merge_actions<Tag, Label>(listed, proof_only(graph), proof_only(hiding))
-    fold_groups(graph, hiding, seen)
+  // Some labels now share a name, so some groups may behave alike.
+  merged = merge_again(graph, hidden, actions)
+  group_of = join_mappings(@group_of, merged.group_of)
+  proof merging_carries_over(self, names, graph, merged, group_of)
+  Minimized { ..merged, group_of }
+}
+
+// Minimizes a result's graph, whose waits and steps are already listed if any labels are hidden.
+fn merge_again<Tag: Key + Copy + Owned, Label: Key + Copy + Owned>(
+  graph: Graph<Tag, Label>,
+  hidden: [Label],
+  actions: Graph<Tag, Action<Label>>?,
+) -> Minimized<Tag, Label> {
+  proved require if actions is some(listed) {
+    is_saturation(listed, graph, hidden)
   } else {
-    minimize(graph)
+    hidden.is_empty()
   }
 
-  group_of = join_mappings(@group_of, again.group_of)
-  proof if is_numbering(@group_of, @graph.nodes.size) {
-    numberings_join(@group_of, again.group_of, group_of, again.graph.nodes.size)
-  }
+  claim terminates
+  claim never panics
+  claim are_listed_once(result.hidden, hidden)
+  claim is_numbering(result.group_of, result.graph.nodes.size)
+  claim mirrors_hiding(result.graph, graph, result.hidden, result.group_of)
 
-  prove every original: Graph<Tag, Label> {
+  listed = actions else return minimize(graph)
+  hiding = Hiding.of(hidden)
+  proof same_labels_lead_alike(graph, hidden, hiding.labels)
+  seen = merge_actions<Tag, Label>(listed, proof_only(graph), proof_only(hiding))
+  fold_groups(graph, hiding, seen)
+}
+
+// Whichever graph this result is for, the smaller graph, hidden labels and mapping that are given
+// are for that graph with its labels renamed.
+spec fn Minimized.carries_over_to(
+  self,
+  small: Graph<Tag, Label>,
+  hidden: [Label],
+  group_of: [Size],
+  names: Map<Label, Label>,
+) -> Bool {
+  every original: Graph<Tag, Label> {
     every renamed: Graph<Tag, Label> {
       if mirrors_hiding(@graph, original, @hidden, @group_of)
           and is_renaming(renamed, original, names) {
-        mirrors_hiding(again.graph, renamed, again.hidden, group_of)
+        mirrors_hiding(small, renamed, hidden, group_of)
       }
-    }
-  } by {
-    renaming_keeps_mirror(graph, renamed, again.hidden, @graph, original, @hidden, @group_of, names)
-    mirrors_join(again.graph, graph, renamed, again.hidden, @group_of, again.group_of, group_of)
-  }
-
-  Minimized { ..again, group_of }
-}
-
-// A result's groups all differ, so it merges just the alike nodes of any graph that it mirrors.
-internal proof fn merges_just_the_alike<Tag: Key + Copy + Owned, Label: Key + Copy + Owned>(
-  minimized: Minimized<Tag, Label>,
-  graph: Graph<Tag, Label>,
-) {
-  require mirrors_hiding(minimized.graph, graph, minimized.hidden, minimized.group_of)
-
-  claim every a, first in minimized.group_of {
-    every b, second in minimized.group_of {
-      (first == second) == behave_alike(graph, minimized.hidden, a, b)
-    }
-  }
-
-  (small, hidden, history) = (minimized.graph, minimized.hidden, minimized.history)
-  prove every depth in 0..Int.max_value() {
-    every a, first in minimized.group_of {
-      every b, second in minimized.group_of {
-        history.are_together(depth, first, second) == are_alike_hiding(graph, hidden, depth, a, b)
-      }
-    }
-  } by {
-    hiding_mirror_keeps_likeness(small, graph, hidden, minimized.group_of, depth)
-    if minimized.actions is some(actions) {
-      saturation_keeps_likeness(actions, small, hidden, depth)
-    } else {
-      hiding_nothing_keeps_likeness(small, hidden, depth)
     }
   }
 }

@@ -129,6 +129,15 @@ pub spec fn is_renaming<Tag: Key + Copy + Owned, Label: Key + Copy + Owned>(
   is_relabeling(renamed, graph, label => name_after(names, label))
 }
 
+// The graphs of waits and steps differ only in that each step's label has its new name.
+pub spec fn is_action_renaming<Tag: Key + Copy + Owned, Label: Key + Copy + Owned>(
+  renamed: Graph<Tag, Action<Label>>,
+  actions: Graph<Tag, Action<Label>>,
+  names: Map<Label, Label>,
+) -> Bool {
+  is_relabeling(renamed, actions, action => action_after(names, action))
+}
+
 spec fn is_relabeling<Tag: Key + Copy + Owned, Label: Key + Copy + Owned>(
   renamed: Graph<Tag, Label>,
   graph: Graph<Tag, Label>,
@@ -152,6 +161,20 @@ pub spec fn are_new_names<Label: Key + Copy + Owned>(
 ) -> Bool {
   (every label in labels { renamed.has(name_after(names, label)) }) and every name in renamed {
     any label in labels { name_after(names, label) == name }
+  }
+}
+
+// No move that was seen comes to be hidden, and none that was hidden comes to be seen.
+pub spec fn hides_same_moves<Tag: Key + Copy + Owned, Label: Key + Copy + Owned>(
+  new_hidden: [Label],
+  graph: Graph<Tag, Label>,
+  hidden: [Label],
+  names: Map<Label, Label>,
+) -> Bool {
+  every node in graph.nodes {
+    every move in node.moves {
+      new_hidden.has(name_after(names, move.label)) == hidden.has(move.label)
+    }
   }
 }
 

@@ -244,7 +244,7 @@ pub proof fn renaming_keeps_saturation<Tag: Key + Copy + Owned, Label: Key + Cop
 ) {
   require is_renaming(renamed, graph, names), are_new_names(new_hidden, hidden, names)
   require every label in hidden { not clashes(label, names, graph, hidden) }
-  require is_relabeling(new_actions, actions, action => action_after(names, action))
+  require is_action_renaming(new_actions, actions, names)
   require is_saturation(actions, graph, hidden)
 
   claim is_saturation(new_actions, renamed, new_hidden)
@@ -261,7 +261,7 @@ pub proof fn renaming_keeps_action_history<Tag: Key + Copy + Owned, Label: Key +
   history: History,
 ) {
   require is_one_to_one(names, graph, hidden)
-  require is_relabeling(new_actions, actions, action => action_after(names, action))
+  require is_action_renaming(new_actions, actions, names)
   require is_saturation(actions, graph, hidden), history.describes(actions)
 
   claim history.describes(new_actions)
