@@ -88,10 +88,10 @@ fn expect_same_as_numbers<Tag: Key + Copy + Owned + Shown, Label: Key + Copy + O
   tags: [Tag],
   labels: [Label],
 ) {
-  graph = samples.renamed(numbered, tags, labels)
+  graph = samples.with_values(numbered, tags, labels)
   (minimized, expected) = (minimize(graph), minimize(numbered))
   expect minimized.group_of == expected.group_of
-  expect minimized.graph == samples.renamed(expected.graph, tags, labels)
+  expect minimized.graph == samples.with_values(expected.graph, tags, labels)
   for other, depth in model.parting_depths(graph)[0] {
     found = minimized.distinguish(0, other)
     expect found.map(test => model.depth_of(test)) == depth

@@ -5,7 +5,10 @@ import sim
 import tasks { Limits }
 
 import ./bisim { Check, Graph, Test, minimize }
-import ./samples
+import ./samples { blank }
+import ./test/shapes {
+  chain_and_optional_steps, interleaved_chains, pipeline, skippable_chain, timer,
+}
 
 // Tells groups 0 and 1 apart both ways, and runs each test on a node of each.
 fn expect_runs_within(graph: Graph<Int, Int>, limits_for: fn(Test<Int, Int>) -> Limits) {
@@ -89,14 +92,15 @@ test "a wide node is told from narrow ones in linear time, however they differ" 
   expect_builds_within(samples.shuffled(seed, graph), limits)
 }
 
-// Labels below 2 are hidden. The limit is in proportion to the graph.
-fn expect_hides_quickly(graph: Graph<Int, Int>, group_count: Size) {
+// Where the labels are numbers, these are the hidden ones.
+const hidden_numbers: List<Int> = [0, 1]
+
+// The limit is in proportion to the graph.
+fn expect_hides_quickly<T: Key + Copy + Owned>(graph: Graph<T, T>, hiding: [T], group_count: Size) {
   limits = Limits { cpu: :total(20us * (graph.nodes.size + graph.edge_count())) }
-  minimized = tasks.isolated(limits: limits, () => minimize(graph, hiding: [0, 1]))
+  minimized = tasks.isolated(limits: limits, () => minimize(graph, hiding))
   expect minimized.graph.nodes.size == group_count
 }
-
-fn blank(size: Size) -> Graph<Int, Int> { Graph<Int, Int>.of(List.filled(size, 0), []) }
 
 const run_size = 3000
 
@@ -107,7 +111,7 @@ test "a silent ring is quickly merged, though each node has a move of its own" (
     graph.add_edge(node, node + 2, run_size)
   }
 
-  expect_hides_quickly(samples.shuffled(seed, graph), 2)
+  expect_hides_quickly(samples.shuffled(seed, graph), hidden_numbers, 2)
 }
 
 test "many copies of a node can lead to one that silently makes a wide choice" {
@@ -119,7 +123,7 @@ test "many copies of a node can lead to one that silently makes a wide choice" {
     graph.add_edge(worker, job + 3, 1)
   }
 
-  expect_hides_quickly(graph, run_size + 3)
+  expect_hides_quickly(graph, hidden_numbers, run_size + 3)
 }
 
 test "many different steps can end at a wide node" {
@@ -131,7 +135,7 @@ test "many different steps can end at a wide node" {
     graph.add_edge(worker, job + 2, 0)
   }
 
-  expect_hides_quickly(graph, run_size + 1)
+  expect_hides_quickly(graph, hidden_numbers, run_size + 1)
 }
 
 // What the nodes of a silent chain can do besides going on. None of it keeps them apart.
@@ -164,7 +168,7 @@ test "a silent chain is quickly merged, whatever else its nodes can do" (
     }
   }
 
-  expect_hides_quickly(samples.shuffled(seed, graph), 5)
+  expect_hides_quickly(samples.shuffled(seed, graph), hidden_numbers, 5)
 }
 
 // The chain's nodes look the same until the counts that they can set a timer to are told apart.
@@ -177,7 +181,7 @@ test "a silent chain that loses a few choices on the way is quickly merged" (see
     graph.add_edge(node, 2, run_size + node * timer_count / run_size)
   }
 
-  expect_hides_quickly(samples.shuffled(seed, graph), 2 * timer_count)
+  expect_hides_quickly(samples.shuffled(seed, graph), hidden_numbers, 2 * timer_count)
 }
 
 // Each step of the old version can silently move to the new, and only the old has a last move. So
@@ -196,7 +200,7 @@ test "a long run of doubtful silent moves doesn't slow down a silent chain" (see
     }
   }
 
-  expect_hides_quickly(samples.shuffled(seed, graph), 2 * run_size + 1)
+  expect_hides_quickly(samples.shuffled(seed, graph), hidden_numbers, 2 * run_size + 1)
 }
 
 test "a workflow is quickly merged when each of its nodes is drawn out into a silent chain" (
@@ -215,42 +219,22 @@ test "a workflow is quickly merged when each of its nodes is drawn out into a si
     }
   }
 
-  expect_hides_quickly(graph, minimize(original, hiding: [0, 1]).graph.nodes.size)
+  expect_hides_quickly(graph, hidden_numbers, minimize(original, hidden_numbers).graph.nodes.size)
 }
 
 test "a pipeline that can silently drop a job is quickly merged" {
   slot_count = each(3, 10)
-  (last_slot, size) = (1 << (slot_count - 1), 1 << slot_count)
-  var graph = blank(size)
-  for node in 0..size {
-    if node % 2 == 0 { graph.add_edge(node, 2, node + 1) }
-    for slot in 0..slot_count - 1 {
-      if (node >> slot) % 4 == 1 { graph.add_edge(node, 0, node + (1 << slot)) }
-    }
-
-    if node >= last_slot {
-      for label in [3, 0] { graph.add_edge(node, label, node - last_slot) }
-    }
-  }
-
-  expect_hides_quickly(graph, slot_count + 1)
-  expect minimize(graph, hiding: [0]).group_of[..8] == [0, 1, 1, 2, 1, 2, 2, 3]
+  graph = pipeline(slot_count)
+  expect_hides_quickly<Text>(graph, ["log"], slot_count + 1)
+  expect minimize(graph, hiding: ["log"]).group_of[..8] == [0, 1, 1, 2, 1, 2, 2, 3]
 }
 
 test "a timer that ticks silently and can skip ahead is quickly merged" {
-  var graph = samples.chain(run_size)
-  skip = run_size / 20
-  for node in skip..run_size { graph.add_edge(node - skip, 2, node) }
-  expect_hides_quickly(graph, 20)
+  expect_hides_quickly<Text>(timer(run_size, skip: run_size / 20), ["log"], 20)
 }
 
 test "a timer is quickly merged though its last node has many labels" {
-  var graph = Graph<Text, Text>.of(List.filled(8000, Text("s")), [])
-  for to in 1..8000 {
-    graph.add_edge(to - 1, "log", to)
-    if to >= 400 { graph.add_edge(to - 400, "skip", to) }
-  }
-
+  var graph = timer(8000, skip: 400)
   for number in 0..20 { graph.add_edge(7999, "x{number}", 7999) }
   minimized = tasks.isolated(limits: Limits { cpu: :total(2s) }, () => minimize(graph, ["log"]))
   expect minimized.graph.nodes.size == 20
@@ -258,23 +242,15 @@ test "a timer is quickly merged though its last node has many labels" {
 }
 
 test "two silent chains are quickly merged, whichever of a node's edges comes first" {
-  is_long_move_first = each(true, false)
-  var graph = blank(run_size)
-  for node in 1..run_size {
-    if is_long_move_first and node >= 2 { graph.add_edge(node, 0, node - 2) }
-    if node % 2 == 0 { graph.add_edge(node, 0, node - 1) }
-    if node % 2 == 1 and node + 1 < run_size { graph.add_edge(node, 2, node + 1) }
-    if not is_long_move_first and node >= 2 { graph.add_edge(node, 0, node - 2) }
-  }
-
-  expect_hides_quickly(graph, 3)
+  graph = interleaved_chains(run_size, is_long_move_first: each(true, false))
+  expect_hides_quickly<Text>(graph, ["log"], 3)
 }
 
 // The graph is minimized within limits that go by its size, and each copy joins its original.
 fn expect_copies_join_quickly(graph: Graph<Int, Int>, expected: [Size]) {
   size = graph.nodes.size + graph.edge_count()
   limits = Limits { cpu: :total(20us * size), memory: 1000 * size }
-  expect tasks.isolated(limits: limits, () => minimize(graph, hiding: [0, 1]).group_of) == expected
+  expect tasks.isolated(limits: limits, () => minimize(graph, hidden_numbers).group_of) == expected
 }
 
 test "any graph that comes down to few groups is merged in linear time and memory" (seed: u16) {
@@ -282,7 +258,7 @@ test "any graph that comes down to few groups is merged in linear time and memor
   layer_count = 200
   expect_copies_join_quickly(
     samples.inflated(seed, original, layer_count),
-    minimize(original, hiding: [0, 1]).group_of.repeat(layer_count),
+    minimize(original, hidden_numbers).group_of.repeat(layer_count),
   )
 }
 
@@ -294,28 +270,31 @@ test "a graph with few groups is quickly merged beside a chain whose nodes all d
     if link > 0 { graph.add_edge(node - 1, 2, node) }
   }
 
-  expect_hides_quickly(graph, minimize(original, hiding: [0, 1]).graph.nodes.size + run_size)
+  expect_hides_quickly(
+    graph,
+    hidden_numbers,
+    minimize(original, hidden_numbers).graph.nodes.size + run_size,
+  )
 }
 
 // The first guess misses that the chain loses a choice, and splitting reads it once for each count.
 test "a silent chain is quickly merged though its end can set a timer to very many counts" {
   var graph = samples.chain(run_size)
   for count in 0..run_size {
-    timer = graph.add_node(0)
-    if count > 0 { graph.add_edge(timer, 3, timer - 1) }
-    graph.add_edge(run_size - 1, 4, timer)
+    countdown = graph.add_node(0)
+    if count > 0 { graph.add_edge(countdown, 3, countdown - 1) }
+    graph.add_edge(run_size - 1, 4, countdown)
   }
 
   for node in 0..run_size { graph.add_edge(node, 2, run_size + 2 * node / run_size) }
-  expect_hides_quickly(graph, run_size + 2)
+  expect_hides_quickly(graph, hidden_numbers, run_size + 2)
 }
 
 // Each tick can be silently skipped, so a step can end at any count that's left.
 test "a test about a silent chain whose nodes all differ is quick to run" {
   size = 150
-  var graph = samples.chain(size)
-  for node in 1..size { graph.add_edge(node - 1, 1, node) }
-  minimized = minimize(graph, hiding: [0])
+  graph = skippable_chain(size)
+  minimized = minimize(graph, hiding: ["log"])
   limits = Limits { cpu: :total(3us * size * size) }
   for (passer, failer) in [(0, 1), (1, 0)] {
     test = minimized.distinguish(passer, failer) else panic("one of them can go further")
@@ -323,12 +302,12 @@ test "a test about a silent chain whose nodes all differ is quick to run" {
     expect not tasks.isolated(limits: limits, () => test.is_passed_by(graph, failer))
 
     // A caller's own test can say the same with every shorter check as a part.
-    wide = Test<Int, Int>.of(
+    wide = Test<Text, Text>.of(
       List.filled_by(test.checks.size, at => {
         parts = List<Size>.filled_by(at, part => part)
-        if passer == 0 { Check<Int, Int>.some_move(1, parts) } else { :every_move(1, parts) }
+        if passer == 0 { Check<Text, Text>.some_move("a", parts) } else { :every_move("a", parts) }
       }),
-      hiding: [0],
+      hiding: ["log"],
     ) else panic("each part comes before its check")
     expect tasks.isolated(limits: limits, () => wide.is_passed_by(graph, passer))
     expect not tasks.isolated(limits: limits, () => wide.is_passed_by(graph, failer))
@@ -345,12 +324,16 @@ test "a wide node is quickly told from many narrow ones when labels are hidden" 
 }
 
 // Renaming has to finish in the least time that minimizing does, to within a quarter.
-fn expect_renames_as_quickly(graph: Graph<Int, Int>, names: Map<Int, Int>) {
+fn expect_renames_as_quickly<T: Key + Copy + Owned>(
+  graph: Graph<T, T>,
+  hiding: [T],
+  names: Map<T, T>,
+) {
   sim.allow_panics(1000)
   var time = 100us
   loop {
     limits = Limits { cpu: :total(time) }
-    minimized = tasks.isolated(limits: limits, () => minimize(graph, hiding: [0, 1])) catch _ {
+    minimized = tasks.isolated(limits: limits, () => minimize(graph, hiding)) catch _ {
       time += time / 4
       continue
     }
@@ -361,14 +344,8 @@ fn expect_renames_as_quickly(graph: Graph<Int, Int>, names: Map<Int, Int>) {
 }
 
 test "giving a row of optional steps one name takes no longer than minimizing did" {
-  var graph = blank(run_size), names = Map<Int, Int>()
-  for to in 1..run_size - 10 { graph.add_edge(to - 1, 2, to) }
-  for to in run_size - 9..run_size {
-    for label in [to, 0] { graph.add_edge(to - 1, label, to) }
-    names[to] = 3
-  }
-
-  expect_renames_as_quickly(graph, names)
+  names = Map<Text, Text>.of_pairs(List.filled_by(9, step => ("e{step}", "step")))
+  expect_renames_as_quickly<Text>(chain_and_optional_steps(run_size - 10, 9), ["log"], names)
 }
 
 test "renaming takes no longer than minimizing did, whichever labels come to share a name" (
@@ -379,7 +356,7 @@ test "renaming takes no longer than minimizing did, whichever labels come to sha
   var graph = Graph<Int, Int>.of(shape.nodes.map(node => node.tag), []), names = Map<Int, Int>()
   for from, node in shape.nodes {
     for move in node.moves {
-      label = if move.label < 2 { move.label } else { 10 + names.size }
+      label = if hidden_numbers.has(move.label) { move.label } else { 10 + names.size }
       names[label] = move.label
       graph.add_edge(from, label, move.to)
     }
@@ -390,5 +367,5 @@ test "renaming takes no longer than minimizing did, whichever labels come to sha
     graph.add_edge(node, 9, node - 1)
   }
 
-  expect_renames_as_quickly(graph, names)
+  expect_renames_as_quickly(graph, hidden_numbers, names)
 }

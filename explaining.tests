@@ -83,7 +83,7 @@ test "a node with very many edges gets a test that's quick to build and to run" 
 // differ only at the far end, along more paths than could ever be listed.
 fn layers(seed: Int, width: Size, depth: Size) -> Graph<Int, Int> {
   var rng = random.new(seed)
-  var graph = Graph<Int, Int>.of(List.filled(width * depth, 0), [])
+  var graph = samples.blank(width * depth)
   for end in 0..width { _ = graph.add_node(end + 1) }
   for layer in 0..depth {
     // Each node lacks a different move, so no two in a layer are merged.

@@ -2,12 +2,7 @@ import ./bisim { Graph, Minimized, Move, minimize }
 import ./model
 import ./reader
 import ./samples { Bit, CheckSketch, Form, Sketch }
-
-type Edge = (Int, Text, Int)
-
-fn untagged(size: Size, edges: [Edge]) -> Graph<Text, Text> {
-  Graph<Text, Text>.of(List.filled(size, Text("s")), edges)
-}
+import ./test/shapes { add_skippable_steps, skippable_chain, untagged }
 
 // The lines of the test for two nodes, once it's been run on them both.
 fn explanation(graph: Graph<Text, Text>, hiding: [Text], passer: Int, failer: Int) -> List<Text> {
@@ -75,7 +70,7 @@ test "a label that no edge has only adds a line to the text" {
 }
 
 test "an empty graph stays empty when a label is hidden" {
-  minimized = minimize(untagged(0, []), hiding: ["log"])
+  minimized = minimize(untagged(0), hiding: ["log"])
   expect minimized.graph.nodes.is_empty() and minimized.group_of.is_empty()
 }
 
@@ -114,7 +109,7 @@ test "with its label hidden, every tiny graph agrees with the model" {
 
 test "a workflow with many silent runs agrees with the model" (seed: u16) {
   graph = samples.silent_runs(seed, 14)
-  expect_right<Text, Text>(samples.renamed(graph, ["a", "b"], ["w", "x", "y", "z"]), ["w", "x"])
+  expect_right<Text, Text>(samples.with_values(graph, ["a", "b"], ["w", "x", "y", "z"]), ["w", "x"])
 }
 
 test "a test that hides the same labels gives a node and its group the same answer" (
@@ -129,22 +124,12 @@ test "a test that hides the same labels gives a node and its group the same answ
   }
 }
 
-// Each "a" step can be silently skipped.
-fn skippable(size: Size) -> Graph<Text, Text> {
-  var graph = untagged(size, [])
-  for to in 1..size {
-    for label in ["a", "log"] { graph.add_edge(to - 1, label, to) }
-  }
-
-  graph
-}
-
 test "a chain of skippable steps is explained by plain nesting" {
-  expect explanation(skippable(6), ["log"], 0, 1) == [
+  expect explanation(skippable_chain(6), ["log"], 0, 1) == [
     `after some "a" (after some "a" (after some "a" (after some "a" (can "a"))))`,
     `hiding: "log"`,
   ]
-  expect explanation(skippable(6), ["log"], 1, 0) == [
+  expect explanation(skippable_chain(6), ["log"], 1, 0) == [
     `after every "a" (after every "a" (after every "a" (after every "a" (cannot "a"))))`,
     `hiding: "log"`,
   ]
@@ -158,11 +143,9 @@ test "any two nodes of a skippable chain get a test with one check for each leve
   has_last_move: Bool,
   seed: u16,
 ) {
-  var chain = Graph<Int, Int>.of(List.filled(links.size + 1, 0), [])
-  for from, (first, second, skip) in links {
-    for label in [2 + first + second, skip] { chain.add_edge(from, label, from + 1) }
-  }
-
+  var chain = samples.blank(links.size + 1)
+  steps = links.map(((first, second, skip)) => (2 + first + second, Int(skip)))
+  add_skippable_steps<Int>(edit chain, 0, steps)
   if has_last_move { chain.add_edge(links.size, 5, links.size) }
   graph = samples.shuffled(seed, chain)
   minimized = minimize(graph, hiding: [0, 1])

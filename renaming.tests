@@ -1,13 +1,9 @@
 import ./bisim { Minimized, NameClash, minimize }
 import ./model
 import ./samples { Sketch }
+import ./test/shapes { untagged }
 
-type Edge = (Int, Text, Int)
 type Result = Minimized<Text, Text>
-
-fn untagged(size: Size, edges: [Edge]) -> Graph<Text, Text> {
-  Graph<Text, Text>.of(List.filled(size, Text("s")), edges)
-}
 
 fn generated() -> Graph<Text, Text> {
   untagged(7, [(0, "e1", 1), (1, "e2", 2), (3, "e1", 4), (4, "e3", 5), (5, "e2", 6)])
@@ -193,7 +189,7 @@ test "labels that are records are hidden and clash as whole values" {
 }
 
 test "an empty result can be renamed" {
-  renamed = rename(minimize(untagged(0, []), hiding: ["e1"]), [("e1", "log")])
+  renamed = rename(minimize(untagged(0), hiding: ["e1"]), [("e1", "log")])
   expect renamed.graph.nodes.is_empty() and renamed.group_of.is_empty()
   expect renamed.hidden == ["log"]
 }
@@ -271,7 +267,7 @@ fn explanations<Tag: Key + Copy + Owned + Shown, Label: Key + Copy + Owned + Sho
 
 // Minimizes the graph with these names for its labels, hiding those that have these numbers.
 fn minimize_as(graph: Graph<Int, Int>, labels: [Text], hiding: [Size]) -> Result {
-  minimize(samples.renamed<Text, Text>(graph, ["a", "b"], labels), hiding.map(at => labels[at]))
+  minimize(samples.with_values<Text, Text>(graph, ["a", "b"], labels), hiding.map(at => labels[at]))
 }
 
 fn expect_same(found: Result, expected: Result) {

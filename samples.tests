@@ -22,7 +22,7 @@ pub fn Sketch.graph(self) -> Graph<Int, Int> {
 }
 
 // The same graph, with each tag and label replaced by the one at that position.
-pub fn renamed<Tag: Key + Copy + Owned, Label: Key + Copy + Owned>(
+pub fn with_values<Tag: Key + Copy + Owned, Label: Key + Copy + Owned>(
   graph: Graph<Int, Int>,
   tags: [Tag],
   labels: [Label],
@@ -98,6 +98,9 @@ pub fn timeouts() -> Graph<Text, Text> {
     [(0, "ship", 1), (0, "cancel", 1), (2, "cancel", 1), (2, "timeout", 3), (3, "ship", 1)],
   )
 }
+
+// Nodes that all have the tag 0, and no moves yet.
+pub fn blank(size: Size) -> Graph<Int, Int> { Graph<Int, Int>.of(List.filled(size, 0), []) }
 
 // Each node but the last has a move to the next.
 pub fn chain(size: Size) -> Graph<Int, Int> {
@@ -241,7 +244,7 @@ pub fn timers(size: Size) -> Graph<Int, Int> {
 // Two versions of a workflow whose steps each lead to a few of the next ten. They start at nodes 0
 // and 1, and only the second has a move from its last step.
 pub fn versions(seed: Int, size: Size) -> Graph<Int, Int> {
-  var graph = Graph<Int, Int>.of(List.filled(2 * size, 0), []), rng = random.new(seed)
+  var graph = blank(2 * size), rng = random.new(seed)
   for from in 0..size - 1 {
     for _ in 0..3 {
       to = min(from + rng.between(1, 10), size - 1)
@@ -270,7 +273,7 @@ pub fn shuffled(seed: Int, graph: Graph<Int, Int>) -> Graph<Int, Int> {
 // Layers in which each node has this many moves to random nodes of the next. Only the last has
 // tags.
 pub fn random_layers(seed: Int, width: Size, depth: Size, move_count: Size) -> Graph<Int, Int> {
-  var graph = Graph<Int, Int>.of(List.filled(width * depth, 0), []), rng = random.new(seed)
+  var graph = blank(width * depth), rng = random.new(seed)
   for end in 0..width { _ = graph.add_node(end + 1) }
   for from in 0..width * depth {
     for _ in 0..move_count {

@@ -129,7 +129,7 @@ test "going by an explanation's text, the first node passes and the second fails
   var texts_with_names = 0
   for seed in 0..40 {
     names = awkward[seed % 6..]
-    graph = samples.renamed(samples.near_copies(seed), names, names)
+    graph = samples.with_values(samples.near_copies(seed), names, names)
     minimized = minimize(graph)
     firsts = minimized.groups().map(members => members[0])
     for a in firsts {

@@ -4,66 +4,21 @@
 import random
 import tasks { Limits }
 
-import bisim { Graph, minimize }
+import bisim { minimize }
 
-type Workflow = Graph<Text, Text>
+import ./shapes { Workflow, interleaved_chains, link, pipeline, timer, untagged }
 
 const gigabyte = 1_000_000_000
 
-fn blank(node_count: Int) -> Workflow { Workflow.of(List.filled(node_count, Text("s")), []) }
-
-// Adds an edge, unless it would lead outside the graph.
-fn link(edit graph: Workflow, from: Int, label: Str, to: Int) {
-  if graph.has(to) { graph.add_edge(from, label, to) }
-}
-
-// Each bit of a node's number says that a slot is full. The last slot can silently drop its job.
-fn pipeline(slot_count: Int) -> Workflow {
-  last_slot = 1 << (slot_count - 1)
-  var graph = blank(2 * last_slot)
-  for node in 0..2 * last_slot {
-    if node % 2 == 0 { link(edit graph, node, "in", node + 1) }
-    for slot in 0..slot_count - 1 {
-      if (node >> slot) % 4 == 1 { link(edit graph, node, "log", node + (1 << slot)) }
-    }
-
-    for label in ["out", "log"] { link(edit graph, node, label, node - last_slot) }
-  }
-
-  graph
-}
-
 // Node 101a + b has a jobs in the first queue, and b in the second.
 fn two_queues() -> Workflow {
-  var graph = blank(101 * 101)
+  var graph = untagged(101 * 101)
   for node in 0..101 * 101 {
     link(edit graph, node, "in", node + 101)
     if node % 101 < 100 { link(edit graph, node, "log", node - 100) }
     if node % 101 > 0 {
       for label in ["out", "log"] { link(edit graph, node, label, node - 1) }
     }
-  }
-
-  graph
-}
-
-fn timer(size: Int, skip: Int) -> Workflow {
-  var graph = blank(size)
-  for node in 0..size {
-    link(edit graph, node, "log", node + 1)
-    link(edit graph, node, "skip", node + skip)
-  }
-
-  graph
-}
-
-fn two_chains(is_long_move_first: Bool) -> Workflow {
-  var graph = blank(200_000)
-  for node in 0..graph.nodes.size {
-    if is_long_move_first { link(edit graph, node, "log", node - 2) }
-    if node % 2 == 0 { link(edit graph, node, "log", node - 1) }
-    if node % 2 == 1 { link(edit graph, node, "a", node + 1) }
-    if not is_long_move_first { link(edit graph, node, "log", node - 2) }
   }
 
   graph
@@ -76,7 +31,7 @@ const layer_count = 4166
 // has some of those moves, and silent ones to copies in lower layers. The lowest has them all. Two
 // nodes with a move between them are seldom near each other in memory.
 fn copied_stages(seed: Int, reach: Int) -> Workflow {
-  var graph = blank(stage_count * layer_count), rng = random.new(seed)
+  var graph = untagged(stage_count * layer_count), rng = random.new(seed)
   var layers = List.filled_by(layer_count, layer => layer)
   rng.shuffle(edit layers)
   for height, layer in layers {
@@ -113,7 +68,8 @@ fn main() {
   measure("two queues", two_queues(), node => node / 101 + node % 101)
   measure("timer", timer(86_400, 3600), node => node / 3600)
   for is_long_move_first in [true, false] {
-    measure("two chains", two_chains(is_long_move_first), node => min(node, 2 - node % 2))
+    graph = interleaved_chains(200_000, is_long_move_first)
+    measure("interleaved chains", graph, node => min(node, 2 - node % 2))
   }
 
   for seed, reach in [2, layer_count] {

@@ -1,17 +1,15 @@
 // Runs large graphs with hidden labels through the package, and prints how long each takes. It
 // panics on a wrong answer.
 
-import bisim { Graph, Minimized, minimize }
+import bisim { Minimized, minimize }
 
-type Workflow = Graph<Text, Text>
+import ./shapes { Workflow, fading_choices, skippable_chain, untagged }
 
 const size = 200_000
 
-fn blank(node_count: Int) -> Workflow { Workflow.of(List.filled(node_count, Text("s")), []) }
-
 // Each node can log or cancel, and the last can ship. Node `size` is the end.
 fn silent_chain(is_ring: Bool) -> Workflow {
-  var graph = blank(size + 1)
+  var graph = untagged(size + 1)
   for node in 0..size {
     if node + 1 < size or is_ring { graph.add_edge(node, "log", (node + 1) % size) }
     graph.add_edge(node, "cancel", size)
@@ -22,8 +20,8 @@ fn silent_chain(is_ring: Bool) -> Workflow {
 }
 
 // A chain of moves from node 0, and one from node `size + 1` that logs after each.
-fn two_chains() -> Workflow {
-  var graph = blank(3 * size + 2)
+fn plain_and_logging_chains() -> Workflow {
+  var graph = untagged(3 * size + 2)
   for done in 0..size {
     graph.add_edge(done, "do", done + 1)
     from = size + 1 + 2 * done
@@ -36,7 +34,7 @@ fn two_chains() -> Workflow {
 
 // Each step of an old version can silently move to the new, which lacks the old one's last move.
 fn two_versions() -> Workflow {
-  var graph = blank(2 * size)
+  var graph = untagged(2 * size)
   for done in 0..size {
     graph.add_edge(2 * done, "log", 2 * done + 1)
     if done == 0 { continue }
@@ -44,27 +42,6 @@ fn two_versions() -> Workflow {
   }
 
   graph.add_edge(2 * size - 2, "undo", 2 * size - 1)
-  graph
-}
-
-// Each node of a silent chain has a job of its own, so none is merged and the work is quadratic.
-fn fading_choices(length: Int) -> Workflow {
-  var graph = blank(length + 1)
-  for node in 0..length {
-    graph.add_edge(node, "log", node + 1)
-    graph.add_edge(node, "job {node}", length)
-  }
-
-  graph
-}
-
-// Each step can be silently skipped.
-fn skippable_steps(length: Int) -> Workflow {
-  var graph = blank(length)
-  for to in 1..length {
-    for label in ["a", "log"] { graph.add_edge(to - 1, label, to) }
-  }
-
   graph
 }
 
@@ -95,12 +72,12 @@ fn main() {
     }
   }
 
-  minimized = measure("two chains", two_chains(), size + 1, size + 1, size + 2)
+  minimized = measure("logging chain", plain_and_logging_chains(), size + 1, size + 1, size + 2)
   if minimized.group_of[0] != minimized.group_of[size + 1] { panic("the chains behave alike") }
   _ = measure("two versions", two_versions(), 2 * size, 0, 1)
   _ = measure("fading choices", fading_choices(2000), 2001, 0, 1)
 
-  skippable = measure("skippable steps", skippable_steps(2000), 2000, 0, 1)
+  skippable = measure("skippable steps", skippable_chain(2000), 2000, 0, 1)
   for (passer, failer) in [(0, 1), (1, 0)] {
     test = skippable.distinguish(passer, failer) else panic("one of them can go further")
     if "{test}".size >= 50_000 { panic("skippable steps have a long test") }

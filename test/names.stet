@@ -1,43 +1,13 @@
 // Renames the labels of large results, and prints how long that takes beside minimizing. It panics
 // on a wrong answer, or if renaming takes much longer.
 
-import bisim { Graph, Minimized, minimize }
+import bisim { Minimized, minimize }
 
-type Workflow = Graph<Text, Text>
+import ./shapes { Workflow, chain, chain_and_optional_steps, fading_choices, untagged }
+
 type Result = Minimized<Text, Text>
 
 const size = 200_000
-
-fn blank(node_count: Int) -> Workflow { Workflow.of(List.filled(node_count, Text("s")), []) }
-
-fn chain(label_at: fn(Int) -> Text) -> Workflow {
-  var graph = blank(size + 1)
-  for node in 0..size { graph.add_edge(node, label_at(node), node + 1) }
-  graph
-}
-
-// Each node of a silent chain has a job of its own, so its steps are quadratic.
-fn fading_choices(length: Int) -> Workflow {
-  var graph = blank(length + 1)
-  for node in 0..length {
-    graph.add_edge(node, "log", node + 1)
-    graph.add_edge(node, "e{node}", length)
-  }
-
-  graph
-}
-
-// A chain of a million nodes, and then a row of 100 steps that can each be silently skipped.
-fn chain_and_optional_steps() -> Workflow {
-  length = 1_000_000
-  var graph = blank(length + 101)
-  for to in 1..length { graph.add_edge(to - 1, "do", to) }
-  for step in 0..100 {
-    for label in ["e{step}", "log"] { graph.add_edge(length + step, label, length + step + 1) }
-  }
-
-  graph
-}
 
 // A table for the labels "e0", "e1" and so on.
 fn names_by(name_at: fn(Int) -> Text) -> Map<Text, Text> {
@@ -60,22 +30,23 @@ fn expect_chain_of_do(renamed: Result) {
     panic("a chain's nodes all differ")
   }
 
-  if renamed.graph != chain(_ => "do") { panic("the chain has the wrong edges") }
+  if renamed.graph != chain(size + 1, _ => "do") { panic("the chain has the wrong edges") }
   test = renamed.distinguish(size - 1, size) else panic("the last two nodes have no test")
   if "{test}" != `can "do"` { panic("the last two nodes have the wrong test") }
 }
 
 fn main() {
   (own_names, one_name) = (names_by(number => "job {number}"), names_by(_ => "do"))
-  expect_chain_of_do(measure("chain", chain(_ => "e1"), [], Map.of_pairs([("e1", "do")])))
+  expect_chain_of_do(measure("chain", chain(size + 1, _ => "e1"), [], Map.of_pairs([("e1", "do")])))
 
-  numbered = chain(node => "e{node}")
+  numbered = chain(size + 1, node => "e{node}")
   expect_chain_of_do(measure("many labels given one name", numbered, [], one_name))
-  if measure("many labels", numbered, [], own_names).graph != chain(node => "job {node}") {
+  if measure("many labels", numbered, [], own_names).graph
+      != chain(size + 1, node => "job {node}") {
     panic("the labels have the wrong names")
   }
 
-  if measure("many hidden labels", blank(1), own_names.keys(), own_names).hidden
+  if measure("many hidden labels", untagged(1), own_names.keys(), own_names).hidden
       != own_names.values() {
     panic("the hidden labels have the wrong names")
   }
@@ -92,7 +63,8 @@ fn main() {
   }
 
   // Only the two ends are merged, as they were before.
-  steps = measure("optional steps", chain_and_optional_steps(), ["log"], names_by(_ => "step"))
+  optional = chain_and_optional_steps(1_000_000, 100)
+  steps = measure("optional steps", optional, ["log"], names_by(_ => "step"))
   if steps.group_of != List<Size>.filled_by(1_000_100, node => node) + [999_999] {
     panic("giving the optional steps one name changed the groups")
   }

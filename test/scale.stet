@@ -3,25 +3,16 @@
 
 import random
 
-import bisim { Graph, minimize }
+import bisim { minimize }
 
-type Workflow = Graph<Text, Text>
+import ./shapes { Workflow, chain, untagged }
 
 const node_count = 500_000
 const labels: List<Text> = ["approve", "reject", "retry", "escalate"]
 
-fn blank(size: Int) -> Workflow { Workflow.of(List.filled(size, Text("step")), []) }
-
-// It takes a round of splitting for each node.
-fn chain(size: Int) -> Workflow {
-  var graph = blank(size)
-  for node in 1..size { graph.add_edge(node - 1, "next", node) }
-  graph
-}
-
 // Almost nothing can be merged.
 fn tangle(size: Int) -> Workflow {
-  var graph = blank(size), rng = random.new(1)
+  var graph = untagged(size), rng = random.new(1)
   for _ in 0..4 * size {
     graph.add_edge(rng.below(size), labels[rng.below(4)], rng.below(size))
   }
@@ -32,7 +23,7 @@ fn tangle(size: Int) -> Workflow {
 // A hundred copies of a tangle, whose edges lead into any of the copies.
 fn copies(size: Int) -> Workflow {
   original = tangle(size / 100)
-  var graph = blank(size), rng = random.new(2)
+  var graph = untagged(size), rng = random.new(2)
   for from in 0..size {
     for move in original.nodes[from % (size / 100)].moves {
       graph.add_edge(from, move.label, move.to + rng.below(100) * (size / 100))
@@ -45,7 +36,7 @@ fn copies(size: Int) -> Workflow {
 // Layers with two random moves from each node into the next, and tags only on the last. The nodes
 // of the first layer differ only far away and along very many paths, which makes for a large test.
 fn layers(size: Int, width: Int) -> Workflow {
-  var graph = blank(size - width), rng = random.new(3)
+  var graph = untagged(size - width), rng = random.new(3)
   for end in 0..width { _ = graph.add_node("end {end}") }
   for from in 0..size - width {
     for _ in 0..2 {
@@ -60,7 +51,7 @@ fn layers(size: Int, width: Int) -> Workflow {
 // test has to list them. Each spoke has its own tag and node 1's moves are shuffled, or else each
 // has its own label.
 fn hubs(spoke_count: Int, has_own_tags: Bool) -> Workflow {
-  var graph = blank(2), spokes = List<Int>(), rng = random.new(4)
+  var graph = untagged(2), spokes = List<Int>(), rng = random.new(4)
   for number in 0..spoke_count {
     spoke = graph.add_node(if has_own_tags { "spoke {number}" } else { "spoke" })
     if not has_own_tags { graph.add_edge(spoke, "job {number}", spoke) }
@@ -76,10 +67,10 @@ fn hubs(spoke_count: Int, has_own_tags: Bool) -> Workflow {
 // Node 1 can hand over to a specialist in any one job. Node 0 can too, or to node 2, which does
 // them all and has to be told from each specialist.
 fn specialists(job_count: Int) -> Workflow {
-  var graph = blank(3)
+  var graph = untagged(3)
   graph.add_edge(0, "assign", 2)
   for number in 0..job_count {
-    specialist = graph.add_node("step")
+    specialist = graph.add_node("s")
     for worker in [2, specialist] { graph.add_edge(worker, "job {number}", worker) }
     for from in 0..2 { graph.add_edge(from, "assign", specialist) }
   }
@@ -107,7 +98,11 @@ fn timed<R, E>(job: Str, work: fn() -> R fails E) -> R fails E {
 }
 
 fn main() {
-  if measure("chain", chain(node_count)) != node_count { panic("a chain's nodes all differ") }
+  // A chain takes a round of splitting for each node.
+  if measure("chain", chain(node_count, _ => "next")) != node_count {
+    panic("a chain's nodes all differ")
+  }
+
   _ = measure("tangle", tangle(node_count))
   _ = measure("layers", layers(node_count, 10))
   _ = measure("hubs with tags", hubs(node_count, has_own_tags: true))
