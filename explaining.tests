@@ -1,5 +1,6 @@
 import random
 
+import ./agreement { expect_pairs_agree }
 import ./bisim { UnknownNode, minimize }
 import ./model
 import ./samples { Sketch }
@@ -23,20 +24,7 @@ test "a missing node is refused, and isn't taken to be merged" {
   expect drinks_test(node, node) fails UnknownNode { node }
 }
 
-fn expect_right_tests(graph: Graph<Int, Int>) {
-  minimized = minimize(graph)
-  group_count = minimized.graph.nodes.size
-  for a, depths in model.parting_depths(graph) {
-    for b, depth in depths {
-      found = minimized.distinguish(a, b)
-      expect found.map(test => model.depth_of(test)) == depth
-      test = found else continue
-      expect test.checks.size <= group_count * (group_count - 1)
-      passes = model.passing_nodes(test, graph)
-      expect passes[a] and not passes[b]
-    }
-  }
-}
+fn expect_right_tests(graph: Graph<Int, Int>) { expect_pairs_agree(minimize(graph), graph, []) }
 
 test "each test is right and as shallow as can be, in a generated graph" (sketch: Sketch) {
   expect_right_tests(sketch.graph())

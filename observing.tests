@@ -1,6 +1,6 @@
-import ./bisim { Graph, Minimized, Move, minimize }
+import ./agreement { expect_pairs_agree }
+import ./bisim { Graph, minimize }
 import ./model
-import ./reader
 import ./samples { Bit, CheckSketch, Form, Sketch }
 import ./test/shapes { add_skippable_steps, skippable_chain, untagged }
 
@@ -79,24 +79,10 @@ fn expect_right<Tag: Key + Copy + Owned + Shown, Label: Key + Copy + Owned + Sho
   hiding: [Label],
 ) {
   minimized = minimize(graph, hiding)
-  firsts = minimized.groups().map(members => members[0])
-  expect firsts.is_sorted()
+  expect minimized.groups().map(members => members[0]).is_sorted()
   expect minimized.graph == model.folded(graph, hiding, minimized.groups())
   expect minimize(minimized.graph, hiding).graph == minimized.graph
-  for a, depths in model.parting_depths(model.as_seen(graph, hiding)) {
-    for b, depth in depths {
-      expect (minimized.group_of[a] == minimized.group_of[b]) == (depth is none)
-      found = minimized.distinguish(a, b)
-      expect found.map(test => model.depth_of(test)) == depth
-      test = found else continue
-      expect test.checks.size <= firsts.size * (firsts.size - 1)
-      expect test.is_passed_by(graph, a) and not test.is_passed_by(graph, b)
-      if a > 0 { continue }
-      passes = model.passing_nodes(test, graph)
-      expect passes[a] and not passes[b]
-      expect reader.read_back("{test}") == reader.meaning_of(test)
-    }
-  }
+  expect_pairs_agree(minimized, graph, hiding)
 }
 
 test "with labels hidden, a generated graph agrees with the model" (sketch: Sketch, other: Bit) {

@@ -1,3 +1,4 @@
+import ./agreement { expect_pairs_agree }
 import ./bisim { Minimized, NameClash, minimize }
 import ./model
 import ./samples { Sketch }
@@ -223,16 +224,7 @@ fn expect_right(original: Graph<Int, Int>, hiding: [Int], tables: [Map<Int, Int>
     expect minimized.graph == model.folded(model.relabeled(earlier.graph, entries), hidden, members)
   }
 
-  for a, depths in model.parting_depths(model.as_seen(graph, hidden)) {
-    for b, depth in depths {
-      expect (minimized.group_of[a] == minimized.group_of[b]) == (depth is none)
-      found = minimized.distinguish(a, b)
-      expect found.map(test => model.depth_of(test)) == depth
-      test = found else continue
-      expect test.hidden() == minimized.hidden
-      expect test.is_passed_by(graph, a) and not test.is_passed_by(graph, b)
-    }
-  }
+  expect_pairs_agree(minimized, graph, hidden)
 }
 
 fn table_of(entries: [(Name, Name)]) -> Map<Int, Int> {
