@@ -4,7 +4,7 @@
 pub type Work = Int where it >= 0
 
 // The work that a job may still do. It spends as it goes, and stops soon after this is used up.
-pub type Allowance { left: Work }
+pub unique type Allowance { left: Work }
 
 pub fn Allowance.of(work: Work) -> Allowance { Allowance { left: work } }
 
