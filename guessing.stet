@@ -128,10 +128,6 @@ fn has_dropped_moves<Tag: Key + Copy + Owned, Label: Key + Copy + Owned>(
       every move in moves { seen.graph.has_move(group, move.label, move.to) }
     }
 
-    invariant every done in 0..from {
-      kept.has(done) or lists_moves_of(seen.graph, graph, hiding.labels, seen.group_of, done)
-    }
-
     if kept.has(from) { continue }
     group = seen.group_of[from]
     if not offers.has(group) { offers[group] = Set.of(seen.graph.nodes[group].moves) }

@@ -36,6 +36,7 @@ pub fn observe<Tag: Key + Copy + Owned, Label: Key + Copy + Owned>(
   // The first guess is usually right, so the splitter isn't made until it has a turn.
   var guesser = Guesser.new(graph, hiding), paused_splitter: Splitter<Tag, Label>? = none
   while guesser.can_guess() {
+    // Each carries on from where its last turn left off.
     invariant guesser.is_for(graph, hiding.labels)
     invariant if paused_splitter is some(splitter) { splitter.is_for(graph, hiding) }
     decreases (graph.nodes.size - guesser.caution, Int.max_value() - guesser.work_limit)

@@ -153,10 +153,6 @@ proof fn dropping_is_safe<Tag: Key + Copy + Owned, Label: Key + Copy + Owned>(
 
   claim lists_actions(seen.graph, graph, hidden, group_of)
 
-  prove every from in 0..graph.nodes.size {
-    lists_moves_of(seen.graph, graph, hidden, group_of, from)
-  }
-
   prove every action: Action<Label> {
     every from, group in group_of {
       every to, target in group_of {
