@@ -36,9 +36,17 @@ None.
 ## Other rules
 - Nodes that nothing leads to are kept like any others.
 - A node counts as merged with itself, so `distinguish(a, a)` returns none.
+- With labels hidden, a group has the moves of all its members, by member and then in that member's
+  order, without repeats or silent moves inside the group. Hidden moves into the same group are
+  repeats, and the first keeps its label.
+- The list of hidden labels may have repeats, or labels that no edge has, and an empty one hides
+  nothing. Otherwise a test's text ends with a line that gives each of them once.
 - A test's text shows each tag and label as a JSON string, whatever its type.
-- `Test.of` returns none if there are no checks, or if a check has a part that isn't before it.
+- A check that names a hidden label finds no step.
 - A caller's own check of waits that has no parts reads `can wait`, which every node passes, or
   `cannot wait`, which none does. With nothing hidden, a wait stays put and no step is hidden.
+- `Test.of` returns none if there are no checks, or if a check has a part that isn't before it.
+- Renaming changes all labels at once, and no tags, so any two labels can swap names. An entry for a
+  label that's neither on an edge nor in the hidden list does nothing.
 - When labels come to share a name, a hidden label that repeats an earlier one is dropped, and the
   rules on the order of moves take the old groups as the members.

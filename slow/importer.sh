@@ -1,7 +1,7 @@
 #!/bin/sh
 # A program that imports the package proves its inner preconditions again, and that can fail even
-# when the package's own proofs pass. This runs and proves README.md's examples of hiding and
-# renaming as one.
+# when the package's own proofs pass. This runs each of README.md's examples, and then runs and
+# proves a program that both hides and renames.
 set -eu
 
 package=$(cd "$(dirname "$0")/.." && pwd)
@@ -11,6 +11,21 @@ trap 'rm -rf "$program"' EXIT
 stet new "$program/app" tool empty
 cd "$program/app"
 stet add "$package" local/bisim
+
+# Prints the README's code block that's in this language and has this number.
+block() {
+  awk -v fence="\`\`\`$1" -v wanted="$2" '
+    /^```/ { is_inside = $0 == fence && ++count == wanted; next }
+    is_inside
+  ' "$package/README.md"
+}
+
+for number in $(seq "$(grep -c '^```stet$' "$package/README.md")"); do
+  block stet "$number" > src/main.stet
+  stet run src/main.stet > "$program/printed"
+  block text "$number" | diff - "$program/printed"
+done
+
 cat > src/main.stet <<'END'
 import local/bisim { Graph, NameClash, minimize }
 
